@@ -1,5 +1,6 @@
+import ./field { Field }
 import ./grid { Heading, spot_at }
-import ./magnets { Magnet }
+import ./magnets { Magnet, Magnets }
 import ./vector { Vector }
 
 pub fn magnet(x: Int, y: Int, heading: Heading) -> Magnet {
@@ -7,3 +8,5 @@ pub fn magnet(x: Int, y: Int, heading: Heading) -> Magnet {
 }
 
 pub fn at(x: F64, y: F64) -> Vector { Vector { x, y } }
+
+pub fn field_of(magnets: [Magnet]) -> Field { Field.of(Magnets.of(magnets)) }

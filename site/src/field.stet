@@ -1,0 +1,47 @@
+// The magnetic field. This is the only place where it's worked out, for either planet.
+import ./grid { Spot, all_spots }
+import ./magnets { Magnet, Magnets }
+import ./vector { Vector }
+
+// Particles and needles can't follow a weaker field than this. A lone magnet's is this weak about
+// six grid steps away.
+pub const weakest = 0.02
+
+pub data Poles { north: Vector, south: Vector }
+
+// The poles are kept in the grid's order, whatever order the magnets came in. A sum of floats
+// depends on its order, and two planets with the same magnets have to agree to the last digit.
+pub type Field { pub readonly poles: List<Poles> }
+
+pub fn Field.of(magnets: Magnets) -> Field {
+  Field { poles: all_spots.filter_map(spot => poles_at(magnets, spot)) }
+}
+
+fn poles_at(magnets: Magnets, spot: Spot) -> Poles? {
+  magnet = try magnets.all.first_where(it => it.spot == spot)
+  Poles { north: magnet.north_pole(), south: magnet.south_pole() }
+}
+
+// The field leaves each north pole, and enters each south pole.
+pub fn Field.at(self, point: Vector) -> Vector {
+  var sum = Vector {}
+  for poles in @poles {
+    sum = sum + spread(point - poles.north) - spread(point - poles.south)
+  }
+
+  sum
+}
+
+// The planet is flat, so a pole's field is spread round a circle, and weakens as 1 / distance. The
+// lower limit only keeps the pole itself from dividing by zero.
+fn spread(offset: Vector) -> Vector { offset / max(offset.dot(offset), 1e-12) }
+
+pub fn Field.is_too_weak(self, point: Vector) -> Bool { @at(point).length() < weakest }
+
+// The angle at which a compass needle settles, or none if the field is too weak to turn it.
+pub fn Field.needle(self, point: Vector) -> F64? {
+  claim (result is none) == @is_too_weak(point)
+
+  if @is_too_weak(point) { return none }
+  @at(point).angle()
+}
