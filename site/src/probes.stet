@@ -1,0 +1,85 @@
+// The puffs and compasses that a visitor has put in the sky. Both planets get the same ones.
+import ./vector { Vector }
+import ./world
+
+pub table Kind | title: Str | supply: Int {
+  puff         | "Puff"     | 8
+  compass      | "Compass"  | 5
+}
+
+// Puffs are numbered and compasses are lettered, so that a tag by itself says which one is meant.
+pub data Name { kind: Kind, number: Int } where 0 <= number < kind.supply
+
+pub fn Name.tag(self) -> Text {
+  match @kind {
+    :puff => "{@number + 1}"
+    :compass => "{Char(u8('A') + u8(@number))}"
+  }
+}
+
+pub fn Name.title(self) -> Text { "{@kind.title} {@tag()}" }
+
+pub data Probe { name: Name, at: Vector }
+
+// They're in order of age, with the oldest first.
+pub type Probes { pub readonly all: List<Probe> }
+  // No name is used twice, so no more are out than the supply has.
+  claim every later in 0..@all.size {
+    every earlier in 0..later { @all[earlier].name != @all[later].name }
+  }
+
+pub fn Probes.new() -> Probes { Probes { all: [] } }
+
+pub fn Probes.get(self, name: Name) -> Probe? { @all.first_where(probe => probe.name == name) }
+
+pub fn Probes.left(self, kind: Kind) -> Int {
+  kind.supply - @all.count(probe => probe.name.kind == kind)
+}
+
+// When the supply has run out, this picks up the oldest probe of that kind and uses it again.
+pub fn Probes.place(edit self, kind: Kind, point: Vector) -> Name {
+  name = @next_name(kind)
+  @remove(name)
+  @all.push(Probe { name, at: within_sky(point) })
+  name
+}
+
+fn Probes.next_name(self, kind: Kind) -> Name {
+  for number in 0..kind.supply {
+    if @get(Name { kind, number }) is none { return Name { kind, number } }
+  }
+
+  oldest = @all.first_where(probe => probe.name.kind == kind)
+  oldest?.name else panic("every name is in use, so there's an oldest")
+}
+
+pub fn Probes.move(edit self, name: Name, point: Vector) {
+  index = @all.find_where(probe => probe.name == name) else return
+  @all[index].at = within_sky(point)
+}
+
+pub fn Probes.remove(edit self, name: Name) {
+  claim every probe in @all { probe.name != name }
+
+  index = @all.find_where(probe => probe.name == name) else return
+  _ = @all.remove(index)
+}
+
+// A probe keeps this far from the ground and from the edge, so that all of it can be seen.
+const margin = 0.4
+
+fn within_sky(point: Vector) -> Vector {
+  lowest = world.planet_radius + margin
+  if point.length() < lowest { return Vector.polar(point.angle(), lowest) }
+
+  reach = world.sky_reach - margin
+  Vector { x: point.x.clamp(-reach, reach), y: point.y.clamp(-reach, reach) }
+}
+
+// The point on a ring round the planet that's furthest from every probe. It's for placing one
+// without a pointer.
+pub fn Probes.open_point(self) -> Vector {
+  ring = List.filled_by(24, i => Vector.polar(F64(i * 15 - 45).to_radians(), 4.1))
+  best = ring.max_by(point => @all.map(probe => probe.at.distance_to(point)).min() else 0.0)
+  best else panic("the ring isn't empty")
+}

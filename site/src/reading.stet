@@ -1,0 +1,51 @@
+// What a probe shows on one planet, and how far apart two planets' readings are.
+import math { pi }
+import ./field { Field }
+import ./probes { Probe }
+import ./trace { Trace, Way }
+import ./vector { turn_between }
+import ./world
+
+// A puff's particles stream both ways along the field line that it's on.
+pub type Reading = needle(angle: F64?) | streams(along: Trace, against: Trace)
+
+pub fn take_reading(field: Field, probe: Probe) -> Reading {
+  match probe.name.kind {
+    :compass => :needle(field.needle(probe.at))
+    :puff => :streams(
+      trace.follow(field, probe.at, :along, :ground),
+      trace.follow(field, probe.at, :against, :ground),
+    )
+  }
+}
+
+// An angle in thousandths of a degree. It's a whole number so that any two can be put in order.
+pub type Misfit = Int where 0 <= it <= 180_000
+
+// This is the misfit of two readings that aren't even alike, such as a stream that lands and one
+// that doesn't.
+pub const unalike: Misfit = 180_000
+
+pub fn misfit(real: Reading, yours: Reading) -> Misfit {
+  match (real, yours) {
+    (:needle(none), :needle(none)) => 0
+    (:needle(some(a)), :needle(some(b))) => from_radians(turn_between(a, b).abs())
+    (:streams(real_along, real_against), :streams(along, against)) =>
+      max(stream_misfit(real_along, along), stream_misfit(real_against, against))
+    else => unalike
+  }
+}
+
+// For two auroras, this is the angle between them, seen from the planet's center. Streams that end
+// in the sky can differ in height too, which counts as much as that distance along the ground.
+pub fn stream_misfit(real: Trace, yours: Trace) -> Misfit {
+  if real.ending != yours.ending { return unalike }
+
+  round = turn_between(real.end().angle(), yours.end().angle())
+  up = (yours.end().length() - real.end().length()) / world.planet_radius
+  from_radians(round.hypot(up))
+}
+
+fn from_radians(angle: F64) -> Misfit {
+  (angle / pi * F64(unalike)).round().to_int_clamped(0, unalike)
+}

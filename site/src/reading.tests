@@ -1,0 +1,37 @@
+import ./helpers { at }
+import ./trace { Ending }
+import ./vector { Vector }
+
+fn needle(degrees: F64) -> Reading { :needle(degrees.to_radians()) }
+
+fn stream(ending: Ending, degrees: F64, height: F64 = 0.0) -> Trace {
+  end = Vector.polar(degrees.to_radians(), world.planet_radius + height)
+  Trace { points: [at(4.0, 0.0), end], ending }
+}
+
+test "needles differ by the shorter way round" {
+  expect misfit(needle(10.0), needle(55.0)) == 45_000
+  expect misfit(needle(170.0), needle(-170.0)) == 20_000
+  expect misfit(needle(90.0), needle(-90.0)) == 180_000
+}
+
+test "a needle at rest matches only another at rest" {
+  expect misfit(:needle(none), :needle(none)) == 0
+  expect misfit(:needle(none), needle(0.0)) == unalike
+  expect misfit(needle(0.0), :needle(none)) == unalike
+}
+
+test "a puff is as far off as the worse of its two auroras" {
+  real = Reading.streams(stream(:landed, 10.0), stream(:landed, 175.0))
+  expect misfit(real, :streams(stream(:landed, 40.0), stream(:landed, -175.0))) == 30_000
+  expect misfit(real, :streams(stream(:landed, 12.0), stream(:landed, -175.0))) == 10_000
+}
+
+test "streams that end in different ways are unalike, however near they are" {
+  expect stream_misfit(stream(:landed, 10.0), stream(:faded, 10.0, height: 0.01)) == unalike
+}
+
+test "streams that fade on one bearing differ by their heights" {
+  // A tenth of the radius is 5.73 degrees along the ground.
+  expect stream_misfit(stream(:faded, 0.0, height: 1.0), stream(:faded, 0.0, height: 1.31)) == 5730
+}
