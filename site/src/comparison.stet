@@ -1,0 +1,80 @@
+// Takes every probe's reading on both planets, and finds the one that fits worst.
+import ./field { Field }
+import ./magnets { Magnets }
+import ./probes { Probe, Probes }
+import ./reading { Misfit, Reading }
+
+// An observation fits if it's off by no more than this many whole degrees.
+pub const tolerance = 2
+
+pub data Observation { probe: Probe, real: Reading, yours: Reading, misfit: Misfit }
+
+// It's rounded up, so that nothing but a perfect fit shows as 0°.
+pub fn Observation.degrees(self) -> Int { (@misfit + 999) / 1000 }
+pub fn Observation.fits(self) -> Bool { @degrees() <= tolerance }
+
+pub type Comparison { pub readonly observations: List<Observation> }
+
+pub fn compare(hidden: Magnets, guess: Magnets, probes: Probes) -> Comparison {
+  // Every probe is read on both planets, by the same calculation.
+  claim result.observations.size == probes.all.size
+  claim every i, it in result.observations {
+    identical(it.probe, probes.all[i])
+      and identical(it.real, reading.take_reading(Field.of(hidden), it.probe))
+      and identical(it.yours, reading.take_reading(Field.of(guess), it.probe))
+      and it.misfit == reading.misfit(it.real, it.yours)
+  }
+
+  (real_field, your_field) = (Field.of(hidden), Field.of(guess))
+  Comparison { observations: probes.all.map(probe => observe(real_field, your_field, probe)) }
+}
+
+fn observe(real_field: Field, your_field: Field, probe: Probe) -> Observation {
+  real = reading.take_reading(real_field, probe)
+  yours = reading.take_reading(your_field, probe)
+  Observation { probe, real, yours, misfit: reading.misfit(real, yours) }
+}
+
+// The position of the observation that the mismatch marker points to. A tie goes to the oldest.
+pub fn Comparison.worst_index(self) -> Int? {
+  claim (result is none) == @observations.is_empty()
+  claim if result is some(worst) {
+    0 <= worst < @observations.size
+      and (every other in @observations { other.misfit <= @observations[worst].misfit })
+      and (every older in 0..worst { @observations[older].misfit < @observations[worst].misfit })
+  }
+
+  if @observations.is_empty() { return none }
+  var worst = 0
+  for i, observation in @observations {
+    if observation.misfit > @observations[worst].misfit { worst = i }
+  }
+
+  worst
+}
+
+pub fn Comparison.worst(self) -> Observation? {
+  claim (result is none) == @observations.is_empty()
+  claim if result is some(worst) {
+    any it in @observations { identical(it, worst) }
+  }
+
+  claim if result is some(worst) {
+    every other in @observations { other.misfit <= worst.misfit }
+  }
+
+  // The marker never sends a visitor to something that fits while something else doesn't.
+  claim if result is some(worst) and worst.fits() {
+    every other in @observations { other.fits() }
+  }
+
+  @observations[try @worst_index()]
+}
+
+pub fn Comparison.fitting_count(self) -> Int { @observations.count(it => it.fits()) }
+
+pub fn Comparison.all_fit(self) -> Bool {
+  claim result == (@observations.size > 0 and every it in @observations { it.misfit <= 2000 })
+
+  @worst()?.fits() else false
+}
