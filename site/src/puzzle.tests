@@ -1,0 +1,15 @@
+test "every planet hides as many magnets as its level, and none starts out found" {
+  for level in levels {
+    for number in 1..=planet_count {
+      puzzle = Puzzle { level, number }
+      (hidden, guess) = (puzzle.hidden().all, puzzle.starting_guess().all)
+      expect hidden.size == level and guess.size == level
+      expect not hidden.any(magnet => guess.has(magnet))
+    }
+  }
+}
+
+test "planets differ from one another" {
+  planets = List.filled_by(100, i => Puzzle { level: 3, number: i + 1 }.hidden().all)
+  expect Set.of(planets).size == 100
+}

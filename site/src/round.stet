@@ -1,0 +1,81 @@
+// One go at one planet, from the opening puffs to the reveal.
+import ./comparison { Comparison }
+import ./field { Field }
+import ./grid { Spot }
+import ./magnets { Magnets }
+import ./probes { Probes }
+import ./puzzle { Puzzle }
+import ./trace { Way }
+import ./vector { Vector }
+
+// Everything that a visitor can move, and so everything that Undo takes back.
+pub data Bench { guess: Magnets, probes: Probes }
+
+// How the guess stood at the reveal. A magnet is found if both its spot and its heading are right.
+pub data Verdict { found: Int, misturned: Int, all_fitted: Bool }
+
+pub type Round {
+  pub readonly puzzle: Puzzle,
+  pub readonly hidden: Magnets,
+  pub bench: Bench,
+  pub readonly hints: List<Spot> = [],
+  pub readonly verdict: Verdict? = none,
+}
+
+pub fn Round.new(puzzle: Puzzle) -> Round {
+  hidden = puzzle.hidden()
+  bench = Bench { guess: puzzle.starting_guess(), probes: opening_probes(Field.of(hidden)) }
+  Round { puzzle, hidden, bench }
+}
+
+// A round opens with a compass and two puffs, which are put where they make auroras if they can be.
+fn opening_probes(field: Field) -> Probes {
+  ring = List.filled_by(24, i => Vector.polar(F64(i * 15).to_radians(), 4.2))
+  most = ring.map(point => aurora_count(field, point)).max() else 0
+  best = ring.filter(point => aurora_count(field, point) == most)
+
+  var probes = Probes()
+  _ = probes.place(:puff, best[best.size / 4])
+  _ = probes.place(:puff, if best.size > 1 { best[best.size * 3 / 4] } else { probes.open_point() })
+  _ = probes.place(:compass, probes.open_point())
+  probes
+}
+
+fn aurora_count(field: Field, point: Vector) -> Int {
+  Way.all.count(way => trace.follow(field, point, way, :ground).ending == :landed)
+}
+
+pub fn Round.compare(self) -> Comparison {
+  comparison.compare(@hidden, @bench.guess, @bench.probes)
+}
+
+pub fn Round.is_revealed(self) -> Bool { @verdict is not none }
+pub fn Round.is_solved(self) -> Bool { @verdict?.found == @hidden.all.size }
+pub fn Round.can_hint(self) -> Bool { not @is_revealed() and @hints.size < @hidden.all.size }
+
+// Marks the spot of one more hidden magnet, and prefers one where the guess has nothing yet.
+pub fn Round.hint(edit self) {
+  // A hint never misleads.
+  claim every spot in @hints { (old @hints).has(spot) or not @hidden.is_free(spot) }
+
+  if not @can_hint() { return }
+  unmarked = @hidden.all.filter(magnet => not @hints.has(magnet.spot))
+  missed = unmarked.first_where(magnet => @bench.guess.is_free(magnet.spot))
+  magnet = missed else (unmarked.first() else return)
+  @hints.push(magnet.spot)
+}
+
+pub fn Round.reveal_magnets(edit self) {
+  // A round is won just when every hidden magnet has its twin in the guess.
+  claim if not old @is_revealed() {
+    @is_solved() == every magnet in @hidden.all { @bench.guess.all.has(magnet) }
+  }
+
+  // Copying the magnets after they've been shown can't change the verdict.
+  claim if old @is_revealed() { identical(self, old self) }
+
+  if @is_revealed() { return }
+  found = @hidden.all.count(magnet => @bench.guess.all.has(magnet))
+  on_spot = @hidden.all.count(magnet => not @bench.guess.is_free(magnet.spot))
+  @verdict = Verdict { found, misturned: on_spot - found, all_fitted: @compare().all_fit() }
+}
