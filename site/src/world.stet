@@ -8,3 +8,6 @@ pub const sky_reach = 6.0
 
 pub fn is_underground(point: Vector) -> Bool { point.length() <= planet_radius }
 pub fn is_beyond_sky(point: Vector) -> Bool { max(point.x.abs(), point.y.abs()) >= sky_reach }
+
+// Which of the two planets is meant.
+pub type Side = mystery | yours

@@ -1,0 +1,32 @@
+// One planet's canvas.
+import browser
+import ./exhibit
+import ./paint/scene
+import ./world { Side }
+
+pub view Stage(side: Side) {
+  <canvas
+    id="sky-{side.name}"
+    role="img"
+    aria-label={side.name}
+    on.mount={await animate(element, side)}
+  ></canvas>
+}
+
+fn animate(canvas: HTMLCanvasElement, side: Side) {
+  pen = canvas.get_context("2d") else return
+  loop {
+    fit_to_screen(canvas)
+    scene.draw(pen, side, exhibit.round)
+    _ = await Window.next_frame()
+  }
+}
+
+// More than two pixels to a point would cost a phone time, and look no better.
+fn fit_to_screen(canvas: HTMLCanvasElement) {
+  size = (F64(canvas.client_width) * min(window.device_pixel_ratio, 2.0)).to_int_clamped(1, 4096)
+  if canvas.width != size or canvas.height != size {
+    canvas.width = size
+    canvas.height = size
+  }
+}

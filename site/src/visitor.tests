@@ -1,0 +1,43 @@
+// Steps for page tests, which give places in the planet's own units.
+import test_tabs { BrowserTab, TestColor, css, open_blank_tab, wait }
+import ./vector { Vector }
+import ./world { Side }
+
+// This planet hides one magnet, at (0, 2), facing down.
+pub const one_magnet = "/?magnets=1&planet=1"
+
+// This one hides (0, 1) facing up and left, and (0, -2) facing down and left.
+pub const two_magnets = "/?magnets=2&planet=1"
+
+pub fn visit(address: Str) -> BrowserTab {
+  tab = open_blank_tab()
+  tab.set_frame_rate(4)
+  tab.visit(address)
+  tab
+}
+
+pub fn canvas(side: Side) -> Text { css("#sky-{side.name}") }
+
+pub fn pixel_of(tab: BrowserTab, side: Side, point: Vector) -> Vector {
+  (point + Vector { x: 6.0, y: 6.0 }) * (tab.bounding_box(canvas(side)).width / 12.0)
+}
+
+pub fn color_at(tab: BrowserTab, side: Side, point: Vector) -> TestColor {
+  pixel = pixel_of(tab, side, point)
+  tab.color_at(canvas(side), pixel.x, pixel.y)
+}
+
+pub fn is_pink(color: TestColor) -> Bool {
+  color.r > 170 and color.r > color.g + 40 and color.b > color.g
+}
+
+pub fn is_green(color: TestColor) -> Bool {
+  color.g > 170 and color.g > color.r + 40 and color.g > color.b
+}
+
+// Whether a magnet is drawn at a point with its north pole toward an angle, in degrees.
+pub fn shows_magnet(tab: BrowserTab, side: Side, point: Vector, degrees: F64) -> Bool {
+  wait(250ms)
+  to_north = Vector.polar(degrees.to_radians(), 0.41)
+  is_pink(color_at(tab, side, point + to_north)) and is_green(color_at(tab, side, point - to_north))
+}
