@@ -3,11 +3,16 @@ import ./field { Field }
 import ./magnets { Magnets }
 import ./probes { Probe, Probes }
 import ./reading { Misfit, Reading }
+import ./world { Side }
 
 // An observation fits if it's off by no more than this many whole degrees.
 pub const tolerance = 2
 
 pub data Observation { probe: Probe, real: Reading, yours: Reading, misfit: Misfit }
+
+pub fn Observation.reading_on(self, side: Side) -> read Reading {
+  if side == :mystery { @real } else { @yours }
+}
 
 // It's rounded up, so that nothing but a perfect fit shows as 0°.
 pub fn Observation.degrees(self) -> Int { (@misfit + 999) / 1000 }

@@ -2,8 +2,12 @@
 import router
 import ./puzzle { Level, PlanetNumber, Puzzle }
 import ./round { Round }
+import ./timing { Timing }
 
 pub var round = Round(puzzle_in_address())
+pub var timing = Timing()
+
+pub live comparison = @round.compare()
 
 // Whatever the address leaves out or gets wrong is chosen afresh.
 fn puzzle_in_address() -> Puzzle {
@@ -13,3 +17,15 @@ fn puzzle_in_address() -> Puzzle {
 }
 
 fn random_number() -> PlanetNumber { 1 + Random.below(puzzle.planet_count) }
+
+task keep_time {
+  var last_frame = await Window.next_frame()
+  loop {
+    now = await Window.next_frame()
+
+    // A hidden tab gets no frames, so a long gap counts as a short one.
+    seconds = min(now - last_frame, 250.0) / 1000.0
+    @timing.advance(seconds, Window.matches_media("(prefers-reduced-motion: reduce)"))
+    last_frame = now
+  }
+}

@@ -4,8 +4,8 @@ import ./magnets { Magnet, Magnets }
 import ./vector { Vector }
 
 // Particles and needles can't follow a weaker field than this. A lone magnet's is this weak about
-// six grid steps away.
-pub const weakest = 0.02
+// seven grid steps away.
+pub const weakest = 0.015
 
 pub data Poles { north: Vector, south: Vector }
 

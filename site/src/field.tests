@@ -24,7 +24,7 @@ test "the order of the magnets makes no difference at all" (wanted: List<Magnet>
 
 test "a needle points away from a north pole, and rests where the field is too weak" {
   field = field_of([magnet(0, 0, :up)])
-  expect (field.needle(at(0.0, -5.9)) else 0.0).is_near(-pi / 2.0, 1e-9)
-  expect field.needle(at(0.0, -6.1)) is none
+  expect (field.needle(at(0.0, -6.9)) else 0.0).is_near(-pi / 2.0, 1e-9)
+  expect field.needle(at(0.0, -7.0)) is none
   expect field_of([]).needle(at(4.0, 0.0)) is none
 }

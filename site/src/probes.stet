@@ -76,10 +76,10 @@ fn within_sky(point: Vector) -> Vector {
   Vector { x: point.x.clamp(-reach, reach), y: point.y.clamp(-reach, reach) }
 }
 
-// The point on a ring round the planet that's furthest from every probe. It's for placing one
-// without a pointer.
-pub fn Probes.open_point(self) -> Vector {
-  ring = List.filled_by(24, i => Vector.polar(F64(i * 15 - 45).to_radians(), 4.1))
-  best = ring.max_by(point => @all.map(probe => probe.at.distance_to(point)).min() else 0.0)
-  best else panic("the ring isn't empty")
+// Some points round the planet, for placing a probe without a pointer.
+pub const orbit: List<Vector> = List.filled_by(24, i => Vector.polar(F64(i * 15).to_radians(), 4.2))
+
+// Whichever of these points is furthest from every probe.
+pub fn Probes.most_open(self, points: [Vector]) -> Vector? {
+  points.max_by(point => @all.map(probe => probe.at.distance_to(point)).min() else 0.0)
 }

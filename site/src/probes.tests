@@ -31,8 +31,8 @@ test "a probe stays in the sky, wherever it's put or dragged" (x: i8, y: i8, is_
   if 3.5 < point.length() < 5.6 { expect placed == point }
 }
 
-test "the open point is across the planet from a lone probe" {
+test "the most open point is across the planet from a lone probe" {
   var probes = Probes()
   _ = probes.place(:puff, at(0.0, 5.0))
-  expect probes.open_point().distance_to(at(0.0, -4.1)) < 1e-9
+  expect (probes.most_open(orbit) else Vector {}).distance_to(at(0.0, -4.2)) < 1e-9
 }

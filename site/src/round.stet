@@ -3,7 +3,7 @@ import ./comparison { Comparison }
 import ./field { Field }
 import ./grid { Spot }
 import ./magnets { Magnets }
-import ./probes { Probes }
+import ./probes { Kind, Probes, orbit }
 import ./puzzle { Puzzle }
 import ./trace { Way }
 import ./vector { Vector }
@@ -28,17 +28,24 @@ pub fn Round.new(puzzle: Puzzle) -> Round {
   Round { puzzle, hidden, bench }
 }
 
-// A round opens with a compass and two puffs, which are put where they make auroras if they can be.
+// A round opens with two puffs and a compass, each put where it has something to show.
 fn opening_probes(field: Field) -> Probes {
-  ring = List.filled_by(24, i => Vector.polar(F64(i * 15).to_radians(), 4.2))
-  most = ring.map(point => aurora_count(field, point)).max() else 0
-  best = ring.filter(point => aurora_count(field, point) == most)
+  var opening = Probes()
+  for kind in [Kind.puff, Kind.puff, Kind.compass] {
+    free = orbit.filter(point => opening.all.all(probe => probe.at.distance_to(point) > 1.5))
+    most = free.map(point => interest(field, kind, point)).max()
+    best = free.filter(point => interest(field, kind, point) == most)
+    _ = opening.place(kind, opening.most_open(best) else panic("three probes can't fill the orbit"))
+  }
 
-  var probes = Probes()
-  _ = probes.place(:puff, best[best.size / 4])
-  _ = probes.place(:puff, if best.size > 1 { best[best.size * 3 / 4] } else { probes.open_point() })
-  _ = probes.place(:compass, probes.open_point())
-  probes
+  opening
+}
+
+fn interest(field: Field, kind: Kind, point: Vector) -> Int {
+  match kind {
+    :puff => aurora_count(field, point)
+    :compass => if field.is_too_weak(point) { 0 } else { 1 }
+  }
 }
 
 fn aurora_count(field: Field, point: Vector) -> Int {

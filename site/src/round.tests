@@ -9,6 +9,7 @@ test "a round opens with auroras to look at, and with something to fix" (puzzle:
   expect probes.map(probe => probe.name.title()) == ["Puff 1", "Puff 2", "Compass A"]
   expect aurora_count(Field.of(round.hidden), probes[0].at) > 0
   expect probes[0].at.distance_to(probes[1].at) > 1.0
+  expect not Field.of(round.hidden).is_too_weak(probes[2].at)
   expect not round.compare().all_fit()
 }
 

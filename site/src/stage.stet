@@ -17,7 +17,7 @@ fn animate(canvas: HTMLCanvasElement, side: Side) {
   pen = canvas.get_context("2d") else return
   loop {
     fit_to_screen(canvas)
-    scene.draw(pen, side, exhibit.round)
+    scene.draw(pen, side, exhibit.round, exhibit.comparison, exhibit.timing)
     _ = await Window.next_frame()
   }
 }

@@ -53,9 +53,9 @@ test "particles come down where the circle through the poles meets the ground" {
   expect against.ending == :landed and against.end().distance_to(at(2.3894, -1.975)) < 0.005
 }
 
-test "a trace that heads away from a magnet fades six steps from it" {
-  trace = follow(field_of([magnet(-1, 0, :right)]), at(4.0, 0.0), :along, :ground)
-  expect trace.ending == :faded and 5.0 <= trace.end().x <= 5.12
+test "a trace that heads away from a magnet fades seven steps from it" {
+  trace = follow(field_of([magnet(-2, 0, :right)]), at(4.0, 0.0), :along, :ground)
+  expect trace.ending == :faded and 4.93 <= trace.end().x <= 5.04
 }
 
 test "a trace that's still strong at the edge of the sky escapes there" {

@@ -41,3 +41,16 @@ pub fn shows_magnet(tab: BrowserTab, side: Side, point: Vector, degrees: F64) ->
   to_north = Vector.polar(degrees.to_radians(), 0.41)
   is_pink(color_at(tab, side, point + to_north)) and is_green(color_at(tab, side, point - to_north))
 }
+
+// The color of the aurora at a bearing, in degrees clockwise from the right. Its foot is white. Its
+// color is read from its glow underground, where no stream or house can get in the way.
+pub fn aurora_at(tab: BrowserTab, side: Side, degrees: F64) -> Text {
+  foot = color_at(tab, side, Vector.polar(degrees.to_radians(), 3.1))
+  if min(foot.r, foot.g) < 240 { return "none" }
+  glow = color_at(tab, side, Vector.polar(degrees.to_radians(), 2.85))
+  if glow.r > glow.g { "pink" } else { "green" }
+}
+
+pub fn shows_needle(tab: BrowserTab, side: Side, compass: Vector, degrees: F64) -> Bool {
+  is_pink(color_at(tab, side, compass + Vector.polar(degrees.to_radians(), 0.17)))
+}

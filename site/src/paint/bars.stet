@@ -3,7 +3,7 @@ import browser
 import math { pi }
 import ../magnets { Magnet, half_length }
 import ../vector { Vector }
-import ./pen { Color, Pen, placed, write }
+import ./shapes { Color, Pen, placed, write }
 
 const half_width = 0.18
 const reach = half_length + 0.11

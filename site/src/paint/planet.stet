@@ -4,7 +4,7 @@ import math { tau }
 import ../grid
 import ../vector { Vector }
 import ../world { planet_radius, sky_reach }
-import ./pen { Color, Pen, circle, disc, glow, placed, polygon, ring, scatter, stroke, write }
+import ./shapes { Color, Pen, circle, disc, glow, placed, polygon, ring, scatter, stroke, write }
 
 const center = Vector {}
 const inside_radius = planet_radius - 0.2

@@ -1,0 +1,50 @@
+// The puffs and compasses themselves.
+import browser
+import math { tau }
+import ../probes { Probe }
+import ../vector { Vector }
+import ./shapes { Color, Pen, circle, disc, glow, placed, polygon, ring, scatter, write }
+import ./streams
+
+pub const dial_radius = 0.4
+
+pub fn puff(pen: Pen, probe: Probe, age: F64) {
+  glow(pen, probe.at, 0.1, 0.65, :white, 0.4)
+  if age < 1.0 { burst(pen, probe.at, age) }
+  disc(pen, probe.at, 0.21, Color.white.with(1.0))
+  write(pen, probe.name.tag(), probe.at, 0.29, Color.night.with(1.0))
+}
+
+fn burst(pen: Pen, center: Vector, age: F64) {
+  spread = 1.0 - (1.0 - age).powi(3)
+  pen.begin_path()
+  for spark in 1..=48 {
+    offset = Vector.polar(scatter(spark) * tau, spread * (0.3 + 0.8 * scatter(spark + 99)))
+    circle(pen, center + offset, 0.035)
+  }
+
+  pen.fill_style = Color.white.with(1.0 - age)
+  pen.fill()
+}
+
+pub fn compass(pen: Pen, probe: Probe, needle: F64?, age: F64) {
+  disc(pen, probe.at, dial_radius, "#14173a")
+  ring(pen, probe.at, dial_radius, "#aab2e0", 0.04)
+  if needle is some(angle) {
+    // A needle that has just been put down swings a few times before it settles.
+    swing = 1.2 * (-4.0 * age).exp() * (14.0 * age).cos()
+    placed(pen, probe.at, angle + swing, () => {
+      polygon(pen, [(0.0, -0.12), (0.37, 0.0), (0.0, 0.12)], Color.north.with(1.0))
+      polygon(pen, [(0.0, -0.12), (-0.37, 0.0), (0.0, 0.12)], Color.white.with(0.9))
+    })
+
+    disc(pen, probe.at, 0.035, Color.night.with(1.0))
+  } else {
+    streams.dead_end(pen, probe.at, :white, 0.7)
+  }
+
+  // The tag goes on the side that's toward the middle, so that it's never cut off.
+  tag = probe.at + Vector { x: 0.36.copysign(-probe.at.x), y: 0.36.copysign(-probe.at.y) }
+  disc(pen, tag, 0.18, "#aab2e0")
+  write(pen, probe.name.tag(), tag, 0.25, Color.night.with(1.0))
+}

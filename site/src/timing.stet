@@ -1,0 +1,28 @@
+// When things happened, so that each frame can be drawn from the time alone.
+import ./probes { Name }
+
+// By this age, in seconds, every entrance has played out.
+const settled = 60.0
+
+pub type Timing {
+  pub readonly now: F64 = 0.0,
+  is_still: Bool = false,
+  releases: Map<Name, F64> = Map(),
+}
+
+pub fn Timing.new() -> Timing { Timing {} }
+
+// For someone who has asked for less motion, time stands still and everything is already settled.
+pub fn Timing.advance(edit self, seconds: F64, is_still: Bool) {
+  @is_still = is_still
+  if not is_still { @now += seconds }
+}
+
+pub fn Timing.note_release(edit self, name: Name) { @releases[name] = @now }
+
+// The opening probes were released at time 0.
+pub fn Timing.age_of(self, name: Name) -> F64 { @since(@releases.get(name) else 0.0) }
+
+fn Timing.since(self, time: F64) -> F64 {
+  if @is_still { settled } else { @now - time }
+}
