@@ -1,4 +1,5 @@
 import ./exhibit
+import ./readout { Readout }
 import ./stage { Stage }
 
 view Page() {
@@ -16,5 +17,6 @@ view Page() {
         <Stage side={:yours}/>
       </section>
     </div>
+    <Readout/>
   </main>
 }

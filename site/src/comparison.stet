@@ -3,6 +3,7 @@ import ./field { Field }
 import ./magnets { Magnets }
 import ./probes { Probe, Probes }
 import ./reading { Misfit, Reading }
+import ./trace { Trace, Way }
 import ./world { Side }
 
 // An observation fits if it's off by no more than this many whole degrees.
@@ -17,6 +18,13 @@ pub fn Observation.reading_on(self, side: Side) -> read Reading {
 // It's rounded up, so that nothing but a perfect fit shows as 0°.
 pub fn Observation.degrees(self) -> Int { (@misfit + 999) / 1000 }
 pub fn Observation.fits(self) -> Bool { @degrees() <= tolerance }
+
+// For a puff, this is the stream that fits worse, as it is on the mystery planet and on yours.
+pub fn Observation.worse_stream(self) -> (Way, Trace, Trace)? {
+  (:streams(real_along, real_against), :streams(along, against)) = (@real, @yours) else return none
+  if reading.stream_misfit(real_along, along) == @misfit { return (:along, real_along, along) }
+  (:against, real_against, against)
+}
 
 pub type Comparison { pub readonly observations: List<Observation> }
 

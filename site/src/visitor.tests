@@ -54,3 +54,18 @@ pub fn aurora_at(tab: BrowserTab, side: Side, degrees: F64) -> Text {
 pub fn shows_needle(tab: BrowserTab, side: Side, compass: Vector, degrees: F64) -> Bool {
   is_pink(color_at(tab, side, compass + Vector.polar(degrees.to_radians(), 0.17)))
 }
+
+pub fn bars(tab: BrowserTab) -> List<Text> { tab.texts(css(".bars li")) }
+pub fn status(tab: BrowserTab) -> Text { tab.texts(css(".message")).join("") }
+
+// Whether the amber ring of the mismatch marker is round a point. The ring has gaps, and it's wider
+// for a compass.
+pub fn is_marked(tab: BrowserTab, side: Side, point: Vector) -> Bool {
+  wait(250ms)
+  [0.45, 0.72].any(radius => {
+    [0.3, 1.1].any(angle => {
+      color = color_at(tab, side, point + Vector.polar(angle, radius))
+      color.r > 220 and 160 < color.g < 215 and color.b < 110
+    })
+  })
+}

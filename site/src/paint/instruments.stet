@@ -3,16 +3,15 @@ import browser
 import math { tau }
 import ../probes { Probe }
 import ../vector { Vector }
+import ./endings
 import ./shapes { Color, Pen, circle, disc, glow, placed, polygon, ring, scatter, write }
-import ./streams
 
 pub const dial_radius = 0.4
 
-pub fn puff(pen: Pen, probe: Probe, age: F64) {
+pub fn puff(pen: Pen, probe: Probe, is_dead: Bool, age: F64) {
   glow(pen, probe.at, 0.1, 0.65, :white, 0.4)
   if age < 1.0 { burst(pen, probe.at, age) }
-  disc(pen, probe.at, 0.21, Color.white.with(1.0))
-  write(pen, probe.name.tag(), probe.at, 0.29, Color.night.with(1.0))
+  tag(pen, probe, if is_dead { beside(probe) } else { probe.at }, Color.white.with(1.0))
 }
 
 fn burst(pen: Pen, center: Vector, age: F64) {
@@ -40,11 +39,18 @@ pub fn compass(pen: Pen, probe: Probe, needle: F64?, age: F64) {
 
     disc(pen, probe.at, 0.035, Color.night.with(1.0))
   } else {
-    streams.dead_end(pen, probe.at, :white, 0.7)
+    endings.dead_end(pen, probe.at, :white, 0.7)
   }
 
-  // The tag goes on the side that's toward the middle, so that it's never cut off.
-  tag = probe.at + Vector { x: 0.36.copysign(-probe.at.x), y: 0.36.copysign(-probe.at.y) }
-  disc(pen, tag, 0.18, "#aab2e0")
-  write(pen, probe.name.tag(), tag, 0.25, Color.night.with(1.0))
+  tag(pen, probe, beside(probe), "#aab2e0")
+}
+
+fn tag(pen: Pen, probe: Probe, at: Vector, color: Str) {
+  disc(pen, at, 0.2, color)
+  write(pen, probe.name.tag(), at, 0.28, Color.night.with(1.0))
+}
+
+// This is on the side that's toward the middle, so that a tag there is never cut off.
+fn beside(probe: Probe) -> Vector {
+  probe.at - Vector { x: 0.38.copysign(probe.at.x), y: 0.38.copysign(probe.at.y) }
 }

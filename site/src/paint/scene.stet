@@ -3,10 +3,13 @@ import browser
 import ../comparison { Comparison, Observation }
 import ../round { Round }
 import ../timing { Timing }
+import ../trace { Trace, Way }
 import ../world { Side, sky_reach }
 import ./bars
 import ./shapes { Pen }
+import ./endings
 import ./instruments
+import ./mismatch
 import ./planet
 import ./streams
 
@@ -20,27 +23,46 @@ pub fn draw(pen: Pen, side: Side, round: Round, comparison: Comparison, timing: 
   planet.ground(pen)
   if side == :mystery { planet.cover(pen, 0.0) }
   planet.spots(pen)
+  observations(pen, side, comparison, timing)
   if side == :yours {
     for magnet in round.bench.guess.all { bars.magnet(pen, magnet) }
   }
-
-  observations(pen, side, comparison.observations, timing)
 }
 
-// All the streams go first, so that none is drawn across a probe.
-fn observations(pen: Pen, side: Side, all: [Observation], timing: Timing) {
+// Each layer is finished before the next, so that no stream is drawn across a probe, and nothing
+// hides the mark at the end of a trace.
+fn observations(pen: Pen, side: Side, comparison: Comparison, timing: Timing) {
+  all = comparison.observations
+  if side == :yours {
+    for it in all { mismatch.target_streams(pen, it) }
+    if comparison.worst() is some(worst) { mismatch.gap(pen, worst) }
+  }
+
+  each_stream(all, side, timing, (trace, way, age) => streams.stream(pen, trace, way, age))
+  for it in all { probe(pen, it, side, timing.age_of(it.probe.name)) }
+  if comparison.worst() is some(worst) { mismatch.marker(pen, worst, timing.now) }
+  each_stream(all, side, timing, (trace, way, age) => {
+    endings.mark(pen, trace, streams.color_of(way), streams.arrival(trace, age))
+  })
+}
+
+fn each_stream(all: [Observation], side: Side, timing: Timing, paint: fn(Trace, Way, F64)) {
   for observation in all {
     :streams(along, against) = observation.reading_on(side) else continue
     age = timing.age_of(observation.probe.name)
-    streams.stream(pen, along, :along, age)
-    streams.stream(pen, against, :against, age)
+    paint(along, :along, age)
+    paint(against, :against, age)
   }
+}
 
-  for observation in all {
-    age = timing.age_of(observation.probe.name)
-    match observation.reading_on(side) {
-      :needle(angle) => instruments.compass(pen, observation.probe, angle, age)
-      :streams(_, _) => instruments.puff(pen, observation.probe, age)
+fn probe(pen: Pen, observation: Observation, side: Side, age: F64) {
+  match observation.reading_on(side) {
+    :needle(angle) => instruments.compass(pen, observation.probe, angle, age)
+    :streams(along, against) => {
+      is_dead = endings.fades_at_once(along) or endings.fades_at_once(against)
+      instruments.puff(pen, observation.probe, is_dead, age)
     }
   }
+
+  if side == :yours { mismatch.target_needle(pen, observation) }
 }

@@ -1,12 +1,12 @@
-// A puff's particles, and what they make where they end.
+// A puff's particles, and the auroras that they make.
 import browser
 import ../trace { Trace, Way }
 import ../vector { Vector }
 import ../world { planet_radius }
-import ./shapes { Color, Pen, circle, glow, path, placed, ring, scatter, stroke, write }
+import ./shapes { Color, Pen, circle, glow, path, scatter, stroke }
 
 // In grid steps a second.
-const speed = 2.6
+const speed = 3.4
 const particle_gap = 0.06
 
 // A stream has the color of the pole that it's heading for.
@@ -30,11 +30,13 @@ pub fn stream(pen: Pen, trace: Trace, way: Way, age: F64) {
   dots(pen, specks, 2.6, color.with(0.13))
   dots(pen, specks, 1.0, color.with(0.85))
 
-  arrival = (front - distances[distances.size - 1]).clamp(0.0, 1.0)
-  if trace.ending == :landed { aurora(pen, trace.end(), color, arrival, age) }
+  if trace.ending == :landed { aurora(pen, trace.end(), color, arrival(trace, age), age) }
   pen.global_composite_operation = :source_over
-  if trace.ending == :faded { fizzle(pen, trace, color, arrival) }
-  if trace.ending == :escaped { exit_arrow(pen, trace, color, arrival) }
+}
+
+// This goes from 0 to 1 as the first particles reach the end.
+pub fn arrival(trace: Trace, age: F64) -> F64 {
+  (age * speed - running_distances(trace.points)[trace.points.size - 1]).clamp(0.0, 1.0)
 }
 
 fn running_distances(points: [Vector]) -> List<F64> {
@@ -106,37 +108,4 @@ fn aurora(pen: Pen, foot: Vector, color: Color, strength: F64, seconds: F64) {
 
   pen.global_alpha = 1.0
   glow(pen, foot, 0.04, 0.2, :white, strength)
-}
-
-// A crossed ring marks the place where the field became too weak to follow.
-pub fn dead_end(pen: Pen, at: Vector, color: Color, opacity: F64) {
-  ring(pen, at, 0.17, color.with(opacity), 0.035)
-  pen.begin_path()
-  for slope in [-1.0, 1.0] {
-    arm = Vector { x: 0.07, y: 0.07 * slope }
-    path(pen, [at - arm, at + arm])
-  }
-
-  stroke(pen, Color.white.with(opacity), 0.04)
-}
-
-fn fizzle(pen: Pen, trace: Trace, color: Color, opacity: F64) {
-  end = trace.end()
-  dead_end(pen, end, color, opacity)
-  drop = if end.y > 5.2 { -0.55 } else { 0.55 }
-  caption = Vector { x: end.x.clamp(-5.3, 5.3), y: end.y + drop }
-  write(pen, "too weak", caption, 0.25, Color.white.with(0.6 * opacity))
-}
-
-// Two chevrons mark the place where a stream leaves the picture.
-fn exit_arrow(pen: Pen, trace: Trace, color: Color, opacity: F64) {
-  before = trace.points[max(trace.points.size - 2, 0)]
-  placed(pen, trace.end(), (trace.end() - before).angle(), () => {
-    pen.begin_path()
-    for x in [-0.12, -0.3] {
-      path(pen, [Vector { x: x - 0.15, y: -0.15 }, Vector { x }, Vector { x: x - 0.15, y: 0.15 }])
-    }
-
-    stroke(pen, color.with(opacity), 0.055)
-  })
 }

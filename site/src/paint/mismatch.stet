@@ -1,0 +1,88 @@
+// What helps a visitor to compare the planets: outlines to aim for, and the mismatch marker.
+import browser
+import math { tau }
+import ../comparison { Observation }
+import ../trace { Trace }
+import ../vector { Vector, turn_between }
+import ../world { planet_radius }
+import ./endings
+import ./instruments { dial_radius }
+import ./shapes { Color, Pen, path, placed, polygon, stroke, write }
+import ./streams
+
+const track_radius = planet_radius - 0.34
+
+// These two outline the mystery planet's readings, for drawing on your planet.
+pub fn target_streams(pen: Pen, observation: Observation) {
+  :streams(along, against) = observation.real else return
+  target_stream(pen, along, streams.color_of(:along))
+  target_stream(pen, against, streams.color_of(:against))
+}
+
+pub fn target_needle(pen: Pen, observation: Observation) {
+  :needle(some(angle)) = observation.real else return
+  pointer(pen, observation.probe.at, angle, dial_radius + 0.02, :north)
+}
+
+fn target_stream(pen: Pen, trace: Trace, color: Color) {
+  pen.set_line_dash([0.07, 0.13])
+  pen.begin_path()
+  path(pen, trace.points)
+  stroke(pen, color.with(0.5), 0.035)
+  pen.set_line_dash(List<F64>())
+  if trace.ending == :landed {
+    pointer(pen, Vector {}, trace.end().angle(), track_radius, color)
+  }
+
+  if trace.ending == :faded { endings.dead_end(pen, trace.end(), color, 0.35) }
+}
+
+// A small triangle that points away from a center.
+fn pointer(pen: Pen, center: Vector, angle: F64, distance: F64, color: Color) {
+  placed(pen, center + Vector.polar(angle, distance), angle, () => {
+    polygon(pen, [(-0.04, -0.1), (0.26, 0.0), (-0.04, 0.1)], color.with(1.0))
+  })
+}
+
+// An arc under the ground, from your aurora to where it should be.
+pub fn gap(pen: Pen, worst: Observation) {
+  (_, real, yours) = worst.worse_stream() else return
+  if worst.fits() or real.ending != :landed or yours.ending != :landed { return }
+
+  from = yours.end().angle()
+  turn = turn_between(from, real.end().angle())
+  pen.begin_path()
+  path(pen, [yours.end()])
+  pen.arc(0, 0, track_radius - 0.03, from, from + turn, counterclockwise: turn < 0.0)
+  stroke(pen, Color.mismatch.with(0.9), 0.05)
+}
+
+// A ring round the worst-fitting observation, and a flag that points to it.
+pub fn marker(pen: Pen, worst: Observation, seconds: F64) {
+  at = worst.probe.at
+  color = if worst.fits() { Color.fit } else { Color.mismatch }
+  radius = if worst.probe.name.kind == :compass { 0.72 } else { 0.45 }
+  for quarter in 0..4 {
+    start = F64(quarter) * tau / 4.0 + seconds * 0.7
+    pen.begin_path()
+    pen.arc(at.x, at.y, radius, start, start + 1.15)
+    stroke(pen, color.with(1.0), 0.07)
+  }
+
+  // The flag is on the side away from the planet, unless it would be cut off there.
+  is_below = (at.y > 0.0) == (at.y.abs() + radius < 5.1)
+  label = if worst.fits() { "Fits" } else { "Worst fit" }
+  flag(pen, at, if is_below { 1.0 } else { -1.0 }, radius + 0.08, label, color)
+}
+
+fn flag(pen: Pen, at: Vector, downward: F64, distance: F64, label: Str, color: Color) {
+  tip = at.y + downward * distance
+  base = tip + downward * 0.24
+  polygon(pen, [(at.x, tip), (at.x - 0.16, base), (at.x + 0.16, base)], color.with(1.0))
+
+  middle = Vector { x: at.x.clamp(-5.1, 5.1), y: tip + downward * 0.46 }
+  pen.begin_path()
+  pen.round_rect(middle.x - 0.85, middle.y - 0.25, 1.7, 0.5, 0.14)
+  pen.fill()
+  write(pen, label, middle, 0.28, Color.night.with(1.0))
+}

@@ -1,0 +1,24 @@
+import test_tabs { css, wait }
+import ./helpers { at }
+import ./visitor { bars, color_at, is_marked, is_pink, one_magnet, status, visit }
+
+with test_tabs
+
+// Each puff's pink aurora is 86.0° from the horizontal on one planet, and -42.8° on the other.
+test "the opening misfits are listed, and the marker is on the worst" {
+  tab = visit(one_magnet)
+  expect bars(tab) == ["129° 1", "129° 2", "180° A"]
+  expect tab.texts(css(".worst .tag")) == ["A"]
+  expect status(tab)
+    == "Your planet fits 0 of 3 observations. Worst fit: Compass A's needle is 180° off."
+  expect is_marked(tab, :mystery, at(0.0, 4.2)) and is_marked(tab, :yours, at(0.0, 4.2))
+  expect not is_marked(tab, :yours, at(4.2, 0.0))
+}
+
+test "your planet shows where the mystery planet's auroras and needle are" {
+  tab = visit(one_magnet)
+  wait(250ms)
+  expect is_pink(color_at(tab, :yours, at(0.2, 2.85)))
+  expect visitor.is_green(color_at(tab, :yours, at(2.81, -0.5)))
+  expect is_pink(color_at(tab, :yours, at(0.0, 4.72)))
+}

@@ -1,0 +1,28 @@
+import ./helpers { at, magnet }
+import ./magnets { Magnet, Magnets }
+import ./probes { Kind, Probes }
+
+// One probe is at (5.5, 0), on the axis of every magnet that's used here.
+fn say(hidden: Magnet, guess: Magnet, kind: Kind) -> Message {
+  var probes = Probes()
+  _ = probes.place(kind, at(5.5, 0.0))
+  progress(comparison.compare(Magnets.of([hidden]), Magnets.of([guess]), probes))
+}
+
+test "a dead compass is explained, whichever planet it's on" {
+  (near, far) = (magnet(2, 0, :right), magnet(-2, 0, :right))
+  expect say(near, far, :compass).detail
+    == "Worst fit: Compass A feels a field on the mystery planet, but not on yours."
+  expect say(far, near, :compass).detail
+    == "Worst fit: Compass A feels a field on your planet, but not on the mystery one."
+}
+
+test "a stream that ends another way is explained" {
+  expect say(magnet(2, 0, :right), magnet(-2, 0, :right), :puff).detail
+    == "Worst fit: Puff 1's green stream flies off on the mystery planet, but fades out on yours."
+}
+
+test "a lone observation that fits is said to" {
+  expect say(magnet(2, 0, :left), magnet(2, 0, :left), :puff).headline
+    == "Your one observation fits."
+}
