@@ -61,6 +61,12 @@ pub fn Magnets.face(edit self, index: Int, heading: Heading) {
   @all[index].heading = heading
 }
 
+pub fn Magnets.turn(edit self, index: Int, eighths: Int) {
+  require 0 <= index < @all.size
+
+  @face(index, @all[index].heading.turned(eighths))
+}
+
 // Moves a magnet as near to a point as the grid and the other magnets allow.
 pub fn Magnets.move_near(edit self, index: Int, point: Vector) {
   require 0 <= index < @all.size

@@ -1,0 +1,59 @@
+// What's under the pointer, and what dragging it does.
+import ./grid { Heading }
+import ./magnets { Magnet }
+import ./probes { Name }
+import ./round { Bench }
+import ./vector { Vector }
+import ./world { Side }
+
+// The selected magnet has a knob for turning it, this far beyond its middle.
+pub const knob_distance = 0.82
+
+const knob_reach = 0.34
+const piece_reach = 0.55
+
+// An offset is from the pointer to the piece's middle, so that a piece doesn't jump when it's held.
+pub type Grip =
+  | magnet(index: Int, offset: Vector)
+  | knob(index: Int)
+  | probe(name: Name, offset: Vector)
+  | sky
+  | ground
+
+pub fn grip_at(bench: Bench, selected_magnet: Int, side: Side, point: Vector) -> Grip {
+  var near = List<(F64, Grip)>()
+  for probe in bench.probes.all {
+    distance = probe.at.distance_to(point)
+    if distance < piece_reach { near.push((distance, :probe(probe.name, probe.at - point))) }
+  }
+
+  if side == :yours {
+    for index, magnet in bench.guess.all {
+      offset = magnet.spot.position() - point
+      if offset.length() < piece_reach { near.push((offset.length(), :magnet(index, offset))) }
+    }
+
+    to_knob = knob_of(bench.guess.all[selected_magnet]).distance_to(point)
+    if to_knob < knob_reach { near.push((to_knob, :knob(selected_magnet))) }
+  }
+
+  if near.min_by(it => it.0) is some((_, nearest)) { return nearest }
+  if world.is_underground(point) { :ground } else { :sky }
+}
+
+fn knob_of(magnet: Magnet) -> Vector {
+  magnet.spot.position() + Vector.polar(magnet.heading.angle(), knob_distance)
+}
+
+pub fn Grip.drag(self, edit bench: Bench, point: Vector) {
+  match self {
+    :magnet(index, offset) => bench.guess.move_near(index, point + offset)
+    :knob(index) => {
+      bench.guess.face(index, Heading.nearest(point - bench.guess.all[index].spot.position()))
+    }
+    :probe(name, offset) => bench.probes.move(name, point + offset)
+    :sky | :ground => return
+  }
+}
+
+pub fn Grip.is_on_piece(self) -> Bool { self is not (:sky | :ground) }

@@ -1,0 +1,123 @@
+// A round, together with what the visitor has selected or is holding, and what they can undo.
+import extra/undo
+import ./grip { Grip }
+import ./probes { Kind, Name }
+import ./puzzle { Puzzle }
+import ./round { Bench, Round }
+import ./vector { Vector }
+import ./world { Side }
+
+// A press that wanders less than this is a tap.
+const tap_slack = 0.18
+
+// A press that hasn't been let go yet. However far it's dragged, it's one step for Undo.
+data Hold { grip: Grip, start: Vector, before: Bench, turns_on_tap: Bool, is_drag: Bool = false }
+
+// One magnet is always selected. The arrow keys move it, unless a probe is selected too.
+pub type Session {
+  pub readonly round: Round,
+  pub readonly selected_magnet: Int = 0,
+  pub readonly selected_probe: Name? = none,
+  hold: Hold? = none,
+  history: undo.History<Bench> = undo.History<Bench>.new(),
+}
+
+pub fn Session.new(puzzle: Puzzle) -> Session { Session { round: Round(puzzle) } }
+
+pub fn Session.grip_at(self, side: Side, point: Vector) -> Grip {
+  grip.grip_at(@round.bench, @selected_magnet, side, point)
+}
+
+pub fn Session.held(self) -> Grip? { @hold?.grip }
+
+// Takes hold of whatever is at a point. Pressing the sky puts down a probe and holds it, and
+// pressing bare ground in your planet brings the selected magnet there. Returns the new probe.
+pub fn Session.press(edit self, side: Side, point: Vector, tool: Kind) -> Name? {
+  @let_go()
+  before = copy @round.bench
+  under = @grip_at(side, point)
+  turns_on_tap = match under {
+    :magnet(index, _) => index == @selected_magnet
+    else => under is :knob(_)
+  }
+
+  held: Grip = match under {
+    :sky => :probe(@round.bench.probes.place(tool, point), Vector {})
+    :ground if side == :yours => :magnet(@selected_magnet, Vector {})
+    else => under
+  }
+
+  if under == :ground { held.drag(edit @round.bench, point) }
+  @select(held)
+  @hold = Hold { grip: held, start: point, before, turns_on_tap }
+  if under == :sky { @selected_probe } else { none }
+}
+
+fn Session.select(edit self, grip: Grip) {
+  @selected_probe = if grip is :probe(name, _) { name } else { none }
+  if grip is :magnet(index, _) { @selected_magnet = index }
+}
+
+pub fn Session.drag(edit self, point: Vector) {
+  edit hold = @hold else return
+  if hold.start.distance_to(point) > tap_slack { hold.is_drag = true }
+  if hold.is_drag { hold.grip.drag(edit @round.bench, point) }
+}
+
+pub fn Session.lift(edit self) {
+  if @hold is some(hold) and hold.turns_on_tap and not hold.is_drag {
+    @round.bench.guess.turn(@selected_magnet, 1)
+  }
+
+  @let_go()
+}
+
+// Puts back whatever the press has changed.
+pub fn Session.cancel(edit self) {
+  hold = @hold.take() else return
+  @round.bench = hold.before
+  @forget_missing_probe()
+}
+
+// Leaves the held piece where it is. Anything else that's done during a drag does this first.
+fn Session.let_go(edit self) {
+  hold = @hold.take() else return
+  if hold.before != @round.bench { @history.record(hold.before) }
+}
+
+fn Session.forget_missing_probe(edit self) {
+  if @selected_probe is some(name) and @round.bench.probes.get(name) is none {
+    @selected_probe = none
+  }
+}
+
+pub fn Session.can_undo(self) -> Bool { @history.can_undo() }
+
+pub fn Session.undo(edit self) {
+  @let_go()
+  @history.undo(edit @round.bench)
+  @forget_missing_probe()
+}
+
+pub fn Session.redo(edit self) {
+  @let_go()
+  @history.redo(edit @round.bench)
+  @forget_missing_probe()
+}
+
+pub fn Session.turn_magnet(edit self, eighths: Int) {
+  @let_go()
+  @history.change(edit @round.bench, it => it.guess.turn(@selected_magnet, eighths))
+}
+
+pub fn Session.select_probe(edit self, name: Name) {
+  @let_go()
+  @selected_probe = name
+  @forget_missing_probe()
+}
+
+pub fn Session.remove_probe(edit self) {
+  @let_go()
+  name = @selected_probe.take() else return
+  @history.change(edit @round.bench, it => it.probes.remove(name))
+}

@@ -1,0 +1,104 @@
+import ./helpers { at, magnet }
+import ./magnets { Magnet }
+
+// The guess starts as (0, 0) and (-1, 0), both facing up, and the first is selected.
+fn two_magnets() -> Session { Session(Puzzle { level: 2, number: 1 }) }
+
+fn guess(session: Session) -> List<Magnet> { session.round.bench.guess.all }
+
+fn swipe(edit session: Session, side: Side, points: [Vector]) {
+  _ = session.press(side, points[0], :puff)
+  for point in points[1..] { session.drag(point) }
+  session.lift()
+}
+
+test "a tap selects a magnet, and another turns it, even if the hand shakes" {
+  var session = two_magnets()
+  swipe(edit session, :yours, [at(-1.0, 0.0)])
+  expect session.selected_magnet == 1 and not session.can_undo()
+  swipe(edit session, :yours, [at(-1.0, 0.0), at(-1.1, 0.1)])
+  expect guess(session) == [magnet(0, 0, :up), magnet(-1, 0, :up_right)]
+}
+
+test "a magnet that's dragged away and back isn't turned, and leaves nothing to undo" {
+  var session = two_magnets()
+  swipe(edit session, :yours, [at(0.0, 0.0), at(2.0, 0.0), at(0.0, 0.0)])
+  expect guess(session) == guess(two_magnets()) and not session.can_undo()
+}
+
+test "a magnet that's held by its end goes where its middle is" {
+  var session = two_magnets()
+  swipe(edit session, :yours, [at(0.0, 0.4), at(1.0, 1.7)])
+  expect guess(session)[0] == magnet(1, 1, :up)
+}
+
+test "the knob turns a magnet toward the pointer" {
+  var session = two_magnets()
+  swipe(edit session, :yours, [at(0.0, -0.8), at(3.0, 0.0), at(-4.0, 4.2)])
+  expect guess(session)[0] == magnet(0, 0, :down_left)
+}
+
+test "pressing bare ground brings the selected magnet, but only in your planet" {
+  var session = two_magnets()
+  swipe(edit session, :mystery, [at(0.0, 0.0), at(2.0, 1.0)])
+  expect guess(session) == guess(two_magnets())
+  swipe(edit session, :yours, [at(2.0, 1.0)])
+  expect guess(session)[0] == magnet(2, 1, :up)
+}
+
+test "a puff that's released and dragged is one step to undo" {
+  var session = two_magnets()
+  swipe(edit session, :mystery, [at(5.0, 0.0), at(5.0, 1.0), at(5.0, 2.0)])
+  expect session.round.bench.probes.all.last()?.at == at(5.0, 2.0)
+  session.undo()
+  expect session.round.bench == two_magnets().round.bench
+  expect session.selected_probe is none and not session.can_undo()
+}
+
+test "undoing in the middle of a drag takes the drag back, and ends it" {
+  var session = two_magnets()
+  _ = session.press(:yours, at(0.0, 0.0), :puff)
+  session.drag(at(2.0, 0.0))
+  session.undo()
+  session.drag(at(2.0, 1.0))
+  session.lift()
+  expect guess(session) == guess(two_magnets())
+}
+
+type Step =
+  | press(Side, i8, i8, Kind)
+  | drag(i8, i8)
+  | lift
+  | cancel
+  | undo
+  | redo
+  | turn(i8)
+  | remove
+
+fn take_step(edit session: Session, step: Step) {
+  match step {
+    :press(side, x, y, tool) => _ = session.press(side, at(F64(x), F64(y)) / 20.0, tool)
+    :drag(x, y) => session.drag(at(F64(x), F64(y)) / 10.0)
+    :lift => session.lift()
+    :cancel => session.cancel()
+    :undo => session.undo()
+    :redo => session.redo()
+    :turn(eighths) => session.turn_magnet(eighths)
+    :remove => session.remove_probe()
+  }
+}
+
+test "whatever is done, no magnet is lost, and Undo leads back to the start" (steps: List<Step>) {
+  var session = two_magnets()
+  start = copy session.round.bench
+  for step in steps {
+    take_step(edit session, step)
+    expect guess(session).size == 2
+    if session.selected_probe is some(name) {
+      expect session.round.bench.probes.get(name) is not none
+    }
+  }
+
+  for _ in steps { session.undo() }
+  expect session.round.bench == start
+}
