@@ -53,28 +53,18 @@ h1 {
 .planets > section {
   overflow: hidden;
   border-radius: 16px;
+  container-type: inline-size;
   background: #0d0f28;
   box-shadow: 0 0 0 1px var(--line);
-}
-
-.planets header {
-  display: flex;
-  gap: 6px;
-  align-items: center;
-  height: 48px;
-  padding-inline: 14px 8px;
-}
-
-h2 {
-  margin: 0 auto 0 0;
-  font-size: 1rem;
-  white-space: nowrap;
 }
 
 canvas {
   display: block;
   width: 100%;
   aspect-ratio: 1;
+  touch-action: manipulation;
+  user-select: none;
+  -webkit-tap-highlight-color: transparent;
 }
 
 @media (max-width: 740px) {

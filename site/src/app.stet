@@ -1,6 +1,8 @@
-import ./exhibit
+import widgets/toasts
+import widgets/tooltips
 import ./readout { Readout }
 import ./stage { Stage }
+import ./toolbars { MysteryToolbar, YourToolbar }
 
 view Page() {
   <main class="dark">
@@ -9,14 +11,16 @@ view Page() {
     </header>
     <div class="planets">
       <section>
-        <header><h2>"Mystery planet {exhibit.round.puzzle.number}"</h2></header>
+        <MysteryToolbar/>
         <Stage side={:mystery}/>
       </section>
       <section>
-        <header><h2>"Your planet"</h2></header>
+        <YourToolbar/>
         <Stage side={:yours}/>
       </section>
     </div>
     <Readout/>
+    <toasts.ToastList/>
+    <tooltips.Tooltips/>
   </main>
 }

@@ -33,6 +33,7 @@
   border-radius: 8px;
 }
 
+.bars button[aria-pressed="true"] { background: var(--line) }
 .bars .worst button { box-shadow: inset 0 0 0 1.5px var(--tone) }
 
 .degrees { color: var(--tone); font-size: 0.72rem; font-weight: 600; font-variant-numeric: tabular-nums }

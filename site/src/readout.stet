@@ -28,6 +28,8 @@ view Bar(observation: Observation, is_worst: Bool) {
   <li class.fits={observation.fits()} class.worst={is_worst}>
     <button
       class="plain"
+      aria-pressed={exhibit.session.selected_probe == @name}
+      on.click={exhibit.select_probe(@name)}
       aria-label="{@name.title()}, {observation.degrees()}° off{if is_worst { ", the worst fit" } else { "" }}"
     >
       <span class="degrees">"{observation.degrees()}°"</span>

@@ -2,6 +2,7 @@
 import browser
 import ./exhibit
 import ./paint/scene
+import ./pointing
 import ./world { Side }
 
 pub view Stage(side: Side) {
@@ -9,15 +10,25 @@ pub view Stage(side: Side) {
     id="sky-{side.name}"
     role="img"
     aria-label={side.name}
+    style.cursor={pointing.cursor_on(side)}
+    on.pointerdown={pointing.down(side, event)}
+    on.pointermove={pointing.move(side, event)}
+    on.pointerup={pointing.up(side, event)}
+    on.pointercancel={pointing.cancel(event)}
     on.mount={await animate(element, side)}
   ></canvas>
 }
 
 fn animate(canvas: HTMLCanvasElement, side: Side) {
+  // A finger scrolls the page unless it has landed on a piece.
+  canvas.on_touchstart(touch => {
+    if pointing.is_holding_piece { touch.prevent_default() }
+  }, passive: false)
+
   pen = canvas.get_context("2d") else return
   loop {
     fit_to_screen(canvas)
-    scene.draw(pen, side, exhibit.round, exhibit.comparison, exhibit.timing)
+    scene.draw(pen, side, exhibit.session, exhibit.comparison, exhibit.timing)
     _ = await Window.next_frame()
   }
 }

@@ -1,11 +1,21 @@
 // When things happened, so that each frame can be drawn from the time alone.
+import ./magnets { Magnet }
 import ./probes { Name }
+import ./vector { Vector, turn_between }
 
 // By this age, in seconds, every entrance has played out.
 const settled = 60.0
 
+// Where a magnet is drawn, which lags a moment behind where it is.
+pub data Pose { at: Vector, angle: F64 }
+
+pub fn Pose.of(magnet: Magnet) -> Pose {
+  Pose { at: magnet.spot.position(), angle: magnet.heading.angle() }
+}
+
 pub type Timing {
   pub readonly now: F64 = 0.0,
+  pub readonly poses: List<Pose> = [],
   is_still: Bool = false,
   releases: Map<Name, F64> = Map(),
 }
@@ -16,6 +26,19 @@ pub fn Timing.new() -> Timing { Timing {} }
 pub fn Timing.advance(edit self, seconds: F64, is_still: Bool) {
   @is_still = is_still
   if not is_still { @now += seconds }
+}
+
+pub fn Timing.glide(edit self, magnets: [Magnet], seconds: F64) {
+  if @is_still or @poses.size != magnets.size { @poses = magnets.map(Pose.of) }
+
+  share = 1.0 - (-24.0 * seconds).exp()
+  for i, magnet in magnets {
+    (goal, now) = (Pose.of(magnet), @poses[i])
+    @poses[i] = Pose {
+      at: now.at + (goal.at - now.at) * share,
+      angle: now.angle + turn_between(now.angle, goal.angle) * share,
+    }
+  }
 }
 
 pub fn Timing.note_release(edit self, name: Name) { @releases[name] = @now }

@@ -69,3 +69,29 @@ pub fn is_marked(tab: BrowserTab, side: Side, point: Vector) -> Bool {
     })
   })
 }
+
+pub fn point_at(tab: BrowserTab, side: Side, point: Vector) {
+  pixel = pixel_of(tab, side, point)
+  tab.point_at(canvas(side), pixel.x, pixel.y)
+}
+
+// Presses at the first point, and drags through the rest without letting go.
+pub fn hold(tab: BrowserTab, side: Side, points: [Vector]) {
+  point_at(tab, side, points[0])
+  tab.pointer_down()
+  for point in points[1..] { point_at(tab, side, point) }
+}
+
+pub fn drag(tab: BrowserTab, side: Side, points: [Vector]) {
+  hold(tab, side, points)
+  tab.pointer_up()
+}
+
+pub fn tap(tab: BrowserTab, side: Side, point: Vector) { drag(tab, side, [point]) }
+
+pub fn tags(tab: BrowserTab) -> Text { tab.texts(css(".bars .tag")).join("") }
+
+pub fn solve_one_magnet(tab: BrowserTab) {
+  drag(tab, :yours, [Vector {}, Vector { y: 2.0 }])
+  drag(tab, :yours, [Vector { y: 1.2 }, Vector { y: 4.0 }])
+}

@@ -45,6 +45,11 @@ pub fn compass(pen: Pen, probe: Probe, needle: F64?, age: F64) {
   tag(pen, probe, beside(probe), "#aab2e0")
 }
 
+pub fn selection(pen: Pen, probe: Probe) {
+  radius = if probe.name.kind == :compass { dial_radius + 0.1 } else { 0.31 }
+  ring(pen, probe.at, radius, Color.white.with(0.9), 0.04)
+}
+
 fn tag(pen: Pen, probe: Probe, at: Vector, color: Str) {
   disc(pen, at, 0.2, color)
   write(pen, probe.name.tag(), at, 0.28, Color.night.with(1.0))

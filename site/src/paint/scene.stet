@@ -1,7 +1,7 @@
 // Puts one planet's picture together, from the back to the front.
 import browser
 import ../comparison { Comparison, Observation }
-import ../round { Round }
+import ../session { Session }
 import ../timing { Timing }
 import ../trace { Trace, Way }
 import ../world { Side, sky_reach }
@@ -13,7 +13,7 @@ import ./mismatch
 import ./planet
 import ./streams
 
-pub fn draw(pen: Pen, side: Side, round: Round, comparison: Comparison, timing: Timing) {
+pub fn draw(pen: Pen, side: Side, session: Session, comparison: Comparison, timing: Timing) {
   scale = F64(pen.canvas.width) / (2.0 * sky_reach)
   pen.set_transform(scale, 0, 0, scale, scale * sky_reach, scale * sky_reach)
   pen.line_cap = :round
@@ -24,8 +24,13 @@ pub fn draw(pen: Pen, side: Side, round: Round, comparison: Comparison, timing: 
   if side == :mystery { planet.cover(pen, 0.0) }
   planet.spots(pen)
   observations(pen, side, comparison, timing)
+  if session.selected_probe is some(name) and session.round.bench.probes.get(name) is some(it) {
+    instruments.selection(pen, it)
+  }
+
   if side == :yours {
-    for magnet in round.bench.guess.all { bars.magnet(pen, magnet) }
+    for pose in timing.poses { bars.magnet(pen, pose) }
+    if timing.poses.get(session.selected_magnet) is some(pose) { bars.knob(pen, pose) }
   }
 }
 

@@ -1,0 +1,132 @@
+import test_tabs { BrowserTab, css, wait }
+import ./helpers { at }
+import ./visitor {
+  bars, canvas, drag, hold, is_marked, one_magnet, pixel_of, shows_magnet, status, tags, tap,
+  two_magnets, visit,
+}
+
+with test_tabs
+
+test "dragging and turning the magnet into place makes everything fit" {
+  tab = visit(one_magnet)
+  visitor.solve_one_magnet(tab)
+  expect shows_magnet(tab, :yours, at(0.0, 2.0), 90.0)
+  expect bars(tab) == ["0° 1", "0° 2", "0° A"] and tab.count(css(".bars .fits")) == 3
+  expect status(tab)
+    == "All 3 observations fit. Test somewhere new to be sure, or reveal the magnets."
+}
+
+// Facing down from the center, the magnet's pink aurora is at 42.8°, where 86.0° is wanted.
+test "the marker moves to another observation as soon as that one is the worst" {
+  tab = visit(one_magnet)
+  hold(tab, :yours, [at(0.0, -0.8), at(0.0, 2.0)])
+  expect bars(tab) == ["44° 1", "44° 2", "0° A"]
+  expect status(tab)
+    == "Your planet fits 1 of 3 observations. Worst fit: Puff 1's pink aurora is 44° off."
+  expect is_marked(tab, :mystery, at(4.2, 0.0)) and not is_marked(tab, :mystery, at(0.0, 4.2))
+  tab.pointer_up()
+
+  tab.click("Puff 1, 44° off, the worst fit")
+  tab.click("Remove Puff 1")
+  expect is_marked(tab, :yours, at(-4.2, 0.0)) and not is_marked(tab, :yours, at(4.2, 0.0))
+}
+
+test "a compass that's placed or dragged on one planet is read on both" {
+  tab = visit(one_magnet)
+  tab.click("Compass")
+  tap(tab, :yours, at(0.0, -4.0))
+  expect bars(tab).last() == "180° B" and tab.texts(css(".left")) == ["6", "3"]
+
+  // Here it's beside the hidden magnet, where the field points up. Yours gives about 143°.
+  drag(tab, :mystery, [at(0.0, -4.0), at(4.0, 2.0)])
+  wait(2s)
+  expect visitor.shows_needle(tab, :mystery, at(4.0, 2.0), -90.0)
+  expect visitor.shows_needle(tab, :yours, at(4.0, 2.0), 143.0)
+}
+
+test "a ninth puff is the first one again, and Undo puts that back" {
+  tab = visit(one_magnet)
+  for i in 0..7 { tap(tab, :mystery, at(F64(i) - 3.0, -5.0)) }
+  expect tags(tab) == "2A3456781" and tab.texts(css(".left")) == ["0", "4"]
+  tab.click("Undo")
+  expect tags(tab) == "12A345678"
+}
+
+test "with every probe removed, the page says what to do" {
+  tab = visit(one_magnet)
+  for (point, title) in [
+    (at(4.2, 0.0), "Puff 1"), (at(-4.2, 0.0), "Puff 2"), (at(0.0, 4.2), "Compass A"),
+  ] {
+    tap(tab, :mystery, point)
+    tab.click("Remove {title}")
+  }
+
+  expect status(tab)
+    == "There's nothing to compare yet. Release a puff or place a compass in the sky."
+  expect tab.is_disabled("Remove a puff or compass") and not is_marked(tab, :yours, at(0.0, 4.2))
+}
+
+test "a magnet that's dropped on another, or in the sky, lands on a free spot" {
+  tab = visit(two_magnets)
+  drag(tab, :yours, [at(0.0, 0.0), at(-1.2, 0.0)])
+  expect shows_magnet(tab, :yours, at(-2.0, 0.0), -90.0)
+    and shows_magnet(tab, :yours, at(-1.0, 0.0), -90.0)
+  drag(tab, :yours, [at(-1.0, 0.0), at(6.5, 0.0)])
+  tab.click("Turn left")
+  expect shows_magnet(tab, :yours, at(2.0, 0.0), -135.0)
+}
+
+test "poking the cover explains it once, and changes nothing" {
+  tab = visit(one_magnet)
+  tap(tab, :mystery, at(0.0, 0.0))
+  tap(tab, :mystery, at(1.0, 0.0))
+  expect tab.count(css(".toast", showing: "The magnets in there are hidden.")) == 1
+  expect tags(tab) == "12A" and tab.is_disabled("Undo")
+}
+
+test "the other mouse button places nothing" {
+  tab = visit(one_magnet)
+  visitor.point_at(tab, :mystery, at(0.0, -5.0))
+  tab.right_click(canvas(:mystery))
+  expect tags(tab) == "12A"
+}
+
+fn finger_down(tab: BrowserTab, point: Vector, finger: Int = 1) {
+  pixel = pixel_of(tab, :yours, point)
+  tab.finger_down(canvas(:yours), pixel.x, pixel.y, finger: finger)
+}
+
+fn finger_move(tab: BrowserTab, point: Vector) {
+  pixel = pixel_of(tab, :yours, point)
+  tab.finger_move(canvas(:yours), pixel.x, pixel.y)
+}
+
+test "a finger drags a magnet, and a second finger doesn't disturb it" {
+  tab = visit(one_magnet)
+  finger_down(tab, at(0.0, 0.0))
+  finger_down(tab, at(0.0, -5.0), finger: 2)
+  tab.finger_up(finger: 2)
+  finger_move(tab, at(0.0, 2.0))
+  tab.finger_up()
+  expect shows_magnet(tab, :yours, at(0.0, 2.0), -90.0) and tags(tab) == "12A"
+}
+
+test "an interrupted drag puts the magnet back" {
+  tab = visit(one_magnet)
+  finger_down(tab, at(0.0, 0.0))
+  finger_move(tab, at(2.0, 0.0))
+  expect shows_magnet(tab, :yours, at(2.0, 0.0), -90.0)
+  tab.cancel_touch()
+  expect shows_magnet(tab, :yours, at(0.0, 0.0), -90.0) and tab.is_disabled("Undo")
+}
+
+test "a finger's tap on the sky releases a puff, but its swipe doesn't" {
+  tab = visit(one_magnet)
+  finger_down(tab, at(5.0, -4.0))
+  finger_move(tab, at(5.0, 2.0))
+  tab.finger_up()
+  expect tags(tab) == "12A"
+  finger_down(tab, at(5.0, -4.0))
+  tab.finger_up()
+  expect tags(tab) == "12A3"
+}

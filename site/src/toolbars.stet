@@ -1,0 +1,68 @@
+// The heading and the buttons above each planet.
+import icons { Icon }
+import ./exhibit
+import ./probes { Kind }
+
+pub view MysteryToolbar() {
+  live selected = exhibit.session.selected_probe
+
+  <header>
+    <hgroup>
+      <h2>"Mystery planet {exhibit.round.puzzle.number}"</h2>
+      <p>
+        if exhibit.tool == :puff {
+          "Tap the sky to release a puff."
+        } else {
+          "Tap the sky to place a compass."
+        }
+      </p>
+    </hgroup>
+    <div class="segmented" role="group" aria-label="What to put in the sky">
+      for kind in Kind.all { <ToolButton kind={kind}/> }
+    </div>
+    <IconButton
+      label="Remove {@selected?.title() else "a puff or compass"}"
+      disabled={@selected is none}
+      on.click={exhibit.remove_probe()}
+    >
+      <Icon name={icons.eraser}/>
+    </IconButton>
+  </header>
+}
+
+view ToolButton(kind: Kind) {
+  live left = exhibit.round.bench.probes.left(kind)
+
+  <button
+    aria-label={kind.title}
+    aria-pressed={exhibit.tool == kind}
+    data-tip={if @left > 0 { "{@left} left" } else { "None left, so the oldest is used again" }}
+    on.click={exhibit.choose_tool(kind)}
+  >
+    <Icon name={if kind == :puff { icons.sparkles } else { icons.compass }}/>
+    <span class="tool-name">{kind.title}</span>
+    <small class="left">"{@left}"</small>
+  </button>
+}
+
+pub view YourToolbar() {
+  <header>
+    <hgroup>
+      <h2>"Your planet"</h2>
+      <p>"Drag and turn to match the dashed lines."</p>
+    </hgroup>
+    <IconButton label="Turn left" on.click={exhibit.turn_magnet(-1)}>
+      <Icon name={icons.rotate_ccw}/>
+    </IconButton>
+    <IconButton label="Turn right" on.click={exhibit.turn_magnet(1)}>
+      <Icon name={icons.rotate_cw}/>
+    </IconButton>
+    <button class="ghost" disabled={not exhibit.session.can_undo()} on.click={exhibit.undo()}>
+      "Undo"
+    </button>
+  </header>
+}
+
+pub view IconButton(label: Str, children: view(), ...button) {
+  <button class="icon ghost" aria-label={label} data-tip={label} ...>children()</button>
+}
