@@ -1,6 +1,9 @@
 // The page's state, and the changes that its controls can make.
 import router
+import widgets/dialog
 import widgets/toasts
+import ./field { Field }
+import ./field_map { FieldMap }
 import ./probes { Kind, Name }
 import ./puzzle { Level, PlanetNumber, Puzzle }
 import ./session { Session }
@@ -14,6 +17,12 @@ pub var timing = Timing()
 
 pub live round = @session.round
 pub live comparison = @round.compare()
+
+// These are separate steps so that a map is worked out again only when its own magnets change.
+live hidden_field: Field? = if @round.is_revealed() { Field.of(@round.hidden) } else { none }
+live your_field: Field? = if @round.is_revealed() { Field.of(@round.bench.guess) } else { none }
+pub live hidden_map = @hidden_field.map(FieldMap.of)
+pub live your_map = @your_field.map(FieldMap.of)
 
 // Whatever the address leaves out or gets wrong is chosen afresh.
 fn puzzle_in_address() -> Puzzle {
@@ -45,6 +54,23 @@ pub fn turn_magnet(eighths: Int) { @session.turn_magnet(eighths) }
 pub fn select_probe(name: Name) { @session.select_probe(name) }
 pub fn remove_probe() { @session.remove_probe() }
 pub fn choose_tool(kind: Kind) { @tool = kind }
+
+pub action reveal_magnets() {
+  skip if running
+
+  if not @comparison.all_fit() {
+    is_sure = await dialog.confirm(
+      "Reveal the magnets already?",
+      detail: "Your planet doesn't match yet, and the reveal ends this round.",
+      accept: "Reveal them",
+      decline: "Keep looking",
+    )
+    if not is_sure { return }
+  }
+
+  @session.reveal_magnets()
+  @timing.note_reveal()
+}
 
 task keep_time {
   var last_frame = await Window.next_frame()

@@ -1,8 +1,8 @@
 import test_tabs { BrowserTab, css, wait }
 import ./helpers { at }
 import ./visitor {
-  bars, canvas, drag, hold, is_marked, one_magnet, pixel_of, shows_magnet, status, tags, tap,
-  two_magnets, visit,
+  bars, canvas, drag_through, hold, is_marked, one_magnet, pixel_of, shows_magnet, status, tags,
+  tap, two_magnets, visit,
 }
 
 with test_tabs
@@ -38,7 +38,7 @@ test "a compass that's placed or dragged on one planet is read on both" {
   expect bars(tab).last() == "180° B" and tab.texts(css(".left")) == ["6", "3"]
 
   // Here it's beside the hidden magnet, where the field points up. Yours gives about 143°.
-  drag(tab, :mystery, [at(0.0, -4.0), at(4.0, 2.0)])
+  drag_through(tab, :mystery, [at(0.0, -4.0), at(4.0, 2.0)])
   wait(2s)
   expect visitor.shows_needle(tab, :mystery, at(4.0, 2.0), -90.0)
   expect visitor.shows_needle(tab, :yours, at(4.0, 2.0), 143.0)
@@ -68,10 +68,10 @@ test "with every probe removed, the page says what to do" {
 
 test "a magnet that's dropped on another, or in the sky, lands on a free spot" {
   tab = visit(two_magnets)
-  drag(tab, :yours, [at(0.0, 0.0), at(-1.2, 0.0)])
+  drag_through(tab, :yours, [at(0.0, 0.0), at(-1.2, 0.0)])
   expect shows_magnet(tab, :yours, at(-2.0, 0.0), -90.0)
     and shows_magnet(tab, :yours, at(-1.0, 0.0), -90.0)
-  drag(tab, :yours, [at(-1.0, 0.0), at(6.5, 0.0)])
+  drag_through(tab, :yours, [at(-1.0, 0.0), at(6.5, 0.0)])
   tab.click("Turn left")
   expect shows_magnet(tab, :yours, at(2.0, 0.0), -135.0)
 }

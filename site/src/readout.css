@@ -13,6 +13,8 @@
 .message strong { font-size: 1.15rem }
 .message p { margin: 2px 0 0; color: var(--muted-foreground); line-height: 1.35 }
 
+.actions { display: grid; gap: 8px; width: 150px }
+
 .bars {
   display: flex;
   margin: 0;

@@ -1,10 +1,11 @@
 // The panel under the planets, which says how well the guess fits.
+import icons { Icon }
 import ./comparison { Observation }
 import ./exhibit
 import ./words
 
 pub view Readout() {
-  live message = words.progress(exhibit.comparison)
+  live message = words.message(exhibit.round, exhibit.comparison)
   live worst = exhibit.comparison.worst_index()
 
   <section class="readout" aria-label="How well it fits">
@@ -17,6 +18,15 @@ pub view Readout() {
         <Bar observation={observation} is_worst={@worst == i}/>
       }
     </ol>
+    <div class="actions">
+      <button
+        class.primary={exhibit.comparison.all_fit()}
+        disabled={exhibit.round.is_revealed()}
+        on.click={exhibit.reveal_magnets()}
+      >
+        <Icon name={icons.eye}/>"Reveal"
+      </button>
+    </div>
   </section>
 }
 

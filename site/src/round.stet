@@ -2,7 +2,7 @@
 import ./comparison { Comparison }
 import ./field { Field }
 import ./grid { Spot }
-import ./magnets { Magnets }
+import ./magnets { Magnet, Magnets }
 import ./probes { Kind, Probes, orbit }
 import ./puzzle { Puzzle }
 import ./trace { Way }
@@ -59,6 +59,10 @@ pub fn Round.compare(self) -> Comparison {
 pub fn Round.is_revealed(self) -> Bool { @verdict is not none }
 pub fn Round.is_solved(self) -> Bool { @verdict?.found == @hidden.all.size }
 pub fn Round.can_hint(self) -> Bool { not @is_revealed() and @hints.size < @hidden.all.size }
+
+pub fn Round.missed(self) -> List<Magnet> {
+  @hidden.all.filter(magnet => not @bench.guess.all.has(magnet))
+}
 
 // Marks the spot of one more hidden magnet, and prefers one where the guess has nothing yet.
 pub fn Round.hint(edit self) {

@@ -121,3 +121,8 @@ pub fn Session.remove_probe(edit self) {
   name = @selected_probe.take() else return
   @history.change(edit @round.bench, it => it.probes.remove(name))
 }
+
+pub fn Session.reveal_magnets(edit self) {
+  @let_go()
+  @round.reveal_magnets()
+}

@@ -28,7 +28,14 @@ fn animate(canvas: HTMLCanvasElement, side: Side) {
   pen = canvas.get_context("2d") else return
   loop {
     fit_to_screen(canvas)
-    scene.draw(pen, side, exhibit.session, exhibit.comparison, exhibit.timing)
+    scene.draw(
+      pen,
+      side,
+      exhibit.session,
+      exhibit.comparison,
+      if side == :mystery { exhibit.hidden_map } else { exhibit.your_map },
+      exhibit.timing,
+    )
     _ = await Window.next_frame()
   }
 }

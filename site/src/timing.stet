@@ -17,6 +17,7 @@ pub type Timing {
   pub readonly now: F64 = 0.0,
   pub readonly poses: List<Pose> = [],
   is_still: Bool = false,
+  revealed_at: F64? = none,
   releases: Map<Name, F64> = Map(),
 }
 
@@ -42,6 +43,14 @@ pub fn Timing.glide(edit self, magnets: [Magnet], seconds: F64) {
 }
 
 pub fn Timing.note_release(edit self, name: Name) { @releases[name] = @now }
+
+pub fn Timing.note_reveal(edit self) { @revealed_at = @now }
+
+// Goes smoothly from 0 to 1 in the given number of seconds after the reveal.
+pub fn Timing.reveal_progress(self, seconds: F64) -> F64 {
+  share = min(@since(@revealed_at else return 0.0) / seconds, 1.0)
+  share * share * (3.0 - 2.0 * share)
+}
 
 // The opening probes were released at time 0.
 pub fn Timing.age_of(self, name: Name) -> F64 { @since(@releases.get(name) else 0.0) }

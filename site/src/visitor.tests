@@ -82,16 +82,16 @@ pub fn hold(tab: BrowserTab, side: Side, points: [Vector]) {
   for point in points[1..] { point_at(tab, side, point) }
 }
 
-pub fn drag(tab: BrowserTab, side: Side, points: [Vector]) {
+pub fn drag_through(tab: BrowserTab, side: Side, points: [Vector]) {
   hold(tab, side, points)
   tab.pointer_up()
 }
 
-pub fn tap(tab: BrowserTab, side: Side, point: Vector) { drag(tab, side, [point]) }
+pub fn tap(tab: BrowserTab, side: Side, point: Vector) { drag_through(tab, side, [point]) }
 
 pub fn tags(tab: BrowserTab) -> Text { tab.texts(css(".bars .tag")).join("") }
 
 pub fn solve_one_magnet(tab: BrowserTab) {
-  drag(tab, :yours, [Vector {}, Vector { y: 2.0 }])
-  drag(tab, :yours, [Vector { y: 1.2 }, Vector { y: 4.0 }])
+  drag_through(tab, :yours, [Vector {}, Vector { y: 2.0 }])
+  drag_through(tab, :yours, [Vector { y: 1.2 }, Vector { y: 4.0 }])
 }

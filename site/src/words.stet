@@ -1,10 +1,43 @@
-// What the page says about the observations.
+// What the page says about the observations, and about how a round ended.
 import ./comparison { Comparison, Observation }
+import ./round { Round, Verdict }
 import ./trace { Ending, Trace, Way }
 
 pub data Message { headline: Text, detail: Text }
 
-pub fn progress(comparison: Comparison) -> Message {
+pub fn message(round: Round, comparison: Comparison) -> Message {
+  verdict = round.verdict else return progress(comparison)
+  total = round.hidden.all.size
+  if round.is_solved() { return success(total) }
+  Message {
+    headline: "You found {verdict.found} of {total.with_noun("magnet", "magnets")}.",
+    detail: "{consolation(verdict)}Outlines in your planet show what's still missing.",
+  }
+}
+
+fn success(total: Int) -> Message {
+  magnets = match total {
+    1 => "the magnet"
+    2 => "both magnets"
+    else => "all {total} magnets"
+  }
+
+  Message {
+    headline: "You found {magnets}!",
+    detail: "Move a magnet to watch the whole field change, or try another planet.",
+  }
+}
+
+fn consolation(verdict: Verdict) -> Text {
+  if verdict.all_fitted {
+    return "Everything fitted, but a few observations can fit the wrong magnets. "
+  }
+
+  if verdict.misturned == 0 { return "" }
+  "{verdict.misturned.with_noun("magnet was", "magnets were")} in the right place but facing the wrong way. "
+}
+
+fn progress(comparison: Comparison) -> Message {
   worst = comparison.worst() else return Message {
     headline: "There's nothing to compare yet.",
     detail: "Release a puff or place a compass in the sky.",
@@ -28,7 +61,7 @@ pub fn progress(comparison: Comparison) -> Message {
   }
 }
 
-pub fn mismatch(observation: Observation) -> Text {
+fn mismatch(observation: Observation) -> Text {
   title = observation.probe.name.title()
   if observation.worse_stream() is some((way, real, yours)) {
     return "{title}'s {color_of(way)} {stream_mismatch(real, yours, observation.degrees())}."

@@ -5,7 +5,7 @@ import ../grip { knob_distance }
 import ../magnets { half_length }
 import ../timing { Pose }
 import ../vector { Vector }
-import ./shapes { Color, Pen, disc, placed, polygon, ring, write }
+import ./shapes { Color, Pen, disc, placed, polygon, ring, stroke, write }
 
 const half_width = 0.18
 const reach = half_length + 0.11
@@ -40,4 +40,15 @@ pub fn knob(pen: Pen, pose: Pose) {
       )
     }
   })
+}
+
+// Shows where one of your magnets should have been.
+pub fn outline(pen: Pen, pose: Pose) {
+  for (turn, color) in [(0.0, Color.north), (pi, Color.south)] {
+    placed(pen, pose.at, pose.angle + turn, () => {
+      pen.begin_path()
+      pen.round_rect(0.03, -half_width - 0.04, reach, 2.0 * half_width + 0.08, 0.06)
+      stroke(pen, color.with(1.0), 0.045)
+    })
+  }
 }

@@ -24,13 +24,17 @@ pub fn fades_at_once(trace: Trace) -> Bool {
 pub fn dead_end(pen: Pen, at: Vector, color: Color, opacity: F64) {
   disc(pen, at, 0.17, Color.night.with(opacity))
   ring(pen, at, 0.17, color.with(opacity), 0.035)
+  cross(pen, at, Color.white.with(opacity))
+}
+
+pub fn cross(pen: Pen, at: Vector, color: Str) {
   pen.begin_path()
   for slope in [-1.0, 1.0] {
     arm = Vector { x: 0.07, y: 0.07 * slope }
     path(pen, [at - arm, at + arm])
   }
 
-  stroke(pen, Color.white.with(opacity), 0.05)
+  stroke(pen, color, 0.045)
 }
 
 fn caption(pen: Pen, end: Vector, distance: F64, opacity: F64) {

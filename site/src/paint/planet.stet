@@ -75,6 +75,7 @@ pub fn cover(pen: Pen, opening: F64) {
   }
 
   write(pen, "?", center, 3.6, Color.fit.with(0.13))
+  spots(pen)
   pen.restore()
 }
 

@@ -1,19 +1,30 @@
 // Puts one planet's picture together, from the back to the front.
 import browser
 import ../comparison { Comparison, Observation }
+import ../field_map { FieldMap }
+import ../round { Round }
 import ../session { Session }
-import ../timing { Timing }
+import ../timing { Pose, Timing }
 import ../trace { Trace, Way }
 import ../world { Side, sky_reach }
 import ./bars
 import ./shapes { Pen }
 import ./endings
+import ./field_lines
 import ./instruments
 import ./mismatch
 import ./planet
 import ./streams
 
-pub fn draw(pen: Pen, side: Side, session: Session, comparison: Comparison, timing: Timing) {
+// `map` is this planet's whole field, which there's none of until the reveal.
+pub fn draw(
+  pen: Pen,
+  side: Side,
+  session: Session,
+  comparison: Comparison,
+  map: FieldMap?,
+  timing: Timing,
+) {
   scale = F64(pen.canvas.width) / (2.0 * sky_reach)
   pen.set_transform(scale, 0, 0, scale, scale * sky_reach, scale * sky_reach)
   pen.line_cap = :round
@@ -21,17 +32,35 @@ pub fn draw(pen: Pen, side: Side, session: Session, comparison: Comparison, timi
 
   planet.sky(pen)
   planet.ground(pen)
-  if side == :mystery { planet.cover(pen, 0.0) }
-  planet.spots(pen)
+  if map is some(whole) {
+    field_lines.draw(pen, whole, timing.reveal_progress(2.6), timing.now)
+  }
+
+  if side == :mystery { mystery_inside(pen, session.round, timing) } else { planet.spots(pen) }
   observations(pen, side, comparison, timing)
+  if side == :yours { your_magnets(pen, session, timing) }
   if session.selected_probe is some(name) and session.round.bench.probes.get(name) is some(it) {
     instruments.selection(pen, it)
   }
+}
 
-  if side == :yours {
-    for pose in timing.poses { bars.magnet(pen, pose) }
-    if timing.poses.get(session.selected_magnet) is some(pose) { bars.knob(pen, pose) }
+// The hidden magnets aren't drawn at all until the reveal, even under the cover.
+fn mystery_inside(pen: Pen, round: Round, timing: Timing) {
+  planet.spots(pen)
+  if round.is_revealed() {
+    for magnet in round.hidden.all { bars.magnet(pen, Pose.of(magnet)) }
   }
+
+  planet.cover(pen, timing.reveal_progress(1.3))
+}
+
+fn your_magnets(pen: Pen, session: Session, timing: Timing) {
+  for pose in timing.poses { bars.magnet(pen, pose) }
+  if session.round.is_revealed() {
+    for magnet in session.round.missed() { bars.outline(pen, Pose.of(magnet)) }
+  }
+
+  if timing.poses.get(session.selected_magnet) is some(pose) { bars.knob(pen, pose) }
 }
 
 // Each layer is finished before the next, so that no stream is drawn across a probe, and nothing

@@ -1,0 +1,74 @@
+import test_tabs { BrowserTab, role, wait }
+import ./helpers { at }
+import ./vector { Vector }
+import ./visitor {
+  color_at, drag_through, one_magnet, shows_magnet, solve_one_magnet, status, tap, two_magnets,
+  visit,
+}
+
+with test_tabs
+
+// How many of 40 points along a level line are on a blue field line.
+fn line_pixels(tab: BrowserTab, side: Side, from: Vector) -> Int {
+  colors = List.filled_by(40, i => color_at(tab, side, from + at(F64(i) * 0.025, 0.0)))
+  colors.count(color => color.b > 80 and color.g > 60)
+}
+
+test "a match is revealed without a question, and draws the field round both planets" {
+  tab = visit(one_magnet)
+  solve_one_magnet(tab)
+  expect line_pixels(tab, :mystery, at(0.8, 5.7)) == 0
+    and line_pixels(tab, :yours, at(0.8, 5.7)) == 0
+  tab.click("Reveal")
+  wait(3s)
+  expect status(tab).starts_with("You found the magnet!")
+  expect shows_magnet(tab, :mystery, at(0.0, 2.0), 90.0)
+  expect line_pixels(tab, :mystery, at(0.8, 5.7)) > 0 and line_pixels(tab, :yours, at(0.8, 5.7)) > 0
+}
+
+test "each planet's whole field is its own, and yours follows your magnet" {
+  // The top of the sky is too far from a magnet at the bottom to have any lines.
+  tab = visit(one_magnet)
+  tab.click("Reveal")
+  tab.click("Reveal them")
+  wait(3s)
+  expect line_pixels(tab, :yours, at(0.3, -5.7)) > 0
+    and line_pixels(tab, :mystery, at(0.3, -5.7)) == 0
+  solve_one_magnet(tab)
+  wait(250ms)
+  expect line_pixels(tab, :yours, at(0.3, -5.7)) == 0
+  expect status(tab).starts_with("You found 0 of 1 magnet.")
+}
+
+test "revealing too soon asks first, and saying no shows nothing" {
+  tab = visit(one_magnet)
+  tab.click("Reveal")
+  expect tab.has_text(role(:dialog), "Reveal the magnets already?")
+  tab.click("Keep looking")
+  wait(2s)
+  expect not shows_magnet(tab, :mystery, at(0.0, 2.0), 90.0)
+  expect status(tab).starts_with("Your planet fits 0 of 3")
+}
+
+test "the verdict counts what was found, and what was only turned wrong" {
+  tab = visit(two_magnets)
+  drag_through(tab, :yours, [at(0.0, 0.0), at(0.0, 1.0)])
+  tab.click("Turn left")
+  drag_through(tab, :yours, [at(-1.0, 0.0), at(0.0, -2.0)])
+  tab.click("Reveal")
+  tab.click("Reveal them")
+  expect status(tab)
+    == "You found 1 of 2 magnets. 1 magnet was in the right place but facing the wrong way. Outlines in your planet show what's still missing."
+}
+
+test "a wrong guess that fits a lone compass doesn't win" {
+  tab = visit(one_magnet)
+  drag_through(tab, :yours, [at(0.0, -0.8), at(0.0, 2.0)])
+  for number in [1, 2] {
+    tab.click(test_tabs.css(".bars li:first-child button"))
+    tab.click("Remove Puff {number}")
+  }
+
+  tab.click("Reveal")
+  expect status(tab).starts_with("You found 0 of 1 magnet. Everything fitted, but")
+}

@@ -1,0 +1,33 @@
+import ./helpers { at, field_of, magnet }
+import ./magnets { Magnet }
+
+fn points_of(map: FieldMap) -> List<Vector> {
+  map.lines.flat_map(line => line.against.points + line.along.points)
+}
+
+test "every part of the sky has a line nearby, or is marked as too weak" (
+  wanted: [Magnet; 4],
+  count: u8,
+) {
+  set_time_limit(120s)
+
+  map = FieldMap.of(field_of(wanted[..1 + Int(count) % 4]))
+  drawn = points_of(map)
+  for y in -5..=5 {
+    for x in -5..=5 {
+      point = at(F64(x), F64(y)) * 1.13
+      expect map.dead_points.any(it => it.distance_to(point) < 0.15)
+        or drawn.any(it => it.distance_to(point) < 0.85)
+    }
+  }
+
+  expect map.lines.all(
+    line => max(line.along.points.size, line.against.points.size) < trace.most_points
+  )
+}
+
+test "a central magnet's field is too weak only in the corners" {
+  map = FieldMap.of(field_of([magnet(0, 0, :up)]))
+  expect map.dead_points.size > 100 and map.dead_points.all(point => point.length() > 6.9)
+  expect points_of(map).all(point => point.length() < 7.05)
+}
