@@ -14,7 +14,7 @@ const clearance = 2
 pub data FieldLine { against: Trace, along: Trace }
 
 // `dead_points` are the lattice's points where the field is too weak to follow.
-pub data FieldMap { lines: List<FieldLine>, dead_points: List<Vector> }
+pub data FieldMap { field: Field, lines: List<FieldLine>, dead_points: List<Vector> }
 
 type Cell = (Int, Int)
 
@@ -40,7 +40,7 @@ pub fn FieldMap.of(field: Field) -> FieldMap {
     }
   }
 
-  FieldMap { lines, dead_points }
+  FieldMap { field, lines, dead_points }
 }
 
 fn lattice() -> List<Cell> {

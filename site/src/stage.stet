@@ -1,6 +1,7 @@
 // One planet's canvas.
 import browser
 import ./exhibit
+import ./paint/backdrop { Backdrop }
 import ./paint/scene
 import ./pointing
 import ./world { Side }
@@ -26,16 +27,11 @@ fn animate(canvas: HTMLCanvasElement, side: Side) {
   }, passive: false)
 
   pen = canvas.get_context("2d") else return
+  var backdrop = Backdrop.blank() else return
   loop {
     fit_to_screen(canvas)
-    scene.draw(
-      pen,
-      side,
-      exhibit.session,
-      exhibit.comparison,
-      if side == :mystery { exhibit.hidden_map } else { exhibit.your_map },
-      exhibit.timing,
-    )
+    map = if side == :mystery { exhibit.hidden_map } else { exhibit.your_map }
+    scene.draw(pen, edit backdrop, side, exhibit.session, exhibit.comparison, map, exhibit.timing)
     _ = await Window.next_frame()
   }
 }

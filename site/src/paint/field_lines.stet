@@ -3,18 +3,23 @@ import browser
 import ../field_map { FieldMap }
 import ../vector { Vector }
 import ./endings
-import ./shapes { Color, Pen, circle, path, stroke }
+import ./shapes { Color, Pen, circle, path, scatter, stroke }
+
+const corner_distance = 8.6
+const points_between_sparks = 26
 
 // The field spreads out from the middle as `growth` goes from 0 to 1.
-pub fn draw(pen: Pen, map: FieldMap, growth: F64, seconds: F64) {
+pub fn draw(pen: Pen, map: FieldMap, growth: F64) {
   pen.save()
   pen.begin_path()
-  circle(pen, Vector {}, growth * 9.0)
+  circle(pen, Vector {}, growth * corner_distance)
   pen.clip()
   dead_zones(pen, map)
-  lines(pen, map, seconds)
   for line in map.lines {
     for half in [line.against, line.along] {
+      pen.begin_path()
+      path(pen, half.points)
+      stroke(pen, Color.fit.with(0.4), 0.028)
       if half.ending == :faded { endings.cross(pen, half.end(), Color.fit.with(0.9)) }
     }
   }
@@ -29,16 +34,19 @@ fn dead_zones(pen: Pen, map: FieldMap) {
   pen.fill()
 }
 
-// Bright dashes run along the lines, from the north poles to the south.
-fn lines(pen: Pen, map: FieldMap, seconds: F64) {
-  pen.begin_path()
-  for line in map.lines {
-    path(pen, line.against.points.reversed() + line.along.points[1..])
+// Sparks run along the lines, from the north poles to the south.
+pub fn sparks(pen: Pen, map: FieldMap, growth: F64, seconds: F64) {
+  pen.fill_style = Color.white.with(0.9)
+  for number, line in map.lines {
+    points = line.against.points.reversed() + line.along.points[1..]
+    gone = seconds * 9.0 + scatter(number) * F64(points_between_sparks)
+    first = gone.floor().to_int_clamped(0) % points_between_sparks
+    for i in first..points.size - 1 by points_between_sparks {
+      at = points[i] + (points[i + 1] - points[i]) * gone.floor_mod(1.0)
+      if at.length() > growth * corner_distance { continue }
+      pen.begin_path()
+      circle(pen, at, 0.034)
+      pen.fill()
+    }
   }
-
-  stroke(pen, Color.fit.with(0.42), 0.026)
-  pen.set_line_dash([0.22, 1.5])
-  pen.line_dash_offset = -seconds * 0.9
-  stroke(pen, Color.white.with(0.7), 0.034)
-  pen.set_line_dash(List<F64>())
 }

@@ -6,9 +6,10 @@ import ../round { Round }
 import ../session { Session }
 import ../timing { Pose, Timing }
 import ../trace { Trace, Way }
-import ../world { Side, sky_reach }
+import ../world { Side }
+import ./backdrop { Backdrop }
 import ./bars
-import ./shapes { Pen }
+import ./shapes { Pen, use_planet_units }
 import ./endings
 import ./field_lines
 import ./instruments
@@ -19,24 +20,18 @@ import ./streams
 // `map` is this planet's whole field, which there's none of until the reveal.
 pub fn draw(
   pen: Pen,
+  edit backdrop: Backdrop,
   side: Side,
   session: Session,
   comparison: Comparison,
   map: FieldMap?,
   timing: Timing,
 ) {
-  scale = F64(pen.canvas.width) / (2.0 * sky_reach)
-  pen.set_transform(scale, 0, 0, scale, scale * sky_reach, scale * sky_reach)
-  pen.line_cap = :round
-  pen.line_join = :round
-
-  planet.sky(pen)
-  planet.ground(pen)
-  if map is some(whole) {
-    field_lines.draw(pen, whole, timing.reveal_progress(2.6), timing.now)
-  }
-
-  if side == :mystery { mystery_inside(pen, session.round, timing) } else { planet.spots(pen) }
+  growth = timing.reveal_progress(2.6)
+  backdrop.copy_to(pen, map, growth)
+  use_planet_units(pen)
+  if map is some(whole) { field_lines.sparks(pen, whole, growth, timing.now) }
+  if side == :mystery { mystery_inside(pen, session.round, timing) }
   observations(pen, side, comparison, timing)
   if side == :yours { your_magnets(pen, session, timing) }
   if session.selected_probe is some(name) and session.round.bench.probes.get(name) is some(it) {
@@ -46,7 +41,6 @@ pub fn draw(
 
 // The hidden magnets aren't drawn at all until the reveal, even under the cover.
 fn mystery_inside(pen: Pen, round: Round, timing: Timing) {
-  planet.spots(pen)
   if round.is_revealed() {
     for magnet in round.hidden.all { bars.magnet(pen, Pose.of(magnet)) }
   }

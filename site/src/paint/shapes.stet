@@ -2,6 +2,7 @@
 import browser
 import math { tau }
 import ../vector { Vector }
+import ../world { sky_reach }
 
 pub type Pen = CanvasRenderingContext2D
 
@@ -16,6 +17,13 @@ pub table Color | rgb: Str {
 }
 
 pub fn Color.with(self, opacity: F64) -> Text { "rgb({@rgb} / {opacity.to_fixed(3)})" }
+
+pub fn use_planet_units(pen: Pen) {
+  scale = F64(pen.canvas.width) / (2.0 * sky_reach)
+  pen.set_transform(scale, 0, 0, scale, scale * sky_reach, scale * sky_reach)
+  pen.line_cap = :round
+  pen.line_join = :round
+}
 
 // Adds a circle to the current path.
 pub fn circle(pen: Pen, center: Vector, radius: F64) {
