@@ -11,7 +11,7 @@
   --line: rgb(160 170 255 / 0.16);
 
   /* The skies are as large as they can be without making the page scroll. */
-  --sky: clamp(340px, min(100dvh - 262px, 50vw - 36px), 900px);
+  --sky: clamp(340px, min(100dvh - 284px, 50vw - 36px), 900px);
 }
 
 body {
@@ -28,20 +28,6 @@ main {
   padding-block: 12px;
   align-content: center;
   background: none;
-}
-
-.masthead {
-  display: flex;
-  flex-wrap: wrap;
-  gap: 8px 16px;
-  align-items: center;
-  justify-content: space-between;
-}
-
-h1 {
-  margin: 0;
-  font-size: 1.4rem;
-  letter-spacing: -0.01em;
 }
 
 .planets {
@@ -71,5 +57,4 @@ canvas {
   :root { --sky: min(100vw - 20px, 520px) }
 
   main { width: var(--sky) }
-  h1 { font-size: 1.2rem }
 }

@@ -1,15 +1,14 @@
 import widgets/dialog
 import widgets/toasts
 import widgets/tooltips
+import ./masthead { Masthead }
 import ./readout { Readout }
 import ./stage { Stage }
 import ./toolbars { MysteryToolbar, YourToolbar }
 
 view Page() {
   <main class="dark">
-    <header class="masthead">
-      <h1>"Magnets in a Toy Planet"</h1>
-    </header>
+    <Masthead/>
     <div class="planets">
       <section>
         <MysteryToolbar/>

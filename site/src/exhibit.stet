@@ -33,6 +33,33 @@ fn puzzle_in_address() -> Puzzle {
 
 fn random_number() -> PlanetNumber { 1 + Random.below(puzzle.planet_count) }
 
+task keep_address {
+  restart on @round.puzzle
+
+  router.replace("?magnets={@round.puzzle.level}&planet={@round.puzzle.number}")
+}
+
+pub action change_planet(level: Level) {
+  skip if running
+
+  if @session.has_work_to_lose() {
+    is_sure = await dialog.confirm(
+      "Leave this planet?",
+      detail: "You'll lose your observations and your guess.",
+      accept: "Leave it",
+      decline: "Keep looking",
+    )
+    if not is_sure { return }
+  }
+
+  start(level)
+}
+
+pub fn start(level: Level) {
+  @session = Session(Puzzle { level, number: random_number() })
+  @timing = Timing()
+}
+
 pub fn press(side: Side, point: Vector) {
   if @session.press(side, point, @tool) is some(name) { @timing.note_release(name) }
   if @session.held() == :ground { explain_cover() }
@@ -53,6 +80,7 @@ pub fn undo() { @session.undo() }
 pub fn turn_magnet(eighths: Int) { @session.turn_magnet(eighths) }
 pub fn select_probe(name: Name) { @session.select_probe(name) }
 pub fn remove_probe() { @session.remove_probe() }
+pub fn hint() { @session.hint() }
 pub fn choose_tool(kind: Kind) { @tool = kind }
 
 pub action reveal_magnets() {

@@ -18,16 +18,41 @@ pub view Readout() {
         <Bar observation={observation} is_worst={@worst == i}/>
       }
     </ol>
-    <div class="actions">
-      <button
-        class.primary={exhibit.comparison.all_fit()}
-        disabled={exhibit.round.is_revealed()}
-        on.click={exhibit.reveal_magnets()}
-      >
-        <Icon name={icons.eye}/>"Reveal"
-      </button>
-    </div>
+    <Actions/>
   </section>
+}
+
+view Actions() {
+  live round = exhibit.round
+
+  // One button both reveals and moves on, so that it keeps the focus. The second half of a double
+  // click is ignored, or it would skip the reveal.
+  fn go_on(click_count: Int) {
+    if click_count > 1 { return }
+    if @round.is_revealed() { exhibit.start(@round.next_level()) } else { exhibit.reveal_magnets() }
+  }
+
+  <div class="actions">
+    <button
+      disabled={not @round.can_hint()}
+      data-tip="Shows where one magnet is, but not which way it faces"
+      on.click={exhibit.hint()}
+    >
+      <Icon name={icons.lightbulb}/>"Hint"
+    </button>
+    <button
+      class.primary={@round.is_revealed() or exhibit.comparison.all_fit()}
+      on.click={go_on(event.click_count)}
+    >
+      if not @round.is_revealed() {
+        <Icon name={icons.eye}/>"Reveal"
+      } else if @round.next_level() > @round.puzzle.level {
+        "Try {@round.next_level()} magnets"
+      } else {
+        "Try another"
+      }
+    </button>
+  </div>
 }
 
 // The bar's height goes by the square root, so that the last few degrees can still be seen.

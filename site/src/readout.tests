@@ -22,3 +22,16 @@ test "your planet shows where the mystery planet's auroras and needle are" {
   expect visitor.is_green(color_at(tab, :yours, at(2.81, -0.5)))
   expect is_pink(color_at(tab, :yours, at(0.0, 4.72)))
 }
+
+test "a hint rings the hidden magnet's spot on both planets, and is counted in the verdict" {
+  tab = visit(one_magnet)
+  expect color_at(tab, :yours, at(0.55, 2.0)).b < 100
+  tab.click("Hint")
+  wait(250ms)
+  expect color_at(tab, :mystery, at(0.55, 2.0)).b > 220
+    and color_at(tab, :yours, at(0.55, 2.0)).b > 220
+  expect tab.is_disabled("Hint") and not visitor.shows_magnet(tab, :mystery, at(0.0, 2.0), 90.0)
+  visitor.solve_one_magnet(tab)
+  tab.click("Reveal")
+  expect status(tab).starts_with("You found the magnet, with 1 hint!")
+}

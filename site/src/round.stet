@@ -4,7 +4,7 @@ import ./field { Field }
 import ./grid { Spot }
 import ./magnets { Magnet, Magnets }
 import ./probes { Kind, Probes, orbit }
-import ./puzzle { Puzzle }
+import ./puzzle { Level, Puzzle }
 import ./trace { Way }
 import ./vector { Vector }
 
@@ -59,6 +59,11 @@ pub fn Round.compare(self) -> Comparison {
 pub fn Round.is_revealed(self) -> Bool { @verdict is not none }
 pub fn Round.is_solved(self) -> Bool { @verdict?.found == @hidden.all.size }
 pub fn Round.can_hint(self) -> Bool { not @is_revealed() and @hints.size < @hidden.all.size }
+
+// A win leads on to one more magnet.
+pub fn Round.next_level(self) -> Level {
+  if @is_solved() { Level.of(@puzzle.level + 1) else @puzzle.level } else { @puzzle.level }
+}
 
 pub fn Round.missed(self) -> List<Magnet> {
   @hidden.all.filter(magnet => not @bench.guess.all.has(magnet))

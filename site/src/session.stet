@@ -126,3 +126,7 @@ pub fn Session.reveal_magnets(edit self) {
   @let_go()
   @round.reveal_magnets()
 }
+
+pub fn Session.hint(edit self) { @round.hint() }
+
+pub fn Session.has_work_to_lose(self) -> Bool { @can_undo() and not @round.is_revealed() }

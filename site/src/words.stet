@@ -8,22 +8,23 @@ pub data Message { headline: Text, detail: Text }
 pub fn message(round: Round, comparison: Comparison) -> Message {
   verdict = round.verdict else return progress(comparison)
   total = round.hidden.all.size
-  if round.is_solved() { return success(total) }
+  if round.is_solved() { return success(total, round.hints.size) }
   Message {
     headline: "You found {verdict.found} of {total.with_noun("magnet", "magnets")}.",
     detail: "{consolation(verdict)}Outlines in your planet show what's still missing.",
   }
 }
 
-fn success(total: Int) -> Message {
+fn success(total: Int, hints: Int) -> Message {
   magnets = match total {
     1 => "the magnet"
     2 => "both magnets"
     else => "all {total} magnets"
   }
 
+  help = if hints == 0 { "" } else { ", with {hints.with_noun("hint", "hints")}" }
   Message {
-    headline: "You found {magnets}!",
+    headline: "You found {magnets}{help}!",
     detail: "Move a magnet to watch the whole field change, or try another planet.",
   }
 }

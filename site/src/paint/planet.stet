@@ -85,3 +85,9 @@ pub fn spots(pen: Pen) {
   pen.fill_style = Color.white.with(0.4)
   pen.fill()
 }
+
+// A pulsing ring says that a magnet is buried here.
+pub fn hint(pen: Pen, at: Vector, seconds: F64) {
+  glow(pen, at, 0.0, 0.8, :fit, 0.5 + 0.2 * (seconds * 3.0).sin())
+  ring(pen, at, 0.55, Color.fit.with(1.0), 0.06)
+}

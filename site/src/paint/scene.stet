@@ -32,6 +32,10 @@ pub fn draw(
   use_planet_units(pen)
   if map is some(whole) { field_lines.sparks(pen, whole, growth, timing.now) }
   if side == :mystery { mystery_inside(pen, session.round, timing) }
+  if not session.round.is_revealed() {
+    for spot in session.round.hints { planet.hint(pen, spot.position(), timing.now) }
+  }
+
   observations(pen, side, comparison, timing)
   if side == :yours { your_magnets(pen, session, timing) }
   if session.selected_probe is some(name) and session.round.bench.probes.get(name) is some(it) {
