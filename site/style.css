@@ -14,6 +14,17 @@
   --sky: clamp(340px, min(100dvh - 284px, 50vw - 36px), 900px);
 }
 
+/* The look's grays give way to the night sky's blues. */
+:root, .dark {
+  --background: #0d0f28;
+  --card: #151838;
+  --popover: #151838;
+  --muted: #1f2350;
+  --muted-foreground: #a3a9d6;
+  --accent: #272c60;
+  --border: #2c3166;
+}
+
 body {
   background: radial-gradient(120% 70% at 50% 0, #171a3f, #070818 70%) #070818;
   min-height: 100dvh;

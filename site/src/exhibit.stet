@@ -77,6 +77,10 @@ pub fn drag(point: Vector) { @session.drag(point) }
 pub fn lift() { @session.lift() }
 pub fn cancel() { @session.cancel() }
 pub fn undo() { @session.undo() }
+pub fn redo() { @session.redo() }
+pub fn nudge(across: Int, down: Int) { @session.nudge(across, down) }
+pub fn next_magnet() { @session.next_magnet() }
+pub fn place_in_open(kind: Kind) { @timing.note_release(@session.place_in_open(kind)) }
 pub fn turn_magnet(eighths: Int) { @session.turn_magnet(eighths) }
 pub fn select_probe(name: Name) { @session.select_probe(name) }
 pub fn remove_probe() { @session.remove_probe() }

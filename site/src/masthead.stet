@@ -1,9 +1,13 @@
 // The title, and the buttons that choose a planet.
 import icons { Icon }
 import ./exhibit
+import ./help { Help }
 import ./puzzle { levels }
+import ./toolbars { IconButton }
 
 pub view Masthead() {
+  var is_help_open = false
+
   <header>
     <hgroup>
       <h1>"Magnets in a Toy Planet"</h1>
@@ -28,5 +32,9 @@ pub view Masthead() {
     <button on.click={exhibit.change_planet(exhibit.round.puzzle.level)}>
       <Icon name={icons.shuffle}/>"New planet"
     </button>
+    <IconButton label="How it works" on.click={@is_help_open = true}>
+      <Icon name={icons.circle_help}/>
+    </IconButton>
   </header>
+  if @is_help_open { <Help on.close={@is_help_open = false}/> }
 }

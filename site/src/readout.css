@@ -69,3 +69,15 @@
 }
 
 .tag-compass { background: #aab2e0 }
+
+@media (max-width: 900px) {
+  .readout { flex-wrap: wrap; height: auto; padding-block: 12px }
+  .message { flex-basis: 100%; min-height: 4.3rem }
+  .bars { flex: 1; min-width: 0; min-height: 96px }
+}
+
+@media (max-width: 740px) {
+  .bars { flex-basis: 100% }
+  .degrees { font-size: 0.62rem }
+  .actions { grid-template-columns: 1fr 1fr; width: 100% }
+}

@@ -1,7 +1,7 @@
 // A round, together with what the visitor has selected or is holding, and what they can undo.
 import extra/undo
 import ./grip { Grip }
-import ./probes { Kind, Name }
+import ./probes { Kind, Name, orbit }
 import ./puzzle { Puzzle }
 import ./round { Bench, Round }
 import ./vector { Vector }
@@ -9,6 +9,7 @@ import ./world { Side }
 
 // A press that wanders less than this is a tap.
 const tap_slack = 0.18
+const nudge_distance = 0.3
 
 // A press that hasn't been let go yet. However far it's dragged, it's one step for Undo.
 data Hold { grip: Grip, start: Vector, before: Bench, turns_on_tap: Bool, is_drag: Bool = false }
@@ -108,6 +109,34 @@ pub fn Session.redo(edit self) {
 pub fn Session.turn_magnet(edit self, eighths: Int) {
   @let_go()
   @history.change(edit @round.bench, it => it.guess.turn(@selected_magnet, eighths))
+}
+
+// Moves the selected probe a little way, or else the selected magnet to the next free spot.
+pub fn Session.nudge(edit self, across: Int, down: Int) {
+  @let_go()
+  if @selected_probe is some(name) and @round.bench.probes.get(name) is some(probe) {
+    to = probe.at + Vector { x: F64(across), y: F64(down) } * nudge_distance
+    @history.change(edit @round.bench, it => it.probes.move(probe.name, to))
+  } else {
+    @history.change(edit @round.bench, it => it.guess.hop(@selected_magnet, across, down))
+  }
+}
+
+// If a probe is selected, this only goes back to the magnet.
+pub fn Session.next_magnet(edit self) {
+  @let_go()
+  if @selected_probe.take() is none {
+    @selected_magnet = (@selected_magnet + 1) % @round.bench.guess.all.size
+  }
+}
+
+pub fn Session.place_in_open(edit self, kind: Kind) -> Name {
+  @let_go()
+  @history.record(@round.bench)
+  point = @round.bench.probes.most_open(orbit) else panic("the orbit isn't empty")
+  name = @round.bench.probes.place(kind, point)
+  @selected_probe = name
+  name
 }
 
 pub fn Session.select_probe(edit self, name: Name) {

@@ -74,6 +74,9 @@ type Step =
   | redo
   | turn(i8)
   | remove
+  | nudge(i8, i8)
+  | next_magnet
+  | place(Kind)
 
 fn take_step(edit session: Session, step: Step) {
   match step {
@@ -84,6 +87,9 @@ fn take_step(edit session: Session, step: Step) {
     :undo => session.undo()
     :redo => session.redo()
     :turn(eighths) => session.turn_magnet(eighths)
+    :nudge(across, down) => session.nudge(across % 2, down % 2)
+    :next_magnet => session.next_magnet()
+    :place(kind) => _ = session.place_in_open(kind)
     :remove => session.remove_probe()
   }
 }

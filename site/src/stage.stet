@@ -1,5 +1,6 @@
 // One planet's canvas.
 import browser
+import ./description
 import ./exhibit
 import ./paint/backdrop { Backdrop }
 import ./paint/scene
@@ -10,7 +11,7 @@ pub view Stage(side: Side) {
   <canvas
     id="sky-{side.name}"
     role="img"
-    aria-label={side.name}
+    aria-label={description.planet(side, exhibit.round, exhibit.comparison)}
     style.cursor={pointing.cursor_on(side)}
     on.pointerdown={pointing.down(side, event)}
     on.pointermove={pointing.move(side, event)}

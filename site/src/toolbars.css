@@ -10,7 +10,7 @@ hgroup { flex: 1; min-width: 0 }
 h2 { margin: 0; font-size: 1rem; white-space: nowrap }
 hgroup p { margin: 0; font-size: 0.82rem; line-height: 1.15 }
 
-.left { color: var(--muted-foreground); font-variant-numeric: tabular-nums }
+.left { font-size: inherit; color: var(--muted-foreground); font-variant-numeric: tabular-nums }
 
 @container (max-width: 480px) {
   .tool-name { display: none }

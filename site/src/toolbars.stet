@@ -1,5 +1,6 @@
 // The heading and the buttons above each planet.
 import icons { Icon }
+import ./description
 import ./exhibit
 import ./probes { Kind }
 
@@ -46,11 +47,17 @@ view ToolButton(kind: Kind) {
 }
 
 pub view YourToolbar() {
+  live selected = exhibit.round.bench.guess.all[exhibit.session.selected_magnet]
+
   <header>
     <hgroup>
       <h2>"Your planet"</h2>
       <p>"Drag and turn to match the dashed lines."</p>
     </hgroup>
+    <p class="selection sr-only" aria-live="polite">
+      "The selected magnet is in {description.magnet(@selected)}."
+    </p>
+    <span class="muted tool-name" aria-hidden="true">"Turn"</span>
     <IconButton label="Turn left" on.click={exhibit.turn_magnet(-1)}>
       <Icon name={icons.rotate_ccw}/>
     </IconButton>

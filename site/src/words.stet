@@ -90,7 +90,7 @@ table color_of(way: Way) -> Str {
   :against => "pink"
 }
 
-table verb(ending: Ending) -> Str {
+pub table verb(ending: Ending) -> Str {
   :landed  => "lands"
   :faded   => "fades out"
   :escaped => "flies off"

@@ -1,0 +1,48 @@
+// What each canvas shows, in words, for a screen reader.
+import math { tau }
+import ./comparison { Comparison }
+import ./grid { Spot }
+import ./magnets { Magnet, Magnets }
+import ./reading { Reading }
+import ./round { Round }
+import ./trace { Trace }
+import ./words
+import ./world { Side }
+
+pub fn planet(side: Side, round: Round, comparison: Comparison) -> Text {
+  inside = match side {
+    :yours => "Your planet. {list_magnets(round.bench.guess)}"
+    :mystery if round.is_revealed() => "The mystery planet. {list_magnets(round.hidden)}"
+    :mystery => "The mystery planet."
+      + round.hints.map(spot => " A magnet is buried in {place(spot)}.").join("")
+  }
+
+  readings =
+    comparison.observations.map(it => " {it.probe.name.title()}: {describe(it.reading_on(side))}.")
+  inside + readings.join("")
+}
+
+fn list_magnets(magnets: Magnets) -> Text {
+  magnets.all.map(it => "A magnet is in {magnet(it)}.").join(" ")
+}
+
+pub fn magnet(it: Magnet) -> Text { "{place(it.spot)}, facing {it.heading.words}" }
+
+fn place(spot: Spot) -> Text { "column {spot.x + 3}, row {spot.y + 3}" }
+
+fn describe(it: Reading) -> Text {
+  match it {
+    :needle(none) => "too weak"
+    :needle(some(angle)) => "points to {hour(angle)} o'clock"
+    :streams(along, against) => "green {ending(along)}, pink {ending(against)}"
+  }
+}
+
+fn ending(trace: Trace) -> Text {
+  "{words.verb(trace.ending)} at {hour(trace.end().angle())} o'clock"
+}
+
+// An angle of 0 points right, to three o'clock.
+fn hour(angle: F64) -> Int {
+  ((angle / tau * 12.0).round().to_int_clamped(-6, 6) + 2).floor_mod(12) + 1
+}
