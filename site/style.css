@@ -11,17 +11,18 @@
   --line: rgb(160 170 255 / 0.16);
 
   /* The skies are as large as they can be without making the page scroll. */
-  --sky: clamp(340px, min(100dvh - 284px, 50vw - 36px), 900px);
+  --sky: min(max(100dvh - 284px, 440px), 50vw - 28px, 900px);
 }
 
 /* The look's grays give way to the night sky's blues. */
-:root, .dark {
+main.dark {
   --background: #0d0f28;
   --card: #151838;
   --popover: #151838;
   --muted: #1f2350;
   --muted-foreground: #a3a9d6;
-  --accent: #272c60;
+  --secondary: #252a5c;
+  --accent: #323878;
   --border: #2c3166;
 }
 
@@ -32,6 +33,7 @@ body {
 
 main {
   display: grid;
+  grid-template-columns: minmax(0, 1fr);
   gap: 12px;
   width: calc(2 * var(--sky) + 20px);
   min-height: 100dvh;
@@ -62,6 +64,24 @@ canvas {
   touch-action: manipulation;
   user-select: none;
   -webkit-tap-highlight-color: transparent;
+}
+
+/* In a wide, low window, the readout goes beside the planets. readout.css has the same query. */
+@media (min-aspect-ratio: 7 / 4) and (min-width: 1100px) {
+  :root { --sky: min(max(100dvh - 152px, 380px), 50vw - 178px, 900px) }
+
+  main {
+    grid-template-columns: calc(2 * var(--sky) + 20px) 280px;
+    column-gap: 20px;
+    width: fit-content;
+  }
+
+  main > header { grid-column: 1 / -1 }
+}
+
+/* Here the readout's height varies, and centering would shift a planet in the middle of a drag. */
+@media (max-width: 940px) {
+  main { align-content: start }
 }
 
 @media (max-width: 740px) {

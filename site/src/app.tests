@@ -1,6 +1,6 @@
 import test_tabs { css }
 import ./helpers { at }
-import ./visitor { shows_magnet, two_magnets, visit }
+import ./visitor { canvas, shows_magnet, two_magnets, visit }
 
 with test_tabs
 
@@ -11,4 +11,25 @@ test "your magnets are drawn, and the hidden ones aren't" {
   expect shows_magnet(tab, :yours, at(-1.0, 0.0), -90.0)
   expect not shows_magnet(tab, :mystery, at(0.0, 1.0), -135.0)
   expect not shows_magnet(tab, :mystery, at(0.0, 0.0), -90.0)
+}
+
+test "the page fits a phone, a laptop and a low window, with every probe out" {
+  tab = visit(two_magnets)
+  for _ in 0..6 { tab.press("p") }
+  for _ in 0..4 { tab.press("c") }
+  for (width, height) in [(340, 700), (760, 1000), (960, 700), (1280, 800), (1366, 640)] {
+    tab.resize(width, height)
+    expect not tab.overflows_horizontally(css("html"))
+      and not tab.overflows_horizontally(css(".readout"))
+    (mystery, yours) = (tab.bounding_box(canvas(:mystery)), tab.bounding_box(canvas(:yours)))
+    expect (mystery.y == yours.y) == (width > 740)
+    readout = tab.bounding_box(css(".readout"))
+    if width >= 1280 { expect readout.y + readout.height <= F64(height) }
+  }
+}
+
+test "a visitor who presses things at random breaks nothing" {
+  set_time_limit(120s)
+
+  visit(two_magnets).run_random_steps(40)
 }

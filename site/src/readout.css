@@ -10,13 +10,14 @@
 }
 
 .message { flex: 1; min-width: 0 }
-.message strong { font-size: 1.15rem }
+.message strong { display: block; font-size: 1.15rem; line-height: 1.25 }
 .message p { margin: 2px 0 0; color: var(--muted-foreground); line-height: 1.35 }
 
 .actions { display: grid; gap: 8px; width: 150px }
 
 .bars {
   display: flex;
+  max-width: 44%;
   margin: 0;
   padding: 0;
   list-style: none;
@@ -42,7 +43,7 @@
 
 .track {
   display: flex;
-  align-items: end;
+  flex-direction: column-reverse;
   width: 10px;
   height: 44px;
   border-radius: 5px;
@@ -50,11 +51,11 @@
 }
 
 .track span {
-  width: 100%;
+  min-width: 3px;
   min-height: 3px;
   border-radius: 5px;
   background: var(--tone);
-  transition: height 0.25s;
+  transition: flex-basis 0.25s;
 }
 
 .tag {
@@ -70,14 +71,25 @@
 
 .tag-compass { background: #aab2e0 }
 
-@media (max-width: 900px) {
+@media (min-aspect-ratio: 7 / 4) and (min-width: 1100px) {
+  .readout { flex-direction: column; align-items: stretch; height: auto; padding: 16px }
+  .message { flex: 0 0 7rem }
+  .bars { flex: 1 1 0; flex-direction: column; max-width: none; min-height: 0; overflow-y: auto }
+  .bars li { flex: 0 1 36px; width: auto; min-height: 22px }
+  .bars button { display: flex; flex-direction: row-reverse; gap: 10px; height: 100%; padding: 0 8px }
+  .degrees { width: 2.2rem; font-size: 0.85rem; text-align: right }
+  .track { flex: 1; flex-direction: row; height: 10px }
+  .actions { grid-template-columns: auto 1fr; width: auto }
+}
+
+@media (max-width: 940px) {
   .readout { flex-wrap: wrap; height: auto; padding-block: 12px }
   .message { flex-basis: 100%; min-height: 4.3rem }
-  .bars { flex: 1; min-width: 0; min-height: 96px }
+  .bars { flex: 1; min-width: 0; max-width: none; min-height: 96px }
 }
 
 @media (max-width: 740px) {
   .bars { flex-basis: 100% }
-  .degrees { font-size: 0.62rem }
+  .degrees { font-size: 0.6rem; letter-spacing: -0.03em }
   .actions { grid-template-columns: 1fr 1fr; width: 100% }
 }

@@ -55,10 +55,10 @@ view Actions() {
   </div>
 }
 
-// The bar's height goes by the square root, so that the last few degrees can still be seen.
+// The bar's length goes by the square root, so that the last few degrees can still be seen.
 view Bar(observation: Observation, is_worst: Bool) {
   live name = observation.probe.name
-  live height = (F64(observation.degrees()) / 180.0).sqrt() * 100.0
+  live length = (F64(observation.degrees()) / 180.0).sqrt() * 100.0
 
   <li class.fits={observation.fits()} class.worst={is_worst}>
     <button
@@ -68,7 +68,7 @@ view Bar(observation: Observation, is_worst: Bool) {
       aria-label="{@name.title()}, {observation.degrees()}° off{if is_worst { ", the worst fit" } else { "" }}"
     >
       <span class="degrees">"{observation.degrees()}°"</span>
-      <span class="track"><span style.height="{@height.round()}%"></span></span>
+      <span class="track"><span style.flex-basis="{@length.round()}%"></span></span>
       <span class="tag tag-{@name.kind.name}">{@name.tag()}</span>
     </button>
   </li>

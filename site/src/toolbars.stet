@@ -52,7 +52,7 @@ pub view YourToolbar() {
   <header>
     <hgroup>
       <h2>"Your planet"</h2>
-      <p>"Drag and turn to match the dashed lines."</p>
+      <p>"Drag and turn magnets to match the dashes."</p>
     </hgroup>
     <p class="selection sr-only" aria-live="polite">
       "The selected magnet is in {description.magnet(@selected)}."

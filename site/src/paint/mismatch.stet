@@ -28,7 +28,7 @@ fn target_stream(pen: Pen, trace: Trace, color: Color) {
   pen.set_line_dash([0.07, 0.13])
   pen.begin_path()
   path(pen, trace.points)
-  stroke(pen, color.with(0.5), 0.035)
+  stroke(pen, color.with(0.65), 0.04)
   pen.set_line_dash(List<F64>())
   if trace.ending == :landed {
     pointer(pen, Vector {}, trace.end().angle(), track_radius, color)
