@@ -12,6 +12,7 @@ import ./bars
 import ./shapes { Pen, use_planet_units }
 import ./endings
 import ./field_lines
+import ./fireworks
 import ./instruments
 import ./mismatch
 import ./planet
@@ -37,6 +38,7 @@ pub fn draw(
   }
 
   observations(pen, side, comparison, timing)
+  if session.round.is_solved() { fireworks.draw(pen, timing.reveal_progress(2.8)) }
   if side == :yours { your_magnets(pen, session, timing) }
   if session.selected_probe is some(name) and session.round.bench.probes.get(name) is some(it) {
     instruments.selection(pen, it)
