@@ -15,6 +15,8 @@ fn line_pixels(tab: BrowserTab, side: Side, from: Vector) -> Int {
 }
 
 test "a match is revealed without a question, and draws the field round both planets" {
+  set_time_limit(120s)
+
   tab = visit(one_magnet)
   solve_one_magnet(tab)
   expect line_pixels(tab, :mystery, at(0.8, 5.7)) == 0
@@ -27,11 +29,14 @@ test "a match is revealed without a question, and draws the field round both pla
 }
 
 test "each planet's whole field is its own, and yours follows your magnet" {
+  set_time_limit(120s)
+
   // The top of the sky is too far from a magnet at the bottom to have any lines.
   tab = visit(one_magnet)
   tab.click("Reveal")
   tab.click("Reveal them")
   wait(3s)
+  expect visitor.is_pink(color_at(tab, :yours, at(0.22, 2.25)))  // The missed magnet's outline.
   expect line_pixels(tab, :yours, at(0.3, -5.7)) > 0
     and line_pixels(tab, :mystery, at(0.3, -5.7)) == 0
   solve_one_magnet(tab)

@@ -17,8 +17,34 @@ pub fn Field.of(magnets: Magnets) -> Field {
   Field { poles: all_spots.filter_map(spot => poles_at(magnets, spot)) }
 }
 
+// Two planets with the same magnets have the very same field, whatever order they're listed in.
+pub proof fn same_magnets_same_field(a: Magnets, b: Magnets) {
+  require every magnet in a.all { b.all.has(magnet) }
+  require every magnet in b.all { a.all.has(magnet) }
+  claim identical(Field.of(a), Field.of(b))
+
+  same_poles(a, b, all_spots)
+}
+
+proof fn same_poles(a: Magnets, b: Magnets, spots: [Spot]) {
+  require every magnet in a.all { b.all.has(magnet) }
+  require every magnet in b.all { a.all.has(magnet) }
+  claim identical(
+    spots.filter_map(spot => poles_at(a, spot)),
+    spots.filter_map(spot => poles_at(b, spot)),
+  )
+
+  if spots.size > 0 {
+    last = spots[spots.size - 1]
+    prove identical(a.at(last), b.at(last))
+    prove identical(poles_at(a, last), poles_at(b, last))
+    prove spots == spots[..spots.size - 1] + [last]
+    same_poles(a, b, spots[..spots.size - 1])
+  }
+}
+
 fn poles_at(magnets: Magnets, spot: Spot) -> Poles? {
-  magnet = try magnets.all.first_where(it => it.spot == spot)
+  magnet = try magnets.at(spot)
   Poles { north: magnet.north_pole(), south: magnet.south_pole() }
 }
 

@@ -10,7 +10,10 @@ import ./world { Side }
 pub const knob_distance = 0.82
 
 const knob_reach = 0.34
-const piece_reach = 0.55
+const magnet_reach = 0.55
+
+// This takes in a tag that's drawn beside its probe.
+const probe_reach = 0.72
 
 // An offset is from the pointer to the piece's middle, so that a piece doesn't jump when it's held.
 pub type Grip =
@@ -24,13 +27,13 @@ pub fn grip_at(bench: Bench, selected_magnet: Int, side: Side, point: Vector) ->
   var near = List<(F64, Grip)>()
   for probe in bench.probes.all {
     distance = probe.at.distance_to(point)
-    if distance < piece_reach { near.push((distance, :probe(probe.name, probe.at - point))) }
+    if distance < probe_reach { near.push((distance, :probe(probe.name, probe.at - point))) }
   }
 
   if side == :yours {
     for index, magnet in bench.guess.all {
       offset = magnet.spot.position() - point
-      if offset.length() < piece_reach { near.push((offset.length(), :magnet(index, offset))) }
+      if offset.length() < magnet_reach { near.push((offset.length(), :magnet(index, offset))) }
     }
 
     to_knob = knob_of(bench.guess.all[selected_magnet]).distance_to(point)

@@ -28,6 +28,8 @@ pub fn Magnets.of(wanted: [Magnet]) -> Magnets {
   magnets
 }
 
+pub fn Magnets.at(self, spot: Spot) -> Magnet? { @all.first_where(magnet => magnet.spot == spot) }
+
 pub fn Magnets.is_free(self, spot: Spot) -> Bool {
   claim result == every magnet in @all { magnet.spot != spot }
 

@@ -1,5 +1,6 @@
 import test_tabs { css, wait }
 import ./helpers { at }
+import ./vector { Vector }
 import ./visitor { bars, color_at, is_marked, is_pink, one_magnet, status, visit }
 
 with test_tabs
@@ -34,4 +35,14 @@ test "a hint rings the hidden magnet's spot on both planets, and is counted in t
   visitor.solve_one_magnet(tab)
   tab.click("Reveal")
   expect status(tab).starts_with("You found the magnet, with 1 hint!")
+}
+
+test "an arc runs from your worst aurora to where it should be" {
+  tab = visit(one_magnet)
+  visitor.drag_through(tab, :yours, [at(0.0, -0.8), at(0.0, 2.0)])
+  wait(250ms)
+  on_track = [20.0, 65.0, 115.0].map(
+    degrees => color_at(tab, :yours, Vector.polar(degrees.to_radians(), 2.73))
+  )
+  expect on_track.map(color => color.r > 180 and color.g > 130) == [false, true, false]
 }

@@ -21,6 +21,8 @@ pub type Round {
   pub readonly hints: List<Spot> = [],
   pub readonly verdict: Verdict? = none,
 }
+  // A hint never misleads.
+  claim every spot in @hints { not @hidden.is_free(spot) }
 
 pub fn Round.new(puzzle: Puzzle) -> Round {
   hidden = puzzle.hidden()
@@ -71,9 +73,6 @@ pub fn Round.missed(self) -> List<Magnet> {
 
 // Marks the spot of one more hidden magnet, and prefers one where the guess has nothing yet.
 pub fn Round.hint(edit self) {
-  // A hint never misleads.
-  claim every spot in @hints { (old @hints).has(spot) or not @hidden.is_free(spot) }
-
   if not @can_hint() { return }
   unmarked = @hidden.all.filter(magnet => not @hints.has(magnet.spot))
   missed = unmarked.first_where(magnet => @bench.guess.is_free(magnet.spot))

@@ -46,6 +46,13 @@ test "pressing bare ground brings the selected magnet, but only in your planet" 
   expect guess(session)[0] == magnet(2, 1, :up)
 }
 
+test "pressing the far edge of a compass's tag takes the compass, and releases nothing" {
+  var session = two_magnets()
+  name = session.press(:mystery, at(5.0, -5.0), :compass)
+  session.lift()
+  expect session.press(:mystery, at(4.5, -4.5), :puff) is none and session.selected_probe == name
+}
+
 test "a puff that's released and dragged is one step to undo" {
   var session = two_magnets()
   swipe(edit session, :mystery, [at(5.0, 0.0), at(5.0, 1.0), at(5.0, 2.0)])

@@ -1,5 +1,6 @@
-import test_tabs { wait }
+import test_tabs { BrowserTab, wait }
 import ./helpers { at }
+import ./vector { Vector }
 import ./visitor { aurora_at, one_magnet, shows_needle, visit }
 
 with test_tabs
@@ -31,4 +32,37 @@ test "with reduced motion, the auroras are there at once and don't move" {
   before = visitor.color_at(tab, :yours, at(2.7, 2.4))
   wait(750ms)
   expect visitor.color_at(tab, :yours, at(2.7, 2.4)) == before
+}
+
+// The middle of a cross is white, and it's dark between the arms.
+fn shows_dead_end(tab: BrowserTab, side: Side, point: Vector) -> Bool {
+  middle = visitor.color_at(tab, side, point)
+  between_arms = visitor.color_at(tab, side, point + at(0.0, 0.115))
+  min(middle.r, middle.g) > 200 and max(between_arms.r, between_arms.g) < 120
+}
+
+// The hidden magnet's field is too weak from 6.94 above it, and yours isn't.
+test "a puff where the field is too weak shows a cross, on that planet only" {
+  tab = visit(one_magnet)
+  visitor.tap(tab, :mystery, at(0.0, -5.4))
+  wait(2s)
+  expect shows_dead_end(tab, :mystery, at(0.0, -5.4))
+  expect not shows_dead_end(tab, :yours, at(0.0, -5.4))
+}
+
+test "a stream that fades on its way ends at a cross" {
+  tab = visit(one_magnet)
+  visitor.tap(tab, :mystery, at(0.0, -3.55))
+  wait(2s)
+  expect shows_dead_end(tab, :mystery, at(0.0, -4.95))
+  expect not shows_dead_end(tab, :yours, at(0.0, -4.95))
+}
+
+test "a compass where the field is too weak shows a cross in place of its needle" {
+  tab = visit(one_magnet)
+  tab.click("Compass")
+  visitor.tap(tab, :mystery, at(0.0, -5.4))
+  wait(2s)
+  expect shows_dead_end(tab, :mystery, at(0.0, -5.4))
+  expect shows_needle(tab, :yours, at(0.0, -5.4), -90.0)
 }

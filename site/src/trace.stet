@@ -32,15 +32,16 @@ pub fn follow(field: Field, start: Vector, way: Way, goal: Goal) -> Trace {
   // A trace never goes on from a point where the field is too weak.
   claim every i in 0..result.points.size - 1 { not field.is_too_weak(result.points[i]) }
 
-  // It's said to have faded only if it did.
-  claim if result.ending == :faded { field.is_too_weak(result.end()) }
+  // It's marked as faded just when it stops in a weak field without having landed.
+  claim (result.ending == :faded)
+    == (field.is_too_weak(result.end()) and not has_landed(field, result.end(), way, goal))
 
   // If it stops for no reason that can be seen, that's because it has run out of points.
   claim if result.ending == :escaped {
     world.is_beyond_sky(result.end()) or result.points.size == most_points
   }
 
-  claim if result.ending == :landed { has_landed(field, result.end(), way, goal) }
+  claim (result.ending == :landed) == has_landed(field, result.end(), way, goal)
   claim identical(result.points[0], start)
 
   var points: List<Vector> = [start]

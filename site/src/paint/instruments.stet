@@ -39,7 +39,7 @@ pub fn compass(pen: Pen, probe: Probe, needle: F64?, age: F64) {
 
     disc(pen, probe.at, 0.035, Color.night.with(1.0))
   } else {
-    endings.dead_end(pen, probe.at, :white, 0.7)
+    endings.dead_end(pen, probe.at, :white, 1.0)
   }
 
   tag(pen, probe, beside(probe), "#aab2e0")

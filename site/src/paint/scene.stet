@@ -9,13 +9,13 @@ import ../trace { Trace, Way }
 import ../world { Side }
 import ./backdrop { Backdrop }
 import ./bars
-import ./shapes { Pen, use_planet_units }
 import ./endings
 import ./field_lines
 import ./fireworks
 import ./instruments
 import ./mismatch
 import ./planet
+import ./shapes { Pen, use_planet_units }
 import ./streams
 
 // `map` is this planet's whole field, which there's none of until the reveal.
