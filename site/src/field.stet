@@ -37,8 +37,6 @@ proof fn same_poles(a: Magnets, b: Magnets, spots: [Spot]) {
   if spots.size > 0 {
     last = spots[spots.size - 1]
     prove identical(a.at(last), b.at(last))
-    prove identical(poles_at(a, last), poles_at(b, last))
-    prove spots == spots[..spots.size - 1] + [last]
     same_poles(a, b, spots[..spots.size - 1])
   }
 }
