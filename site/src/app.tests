@@ -1,6 +1,7 @@
 import test_tabs { css }
 import ./helpers { at }
-import ./visitor { canvas, shows_magnet, two_magnets, visit }
+import ./visitor { canvas, color_at, shows_magnet, two_magnets, visit }
+import ./world { Side }
 
 with test_tabs
 
@@ -11,6 +12,16 @@ test "your magnets are drawn, and the hidden ones aren't" {
   expect shows_magnet(tab, :yours, at(-1.0, 0.0), -90.0)
   expect not shows_magnet(tab, :mystery, at(0.0, 1.0), -135.0)
   expect not shows_magnet(tab, :mystery, at(0.0, 0.0), -90.0)
+}
+
+test "nothing is drawn in either planet that depends on where the hidden magnets are" {
+  // These points are on the magnet that planet 1 hides, and on its outline. Planet 7's is far away.
+  (first, other) = (visit("/?magnets=1&planet=1"), visit("/?magnets=1&planet=7"))
+  for side in Side.all {
+    for point in [at(0.12, 1.7), at(0.22, 1.75), at(0.22, 2.1)] {
+      expect color_at(first, side, point) == color_at(other, side, point)
+    }
+  }
 }
 
 test "the page fits a phone, a laptop and a low window, with every probe out" {

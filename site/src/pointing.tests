@@ -120,6 +120,16 @@ test "an interrupted drag puts the magnet back" {
   expect shows_magnet(tab, :yours, at(0.0, 0.0), -90.0) and tab.is_disabled("Undo")
 }
 
+test "a drag is abandoned if the visitor goes to another window" {
+  tab = visit(one_magnet)
+  hold(tab, :yours, [at(0.0, 0.0), at(2.0, 0.0)])
+  tab.hide()
+  tab.show()
+  visitor.point_at(tab, :yours, at(1.0, 1.0))
+  tab.pointer_up()
+  expect shows_magnet(tab, :yours, at(0.0, 0.0), -90.0) and tab.is_disabled("Undo")
+}
+
 test "a finger's tap on the sky releases a puff, but its swipe doesn't" {
   tab = visit(one_magnet)
   finger_down(tab, at(5.0, -4.0))

@@ -22,6 +22,10 @@ test "your planet shows where the mystery planet's auroras and needle are" {
   expect is_pink(color_at(tab, :yours, at(0.2, 2.85)))
   expect visitor.is_green(color_at(tab, :yours, at(2.81, -0.5)))
   expect is_pink(color_at(tab, :yours, at(0.0, 4.72)))
+
+  // Puff 1 is on a circle of radius 2.586 round (2.561, 2), which is drawn as a dashed line.
+  dashes = List.filled_by(6, i => at(2.561, 2.0) + Vector.polar(F64(i) * 0.016, 2.586))
+  expect dashes.any(point => color_at(tab, :yours, point).r > 120)
 }
 
 test "a hint rings the hidden magnet's spot on both planets, and is counted in the verdict" {
@@ -45,4 +49,12 @@ test "an arc runs from your worst aurora to where it should be" {
     degrees => color_at(tab, :yours, Vector.polar(degrees.to_radians(), 2.73))
   )
   expect on_track.map(color => color.r > 180 and color.g > 130) == [false, true, false]
+}
+
+test "a bar is full at 180°, and half full at about 45°" {
+  tab = visit(one_magnet)
+  expect tab.bounding_boxes(css(".track span")).map(bar => bar.height.round()) == [37.0, 37.0, 44.0]
+  visitor.drag_through(tab, :yours, [at(0.0, -0.8), at(0.0, 2.0)])
+  wait(1s)
+  expect tab.bounding_boxes(css(".track span")).map(bar => bar.height.round()) == [22.0, 22.0, 3.0]
 }

@@ -66,3 +66,11 @@ test "a compass where the field is too weak shows a cross in place of its needle
   expect shows_dead_end(tab, :mystery, at(0.0, -5.4))
   expect shows_needle(tab, :yours, at(0.0, -5.4), -90.0)
 }
+
+test "a stream that leaves the sky ends at an arrow" {
+  tab = visit(one_magnet)
+  visitor.tap(tab, :mystery, at(0.0, 5.0))
+  wait(2s)
+  expect visitor.is_green(visitor.color_at(tab, :mystery, at(0.13, 5.75)))
+  expect not visitor.is_green(visitor.color_at(tab, :yours, at(0.13, 5.75)))
+}
