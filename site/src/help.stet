@@ -13,11 +13,13 @@ pub view Help(on.close) {
     <ol>
       <li>
         <b>"Observe. "</b>
-        "Tap the sky to release a puff or place a compass, and drag it to sweep for clues. Both planets get the same ones."
+        "Tap the sky to release a puff or place a compass, and drag it to sweep for clues. "
+        "Both planets get the same ones."
       </li>
       <li>
         <b>"Match. "</b>
-        "Drag the magnets in your planet, and turn them by the knob or with a tap. Dashed lines and small arrows show what the mystery planet does."
+        "Drag the magnets in your planet, and turn them by the knob or with a tap. "
+        "Dashed lines and small arrows show what the mystery planet does."
       </li>
       <li>
         <b>"Reveal. "</b>
@@ -39,16 +41,19 @@ pub view Help(on.close) {
       <li>
         "A "
         <b>"cross"</b>
-        " marks where the field is too weak to follow. After the reveal, those parts of the sky are dotted."
+        " marks where the field is too weak to follow. "
+        "After the reveal, those parts of the sky are dotted."
       </li>
       <li>
         "The "
         <b class="mismatch">"marker"</b>
-        " points to the observation that fits worst. One that behaves quite differently on the two planets counts as 180° off."
+        " points to the observation that fits worst. "
+        "One that behaves quite differently on the two planets counts as 180° off."
       </li>
     </ul>
     <p class="muted">
-      "Earth's auroras are made in much the same way. Charged particles spiral down its magnetic field, and make the air glow near the poles."
+      "Earth's auroras are made in much the same way. "
+      "Charged particles spiral down its magnetic field, and make the air glow near the poles."
     </p>
     <details>
       <summary>"Keyboard"</summary>

@@ -65,6 +65,8 @@ pub fn Magnets.face(edit self, index: Int, heading: Heading) {
 
 pub fn Magnets.turn(edit self, index: Int, eighths: Int) {
   require 0 <= index < @all.size
+  claim @all.size == old @all.size
+  claim every i, magnet in old @all { i == index or @all[i] == magnet }
 
   @face(index, @all[index].heading.turned(eighths))
 }
@@ -72,6 +74,8 @@ pub fn Magnets.turn(edit self, index: Int, eighths: Int) {
 // Moves a magnet as near to a point as the grid and the other magnets allow.
 pub fn Magnets.move_near(edit self, index: Int, point: Vector) {
   require 0 <= index < @all.size
+  claim @all.size == old @all.size
+  claim every i, magnet in old @all { i == index or @all[i] == magnet }
 
   open = all_spots.filter(spot => spot == @all[index].spot or @is_free(spot))
   nearest = open.min_by(spot => spot.position().distance_to(point))
@@ -81,6 +85,8 @@ pub fn Magnets.move_near(edit self, index: Int, point: Vector) {
 // Moves a magnet to the next free spot in a direction, if there is one, hopping over any others.
 pub fn Magnets.hop(edit self, index: Int, across: Int, down: Int) {
   require 0 <= index < @all.size
+  claim @all.size == old @all.size
+  claim every i, magnet in old @all { i == index or @all[i] == magnet }
 
   Spot { x, y } = @all[index].spot
   for distance in 1..=4 {

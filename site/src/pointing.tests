@@ -140,3 +140,19 @@ test "a finger's tap on the sky releases a puff, but its swipe doesn't" {
   tab.finger_up()
   expect tags(tab) == "12A3"
 }
+
+test "on a phone, a finger on a magnet drags it, and a finger on the sky scrolls the page" {
+  tab = visit(one_magnet)
+  tab.resize(390, 900)
+  finger_down(tab, at(0.0, 0.0))
+  top = tab.bounding_box(canvas(:yours)).y
+  finger_move(tab, at(0.0, -2.0))
+  tab.finger_up()
+  expect tab.bounding_box(canvas(:yours)).y == top
+  expect shows_magnet(tab, :yours, at(0.0, -2.0), -90.0)
+
+  finger_down(tab, at(5.0, -2.0))
+  finger_move(tab, at(5.0, -5.5))
+  tab.finger_up()
+  expect tab.bounding_box(canvas(:yours)).y < top and tags(tab) == "12A"
+}

@@ -58,6 +58,7 @@ view Actions() {
 // The bar's length goes by the square root, so that the last few degrees can still be seen.
 view Bar(observation: Observation, is_worst: Bool) {
   live name = observation.probe.name
+  live remark = if is_worst { ", the worst fit" } else { "" }
   live length = (F64(observation.degrees()) / 180.0).sqrt() * 100.0
 
   <li class.fits={observation.fits()} class.worst={is_worst}>
@@ -65,7 +66,7 @@ view Bar(observation: Observation, is_worst: Bool) {
       class="plain"
       aria-pressed={exhibit.session.selected_probe == @name}
       on.click={exhibit.select_probe(@name)}
-      aria-label="{@name.title()}, {observation.degrees()}° off{if is_worst { ", the worst fit" } else { "" }}"
+      aria-label="{@name.title()}, {observation.degrees()}° off{@remark}"
     >
       <span class="degrees">"{observation.degrees()}°"</span>
       <span class="track"><span style.flex-basis="{@length.round()}%"></span></span>

@@ -35,7 +35,8 @@ fn consolation(verdict: Verdict) -> Text {
   }
 
   if verdict.misturned == 0 { return "" }
-  "{verdict.misturned.with_noun("magnet was", "magnets were")} in the right place but facing the wrong way. "
+  subject = verdict.misturned.with_noun("magnet was", "magnets were")
+  "{subject} in the right place but facing the wrong way. "
 }
 
 fn progress(comparison: Comparison) -> Message {
