@@ -16,8 +16,17 @@ pub fn Observation.reading_on(self, side: Side) -> read Reading {
 }
 
 // It's rounded up, so that nothing but a perfect fit shows as 0°.
-pub fn Observation.degrees(self) -> Int { (@misfit + 999) / 1000 }
-pub fn Observation.fits(self) -> Bool { @degrees() <= tolerance }
+pub fn Observation.degrees(self) -> Int {
+  claim (result - 1) * 1000 < @misfit <= result * 1000
+
+  (@misfit + 999) / 1000
+}
+
+pub fn Observation.fits(self) -> Bool {
+  claim result == (@misfit <= 2000)
+
+  @degrees() <= tolerance
+}
 
 // For a puff, this is the stream that fits worse, as it is on the mystery planet and on yours.
 pub fn Observation.worse_stream(self) -> (Way, Trace, Trace)? {
@@ -68,9 +77,9 @@ pub fn Comparison.worst_index(self) -> Int? {
 
 pub fn Comparison.worst(self) -> Observation? {
   claim (result is none) == @observations.is_empty()
-  claim if result is some(worst) {
-    any it in @observations { identical(it, worst) }
-  }
+
+  // The canvas and the words ask for this one, and the bars for its position. They agree on a tie.
+  claim if @worst_index() is some(index) { identical(result, some(@observations[index])) }
 
   claim if result is some(worst) {
     every other in @observations { other.misfit <= worst.misfit }
