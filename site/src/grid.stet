@@ -45,6 +45,8 @@ pub fn Heading.angle(self) -> F64 { F64(Int(self)) * eighth_turn }
 
 // Turns clockwise by this many eighths of a circle, or the other way if it's negative.
 pub fn Heading.turned(self, eighths: Int) -> Heading {
+  claim (Int(self) + eighths - Int(result)) % 8 == 0
+
   Heading.all[(Int(self) + eighths.floor_mod(8)) % 8]
 }
 

@@ -49,6 +49,13 @@ fn knob_of(magnet: Magnet) -> Vector {
 }
 
 pub fn Grip.drag(self, edit bench: Bench, point: Vector) {
+  // Only the knob turns a magnet, and only a hold on the magnet itself moves it.
+  claim bench.guess.all.size == old bench.guess.all.size
+  claim every i, was in old bench.guess.all {
+    (bench.guess.all[i].heading == was.heading or (self is :knob(held) and held == i))
+      and (bench.guess.all[i].spot == was.spot or (self is :magnet(held, _) and held == i))
+  }
+
   match self {
     :magnet(index, offset) => bench.guess.move_near(index, point + offset)
     :knob(index) => {

@@ -66,6 +66,8 @@ pub fn Magnets.face(edit self, index: Int, heading: Heading) {
 pub fn Magnets.turn(edit self, index: Int, eighths: Int) {
   require 0 <= index < @all.size
   claim @all.size == old @all.size
+  claim @all[index].spot == (old @all)[index].spot
+  claim @all[index].heading == (old @all)[index].heading.turned(eighths)
   claim every i, magnet in old @all { i == index or @all[i] == magnet }
 
   @face(index, @all[index].heading.turned(eighths))
@@ -75,6 +77,7 @@ pub fn Magnets.turn(edit self, index: Int, eighths: Int) {
 pub fn Magnets.move_near(edit self, index: Int, point: Vector) {
   require 0 <= index < @all.size
   claim @all.size == old @all.size
+  claim @all[index].heading == (old @all)[index].heading
   claim every i, magnet in old @all { i == index or @all[i] == magnet }
 
   open = all_spots.filter(spot => spot == @all[index].spot or @is_free(spot))
@@ -86,6 +89,7 @@ pub fn Magnets.move_near(edit self, index: Int, point: Vector) {
 pub fn Magnets.hop(edit self, index: Int, across: Int, down: Int) {
   require 0 <= index < @all.size
   claim @all.size == old @all.size
+  claim @all[index].heading == (old @all)[index].heading
   claim every i, magnet in old @all { i == index or @all[i] == magnet }
 
   Spot { x, y } = @all[index].spot
