@@ -14,7 +14,38 @@ pub data Poles { north: Vector, south: Vector }
 pub type Field { pub readonly poles: List<Poles> }
 
 pub fn Field.of(magnets: Magnets) -> Field {
+  // No magnet is left out of the field, and nothing else is in it.
+  claim every magnet in magnets.all {
+    any poles in result.poles { are_poles_of(magnet, poles) }
+  }
+
+  claim every poles in result.poles {
+    any magnet in magnets.all { are_poles_of(magnet, poles) }
+  }
+
+  proof has_poles_on(magnets, all_spots)
+  prove every magnet in magnets.all { all_spots.has(magnet.spot) } by {
+    grid.is_listed(magnet.spot)
+  }
+
   Field { poles: all_spots.filter_map(spot => poles_at(magnets, spot)) }
+}
+
+spec fn are_poles_of(magnet: Magnet, poles: Poles) -> Bool {
+  identical(poles.north, magnet.north_pole()) and identical(poles.south, magnet.south_pole())
+}
+
+proof fn has_poles_on(magnets: Magnets, spots: [Spot]) {
+  spec found = spots.filter_map(spot => poles_at(magnets, spot))
+  claim every magnet in magnets.all {
+    not spots.has(magnet.spot) or any poles in found { are_poles_of(magnet, poles) }
+  }
+
+  claim every poles in found {
+    any magnet in magnets.all { are_poles_of(magnet, poles) }
+  }
+
+  if spots.size > 0 { has_poles_on(magnets, spots[..spots.size - 1]) }
 }
 
 // Two planets with the same magnets have the very same field, whatever order they're listed in.

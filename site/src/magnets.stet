@@ -28,7 +28,12 @@ pub fn Magnets.of(wanted: [Magnet]) -> Magnets {
   magnets
 }
 
-pub fn Magnets.at(self, spot: Spot) -> Magnet? { @all.first_where(magnet => magnet.spot == spot) }
+pub fn Magnets.at(self, spot: Spot) -> Magnet? {
+  claim every magnet in @all { (magnet.spot == spot) == (result == magnet) }
+  claim if result is some(magnet) { @all.has(magnet) }
+
+  @all.first_where(magnet => magnet.spot == spot)
+}
 
 pub fn Magnets.is_free(self, spot: Spot) -> Bool {
   claim result == every magnet in @all { magnet.spot != spot }

@@ -10,6 +10,18 @@ import ./world
 pub type Reading = needle(angle: F64?) | streams(along: Trace, against: Trace)
 
 pub fn take_reading(field: Field, probe: Probe) -> Reading {
+  // A compass shows the field where it lies.
+  claim (result is :needle(_)) == (probe.name.kind == :compass)
+  claim if result is :needle(angle) { identical(angle, field.needle(probe.at)) }
+
+  // A puff's two streams start at the puff, and follow this field toward the ground, one each way.
+  claim if result is :streams(along, against) {
+    identical(along.points[0], probe.at)
+      and identical(against.points[0], probe.at)
+      and identical(along, trace.follow(field, probe.at, :along, :ground))
+      and identical(against, trace.follow(field, probe.at, :against, :ground))
+  }
+
   match probe.name.kind {
     :compass => :needle(field.needle(probe.at))
     :puff => :streams(

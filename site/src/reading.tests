@@ -35,3 +35,11 @@ test "streams that fade on one bearing differ by their heights" {
   // A tenth of the radius is 5.73 degrees along the ground.
   expect stream_misfit(stream(:faded, 0.0, height: 1.0), stream(:faded, 0.0, height: 1.31)) == 5730
 }
+
+test "one of a puff's streams lands over the south pole, and the other over the north" {
+  probe = Probe { name: probes.Name { kind: :puff, number: 0 }, at: at(4.0, 0.0) }
+  reading = take_reading(helpers.field_of([helpers.magnet(0, 0, :up)]), probe)
+  :streams(along, against) = reading else panic("a puff has streams")
+  expect along.points[0] == probe.at and along.end().distance_to(at(2.3894, 1.975)) < 0.005
+  expect against.points[0] == probe.at and against.end().distance_to(at(2.3894, -1.975)) < 0.005
+}

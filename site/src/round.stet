@@ -5,6 +5,7 @@ import ./grid { Spot }
 import ./magnets { Magnet, Magnets }
 import ./probes { Kind, Probes, orbit }
 import ./puzzle { Level, Puzzle }
+import ./reading { take_reading }
 import ./trace { Way }
 import ./vector { Vector }
 
@@ -55,6 +56,16 @@ fn aurora_count(field: Field, point: Vector) -> Int {
 }
 
 pub fn Round.compare(self) -> Comparison {
+  // Every probe that's out is read, in order of age, on the hidden magnets and on the present
+  // guess.
+  claim result.observations.size == @bench.probes.all.size
+  claim every i, it in result.observations {
+    identical(it.probe, @bench.probes.all[i])
+      and identical(it.reading_on(:mystery), take_reading(Field.of(@hidden), it.probe))
+      and identical(it.reading_on(:yours), take_reading(Field.of(@bench.guess), it.probe))
+      and it.misfit == reading.misfit(it.real, it.yours)
+  }
+
   comparison.compare(@hidden, @bench.guess, @bench.probes)
 }
 

@@ -32,6 +32,16 @@ pub fn follow(field: Field, start: Vector, way: Way, goal: Goal) -> Trace {
   // A trace never goes on from a point where the field is too weak.
   claim every i in 0..result.points.size - 1 { not field.is_too_weak(result.points[i]) }
 
+  // Nor does it go on once it has landed or left the sky, so no particle passes through the ground.
+  claim every i in 0..result.points.size - 1 {
+    not has_landed(field, result.points[i], way, goal) and not world.is_beyond_sky(result.points[i])
+  }
+
+  // Each point is one step on from the last, in this field and this way.
+  claim every i in 1..result.points.size {
+    identical(result.points[i], step(field, result.points[i - 1], way, goal))
+  }
+
   // It's marked as faded just when it stops in a weak field without having landed.
   claim (result.ending == :faded)
     == (field.is_too_weak(result.end()) and not has_landed(field, result.end(), way, goal))
@@ -43,9 +53,13 @@ pub fn follow(field: Field, start: Vector, way: Way, goal: Goal) -> Trace {
 
   claim (result.ending == :landed) == has_landed(field, result.end(), way, goal)
   claim identical(result.points[0], start)
+  claim result.points.size <= most_points
+  claim terminates
 
   var points: List<Vector> = [start]
   loop {
+    decreases most_points - points.size
+
     point = points[points.size - 1]
     if has_landed(field, point, way, goal) { return Trace { points, ending: :landed } }
     if field.is_too_weak(point) { return Trace { points, ending: :faded } }
@@ -58,6 +72,8 @@ pub fn follow(field: Field, start: Vector, way: Way, goal: Goal) -> Trace {
 }
 
 fn has_landed(field: Field, point: Vector, way: Way, goal: Goal) -> Bool {
+  claim if goal == :ground { result == world.is_underground(point) }
+
   match goal {
     :ground => world.is_underground(point)
     :pole => field.poles.any(poles => {

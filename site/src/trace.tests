@@ -37,6 +37,27 @@ test "a trace keeps to one field line, and ends for a reason" (
   }
 }
 
+test "each step is short, goes the way that was asked, and crosses no dead spot" (
+  wanted: [Magnet; 4],
+  count: u8,
+  bearing: Bearing,
+  height: Height,
+  goal: Goal,
+) {
+  field = field_of(wanted[..1 + Int(count) % 4])
+  for (way, sign) in [(Way.along, 1.0), (Way.against, -1.0)] {
+    points = follow(field, in_sky(bearing, height), way, goal).points
+    for i in 1..points.size {
+      stride = points[i] - points[i - 1]
+      expect stride.length() < 0.101 and stride.dot(field.at(points[i - 1])) * sign > 0.0
+
+      // A step may graze the rim of a dead zone, where the field is 0.015. The last may end in one.
+      middle = points[i - 1] + stride / 2.0
+      expect i == points.size - 1 or field.at(middle).length() > 0.0149
+    }
+  }
+}
+
 test "a trace's last step keeps to the line too, where that bends sharply into the ground" {
   magnets = [magnet(-2, -1, :right), magnet(0, 0, :up_right)]
   start = in_sky(210, 7)
