@@ -23,8 +23,15 @@ pub type Magnets { pub readonly all: List<Magnet> }
 
 // Any magnet whose spot an earlier one has taken is left out.
 pub fn Magnets.of(wanted: [Magnet]) -> Magnets {
+  claim if wanted.all_distinct(magnet => magnet.spot) { result.all == wanted }
+
   var magnets = Magnets { all: [] }
-  for magnet in wanted { magnets.add(magnet) }
+  for done, magnet in wanted {
+    invariant if wanted.all_distinct(it => it.spot) { magnets.all == wanted[..done] }
+
+    magnets.add(magnet)
+  }
+
   magnets
 }
 

@@ -13,3 +13,18 @@ test "planets differ from one another" {
   planets = List.filled_by(100, i => Puzzle { level: 3, number: i + 1 }.hidden().all)
   expect Set.of(planets).size == 100
 }
+
+// If this fails, an address that someone has shared now leads to other magnets.
+test "every address keeps the magnets that it has always had" {
+  var checksum = 0, position = 0
+  for level in levels {
+    for number in 1..=planet_count {
+      position += 1
+      for it in Puzzle { level, number }.hidden().all {
+        checksum += ((it.spot.x + 2) * 40 + (it.spot.y + 2) * 8 + Int(it.heading)) * position
+      }
+    }
+  }
+
+  expect checksum == 248_915_384_524
+}
