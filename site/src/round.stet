@@ -18,14 +18,22 @@ pub data Verdict { found: Int, misturned: Int, all_fitted: Bool }
 pub type Round {
   pub readonly puzzle: Puzzle,
   pub readonly hidden: Magnets,
-  pub bench: Bench,
+  pub readonly bench: Bench,
   pub readonly hints: List<Spot> = [],
   pub readonly verdict: Verdict? = none,
 }
+  // A visitor has just as many magnets as are hidden: enough to win, and none to spare.
+  claim @bench.guess.all.size == @hidden.all.size and @hidden.all.size == @puzzle.level
   // A hint never misleads.
   claim every spot in @hints { not @hidden.is_free(spot) }
+  // The hidden magnets never change, and nor does a verdict once it's been given.
+  claim every method { @puzzle == old @puzzle and @hidden == old @hidden }
+  claim every method { old @verdict is none or @verdict == old @verdict }
 
 pub fn Round.new(puzzle: Puzzle) -> Round {
+  claim result.puzzle == puzzle and not result.is_revealed() and result.hints.is_empty()
+  claim result.hidden == puzzle.hidden()
+
   hidden = puzzle.hidden()
   bench = Bench { guess: puzzle.starting_guess(), probes: opening_probes(Field.of(hidden)) }
   Round { puzzle, hidden, bench }
@@ -53,6 +61,13 @@ fn interest(field: Field, kind: Kind, point: Vector) -> Int {
 
 fn aurora_count(field: Field, point: Vector) -> Int {
   Way.all.count(way => trace.follow(field, point, way, :ground).ending == :landed)
+}
+
+pub fn Round.set_bench(edit self, take bench: Bench) {
+  proved require bench.guess.all.size == @hidden.all.size
+  claim identical(self, Round { ..old self, bench: old bench })
+
+  @bench = bench
 }
 
 pub fn Round.compare(self) -> Comparison {
@@ -97,11 +112,22 @@ pub fn Round.reveal_magnets(edit self) {
     @is_solved() == every magnet in @hidden.all { @bench.guess.all.has(magnet) }
   }
 
+  // No guess wins with a wrong magnet in it.
+  claim if not old @is_revealed() and @is_solved() {
+    every magnet in @bench.guess.all { @hidden.all.has(magnet) }
+  }
+
+  claim @is_revealed() and identical(@bench, old @bench)
+
   // Copying the magnets after they've been shown can't change the verdict.
   claim if old @is_revealed() { identical(self, old self) }
 
   if @is_revealed() { return }
   found = @hidden.all.count(magnet => @bench.guess.all.has(magnet))
   on_spot = @hidden.all.count(magnet => not @bench.guess.is_free(magnet.spot))
+  if found == @hidden.all.size {
+    proof pigeonhole(@hidden.all, magnet => magnet, @bench.guess.all)
+  }
+
   @verdict = Verdict { found, misturned: on_spot - found, all_fitted: @compare().all_fit() }
 }

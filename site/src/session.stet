@@ -22,6 +22,13 @@ pub type Session {
   hold: Hold? = none,
   history: undo.History<Bench> = undo.History<Bench>.new(),
 }
+  // Whatever a visitor does, the hidden magnets stay put, and only the first reveal gives a
+  // verdict.
+  claim every method { @round.hidden == old @round.hidden }
+  claim every method except [reveal_magnets] { @round.verdict == old @round.verdict }
+  claim every method {
+    old @round.verdict is none or @round.verdict == old @round.verdict
+  }
 
 pub fn Session.new(puzzle: Puzzle) -> Session { Session { round: Round(puzzle) } }
 
@@ -42,13 +49,15 @@ pub fn Session.press(edit self, side: Side, point: Vector, tool: Kind) -> Name? 
     else => under is :knob(_)
   }
 
+  var bench = before
   held: Grip = match under {
-    :sky => :probe(@round.bench.probes.place(tool, point), Vector {})
+    :sky => :probe(bench.probes.place(tool, point), Vector {})
     :ground if side == :yours => :magnet(@selected_magnet, Vector {})
     else => under
   }
 
-  if under == :ground { held.drag(edit @round.bench, point) }
+  if under == :ground { held.drag(edit bench, point) }
+  @round.set_bench(bench)
   @select(held)
   @hold = Hold { grip: held, start: point, before, turns_on_tap }
   if under == :sky { @selected_probe } else { none }
@@ -62,12 +71,18 @@ fn Session.select(edit self, grip: Grip) {
 pub fn Session.drag(edit self, point: Vector) {
   edit hold = @hold else return
   if hold.start.distance_to(point) > tap_slack { hold.is_drag = true }
-  if hold.is_drag { hold.grip.drag(edit @round.bench, point) }
+  if not hold.is_drag { return }
+
+  var bench = @round.bench
+  hold.grip.drag(edit bench, point)
+  @round.set_bench(bench)
 }
 
 pub fn Session.lift(edit self) {
   if @hold is some(hold) and hold.turns_on_tap and not hold.is_drag {
-    @round.bench.guess.turn(@selected_magnet, 1)
+    var bench = @round.bench
+    bench.guess.turn(@selected_magnet, 1)
+    @round.set_bench(bench)
   }
 
   @let_go()
@@ -76,7 +91,14 @@ pub fn Session.lift(edit self) {
 // Puts back whatever the press has changed.
 pub fn Session.cancel(edit self) {
   hold = @hold.take() else return
-  @round.bench = hold.before
+  @restore(hold.before)
+}
+
+// Brings back an earlier bench. No claim can see into the history, so this checks it as it runs.
+fn Session.restore(edit self, take bench: Bench) {
+  require bench.guess.all.size == @round.hidden.all.size
+
+  @round.set_bench(bench)
   @forget_missing_probe()
 }
 
@@ -96,30 +118,37 @@ pub fn Session.can_undo(self) -> Bool { @history.can_undo() }
 
 pub fn Session.undo(edit self) {
   @let_go()
-  @history.undo(edit @round.bench)
-  @forget_missing_probe()
+  var bench = @round.bench
+  @history.undo(edit bench)
+  @restore(bench)
 }
 
 pub fn Session.redo(edit self) {
   @let_go()
-  @history.redo(edit @round.bench)
-  @forget_missing_probe()
+  var bench = @round.bench
+  @history.redo(edit bench)
+  @restore(bench)
 }
 
 pub fn Session.turn_magnet(edit self, eighths: Int) {
   @let_go()
-  @history.change(edit @round.bench, it => it.guess.turn(@selected_magnet, eighths))
+  var bench = @round.bench
+  @history.change(edit bench, it => it.guess.turn(@selected_magnet, eighths))
+  @round.set_bench(bench)
 }
 
 // Moves the selected probe a little way, or else the selected magnet to the next free spot.
 pub fn Session.nudge(edit self, across: Int, down: Int) {
   @let_go()
+  var bench = @round.bench
   if @selected_probe is some(name) and @round.bench.probes.get(name) is some(probe) {
     to = probe.at + Vector { x: F64(across), y: F64(down) } * nudge_distance
-    @history.change(edit @round.bench, it => it.probes.move(probe.name, to))
+    @history.change(edit bench, it => it.probes.move(probe.name, to))
   } else {
-    @history.change(edit @round.bench, it => it.guess.hop(@selected_magnet, across, down))
+    @history.change(edit bench, it => it.guess.hop(@selected_magnet, across, down))
   }
+
+  @round.set_bench(bench)
 }
 
 // If a probe is selected, this only goes back to the magnet.
@@ -134,7 +163,9 @@ pub fn Session.place_in_open(edit self, kind: Kind) -> Name {
   @let_go()
   @history.record(@round.bench)
   point = @round.bench.probes.most_open(orbit) else panic("the orbit isn't empty")
-  name = @round.bench.probes.place(kind, point)
+  var bench = @round.bench
+  name = bench.probes.place(kind, point)
+  @round.set_bench(bench)
   @selected_probe = name
   name
 }
@@ -148,7 +179,9 @@ pub fn Session.select_probe(edit self, name: Name) {
 pub fn Session.remove_probe(edit self) {
   @let_go()
   name = @selected_probe.take() else return
-  @history.change(edit @round.bench, it => it.probes.remove(name))
+  var bench = @round.bench
+  @history.change(edit bench, it => it.probes.remove(name))
+  @round.set_bench(bench)
 }
 
 pub fn Session.reveal_magnets(edit self) {
