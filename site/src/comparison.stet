@@ -30,6 +30,18 @@ pub fn Observation.fits(self) -> Bool {
 
 // For a puff, this is the stream that fits worse, as it is on the mystery planet and on yours.
 pub fn Observation.worse_stream(self) -> (Way, Trace, Trace)? {
+  // It never pairs one planet's green stream with the other's pink, or swaps the planets.
+  claim if result is some((way, real, yours)) {
+    @real is :streams(real_along, real_against)
+      and @yours is :streams(along, against)
+      and identical(real, if way == :along { real_along } else { real_against })
+      and identical(yours, if way == :along { along } else { against })
+  }
+
+  claim if result is some((_, real, yours)) and @misfit == reading.misfit(@real, @yours) {
+    reading.stream_misfit(real, yours) == @misfit
+  }
+
   (:streams(real_along, real_against), :streams(along, against)) = (@real, @yours) else return none
   if reading.stream_misfit(real_along, along) == @misfit { return (:along, real_along, along) }
   (:against, real_against, against)

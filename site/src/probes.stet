@@ -38,6 +38,14 @@ pub fn Probes.left(self, kind: Kind) -> Int {
 
 // When the supply has run out, this picks up the oldest probe of that kind and uses it again.
 pub fn Probes.place(edit self, kind: Kind, point: Vector) -> Name {
+  // It goes last, as the newest, and the others keep their order. That order settles a tie.
+  claim result.kind == kind
+  claim identical(
+    @all,
+    (old @all).filter(probe => probe.name != result)
+      + [Probe { name: result, at: within_sky(point) }],
+  )
+
   name = @next_name(kind)
   @remove(name)
   @all.push(Probe { name, at: within_sky(point) })
@@ -54,12 +62,19 @@ fn Probes.next_name(self, kind: Kind) -> Name {
 }
 
 pub fn Probes.move(edit self, name: Name, point: Vector) {
+  // Moving a probe doesn't make it any newer, or disturb another.
+  claim @all.size == old @all.size
+  claim every i, was in old @all {
+    identical(@all[i], if was.name == name { Probe { name, at: within_sky(point) } } else { was })
+  }
+
   index = @all.find_where(probe => probe.name == name) else return
   @all[index].at = within_sky(point)
 }
 
 pub fn Probes.remove(edit self, name: Name) {
   claim every probe in @all { probe.name != name }
+  claim identical(@all, (old @all).filter(probe => probe.name != name))
 
   index = @all.find_where(probe => probe.name == name) else return
   _ = @all.remove(index)
