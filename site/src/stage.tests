@@ -58,6 +58,64 @@ test "a stream that fades on its way ends at a cross" {
   expect not shows_dead_end(tab, :yours, at(0.0, -4.95))
 }
 
+// An outline's cross is gray, so that it isn't taken for one of your planet's own.
+fn shows_outline_cross(tab: BrowserTab, side: Side, point: Vector) -> Bool {
+  arms = [at(0.0, 0.0), at(-0.05, -0.05), at(0.05, -0.05), at(-0.05, 0.05), at(0.05, 0.05)]
+  gaps = [at(0.115, 0.0), at(-0.115, 0.0), at(0.0, 0.115), at(0.0, -0.115)]
+  arms.all(offset => 80 < visitor.color_at(tab, side, point + offset).g < 200)
+    and gaps.all(offset => visitor.color_at(tab, side, point + offset).g < 60)
+}
+
+// The stream goes straight up in steps of 0.1, so from either height it stops at 4.95.
+test "the outline of a stream that fades ends at a cross, even on the marker's flag" {
+  for (height, is_marked) in [(3.55, false), (4.05, true)] {
+    tab = visit(one_magnet)
+    if is_marked { visitor.remove(tab, "Compass A") }
+    expect not shows_outline_cross(tab, :yours, at(0.0, -4.95))
+    visitor.tap(tab, :mystery, at(0.0, -height))
+    wait(2s)
+    expect visitor.is_marked(tab, :yours, at(0.0, -height)) == is_marked
+    expect shows_outline_cross(tab, :yours, at(0.0, -4.95))
+    expect shows_dead_end(tab, :mystery, at(0.0, -4.95))
+  }
+}
+
+// Planet 568 hides planet 1's magnet the other way up, so it's the green stream that fades.
+test "a green stream and its outline end at crosses too" {
+  tab = visit("/?magnets=1&planet=568")
+  visitor.tap(tab, :mystery, at(0.0, -3.55))
+  wait(2s)
+  expect shows_dead_end(tab, :mystery, at(0.0, -4.95))
+  expect shows_outline_cross(tab, :yours, at(0.0, -4.95))
+}
+
+test "the outline of a stream that fades at once is a cross, and the puff's tag makes way" {
+  tab = visit(one_magnet)
+  visitor.tap(tab, :mystery, at(2.0, -5.3))
+  wait(2s)
+  expect shows_outline_cross(tab, :yours, at(2.0, -5.3))
+  expect visitor.color_at(tab, :yours, at(1.47, -4.92)).r > 220
+}
+
+// With your magnet at the top, the bottom of the sky is too far from it.
+test "your planet's own stream ends at a cross where your field is too weak" {
+  tab = visit(one_magnet)
+  visitor.remove(tab, "Compass A")
+  visitor.drag_through(tab, :yours, [at(0.0, 0.0), at(0.0, -2.0)])
+  visitor.tap(tab, :mystery, at(0.0, 3.55))
+  wait(2s)
+  expect shows_dead_end(tab, :yours, at(0.0, 4.95))
+  expect not shows_dead_end(tab, :mystery, at(0.0, 4.95))
+}
+
+test "a stream that fades on both planets gets the bright cross on yours too" {
+  tab = visit(one_magnet)
+  visitor.solve_one_magnet(tab)
+  visitor.tap(tab, :mystery, at(0.0, -3.55))
+  wait(2s)
+  expect shows_dead_end(tab, :yours, at(0.0, -4.95))
+}
+
 test "a compass where the field is too weak shows a cross in place of its needle" {
   tab = visit(one_magnet)
   tab.click("Compass")

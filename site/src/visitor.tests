@@ -91,6 +91,12 @@ pub fn tap(tab: BrowserTab, side: Side, point: Vector) { drag_through(tab, side,
 
 pub fn tags(tab: BrowserTab) -> Text { tab.texts(css(".bars .tag")).join("") }
 
+// Selects a probe by its bar, as in `remove(tab, "Puff 1")`, and removes it.
+pub fn remove(tab: BrowserTab, title: Str) {
+  tab.click(css(".bars button[aria-label^='{title},']"))
+  tab.click("Remove {title}")
+}
+
 pub fn solve_one_magnet(tab: BrowserTab) {
   drag_through(tab, :yours, [Vector {}, Vector { y: 2.0 }])
   drag_through(tab, :yours, [Vector { y: 1.2 }, Vector { y: 4.0 }])

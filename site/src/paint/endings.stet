@@ -1,8 +1,11 @@
 // The marks at the ends of traces that don't land.
 import browser
+import ../reading { Reading }
 import ../trace { Trace }
 import ../vector { Vector }
 import ./shapes { Color, Pen, disc, path, placed, ring, stroke, write }
+
+pub const dead_end_radius = 0.17
 
 pub fn mark(pen: Pen, trace: Trace, color: Color, opacity: F64) {
   match trace.ending {
@@ -15,15 +18,19 @@ pub fn mark(pen: Pen, trace: Trace, color: Color, opacity: F64) {
   }
 }
 
-// Whether the trace's mark is where the puff's own tag would be.
-pub fn fades_at_once(trace: Trace) -> Bool {
+// Whether either stream's mark is where the puff's own tag would be.
+pub fn crowds_tag(reading: Reading) -> Bool {
+  reading is :streams(along, against) and (fades_at_once(along) or fades_at_once(against))
+}
+
+fn fades_at_once(trace: Trace) -> Bool {
   trace.ending == :faded and trace.end().distance_to(trace.points[0]) < 0.38
 }
 
 // A crossed ring marks a place where the field is too weak to follow.
 pub fn dead_end(pen: Pen, at: Vector, color: Color, opacity: F64) {
-  disc(pen, at, 0.17, Color.night.with(opacity))
-  ring(pen, at, 0.17, color.with(opacity), 0.035)
+  disc(pen, at, dead_end_radius, Color.night.with(opacity))
+  ring(pen, at, dead_end_radius, color.with(opacity), 0.035)
   cross(pen, at, Color.white.with(opacity))
 }
 

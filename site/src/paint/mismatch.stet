@@ -2,21 +2,31 @@
 import browser
 import math { tau }
 import ../comparison { Observation }
-import ../trace { Trace }
+import ../trace { Trace, Way }
 import ../vector { Vector, turn_between }
 import ../world { planet_radius }
 import ./endings
 import ./instruments { dial_radius }
-import ./shapes { Color, Pen, path, placed, polygon, stroke, write }
+import ./shapes { Color, Pen, disc, path, placed, polygon, stroke, write }
 import ./streams
 
 const track_radius = planet_radius - 0.34
 
-// These two outline the mystery planet's readings, for drawing on your planet.
+// These three outline the mystery planet's readings, for drawing on your planet.
 pub fn target_streams(pen: Pen, observation: Observation) {
   :streams(along, against) = observation.real else return
   target_stream(pen, along, streams.color_of(:along))
   target_stream(pen, against, streams.color_of(:against))
+}
+
+// An outline that fades ends at a dim cross, on a dark disc that lets it show over anything.
+pub fn target_endings(pen: Pen, observation: Observation) {
+  :streams(along, against) = observation.real else return
+  for (trace, way) in [(along, Way.along), (against, Way.against)] {
+    if trace.ending != :faded { continue }
+    disc(pen, trace.end(), endings.dead_end_radius, Color.night.with(1.0))
+    endings.dead_end(pen, trace.end(), streams.color_of(way), 0.5)
+  }
 }
 
 pub fn target_needle(pen: Pen, observation: Observation) {
@@ -33,8 +43,6 @@ fn target_stream(pen: Pen, trace: Trace, color: Color) {
   if trace.ending == :landed {
     pointer(pen, Vector {}, trace.end().angle(), track_radius, color)
   }
-
-  if trace.ending == :faded { endings.dead_end(pen, trace.end(), color, 0.35) }
 }
 
 // A small triangle that points away from a center.

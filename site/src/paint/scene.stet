@@ -75,6 +75,10 @@ fn observations(pen: Pen, side: Side, comparison: Comparison, timing: Timing) {
   each_stream(all, side, timing, (trace, way, age) => streams.stream(pen, trace, way, age))
   for it in all { probe(pen, it, side, timing.age_of(it.probe.name)) }
   if comparison.worst() is some(worst) { mismatch.marker(pen, worst, timing.now) }
+  if side == :yours {
+    for it in all { mismatch.target_endings(pen, it) }
+  }
+
   each_stream(all, side, timing, (trace, way, age) => {
     endings.mark(pen, trace, streams.color_of(way), streams.arrival(trace, age))
   })
@@ -92,8 +96,9 @@ fn each_stream(all: [Observation], side: Side, timing: Timing, paint: fn(Trace, 
 fn probe(pen: Pen, observation: Observation, side: Side, age: F64) {
   match observation.reading_on(side) {
     :needle(angle) => instruments.compass(pen, observation.probe, angle, age)
-    :streams(along, against) => {
-      is_dead = endings.fades_at_once(along) or endings.fades_at_once(against)
+    :streams(_, _) => {
+      // The mystery planet's crosses are drawn on both planets.
+      is_dead = endings.crowds_tag(observation.real) or endings.crowds_tag(observation.reading_on(side))
       instruments.puff(pen, observation.probe, is_dead, age)
     }
   }
