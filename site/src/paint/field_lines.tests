@@ -1,0 +1,99 @@
+import test_tabs { BrowserTab, wait }
+import ../helpers { at, field_of, magnet }
+import ../magnets { Magnet }
+import ../visitor { color_at, one_magnet, remove, visit }
+import ../world { Side, sky_reach }
+
+with test_tabs
+
+expect corner_distance > at(sky_reach, sky_reach).length()
+
+// The probes are removed first, so that nothing but the field is drawn in the sky.
+fn reveal_bare(tab: BrowserTab) {
+  for title in ["Puff 1", "Puff 2", "Compass A"] { remove(tab, title) }
+  tab.click("Reveal")
+  tab.click("Reveal them")
+}
+
+// The bare sky's blue is 26. A dot's or a line's is about 100, and a cross's is about 230.
+fn blue_at(tab: BrowserTab, side: Side, point: Vector) -> Int { color_at(tab, side, point).b }
+
+const corners = [at(-5.8, -5.8), at(5.8, -5.8), at(-5.8, 5.8), at(5.8, 5.8)]
+
+// Whether there's a dot at a point, with bare sky between it and the next.
+fn shows_dot(tab: BrowserTab, side: Side, point: Vector) -> Bool {
+  blue_at(tab, side, point) > 55 and blue_at(tab, side, point + at(0.1, 0.1)) < 45
+}
+
+fn shows_cross(tab: BrowserTab, side: Side, point: Vector) -> Bool {
+  arms = [at(-0.05, -0.05), at(0.05, -0.05), at(-0.05, 0.05), at(0.05, 0.05)]
+  arms.all(arm => blue_at(tab, side, point + arm) > 150)
+}
+
+fn is_in_view(point: Vector) -> Bool { max(point.x.abs(), point.y.abs()) < 5.9 }
+
+// Reads back each line of a field where it's furthest out, and the cross of each that fades.
+fn expect_lines(tab: BrowserTab, side: Side, magnets: [Magnet]) {
+  halves = FieldMap.of(field_of(magnets)).lines.flat_map(line => [line.against, line.along])
+  for half in halves {
+    outermost = half.points.filter(is_in_view).max_by(point => point.length()) else continue
+    if outermost.length() > 4.5 { expect blue_at(tab, side, outermost) > 55 }
+    if half.ending == :faded and is_in_view(half.end()) {
+      expect shows_cross(tab, side, half.end())
+    } else {
+      expect outermost.length() < 4.5 or not shows_cross(tab, side, outermost)
+    }
+  }
+
+  // Otherwise no cross would have been looked for.
+  expect halves.any(half => half.ending == :faded and is_in_view(half.end()))
+}
+
+// A lone magnet is too weak from 6.9 away, which takes in all four corners on both planets.
+test "the reveal reaches every corner, and dots the sky only where the field is too weak" {
+  tab = visit(one_magnet)
+  expect not Side.all.any(side => corners.any(corner => shows_dot(tab, side, corner)))
+  reveal_bare(tab)
+  wait(3s)
+  for side in Side.all {
+    for corner in corners { expect shows_dot(tab, side, corner) }
+  }
+
+  top = List.filled_by(7, i => at(F64(i - 3) * 0.8, -5.4))
+  expect top.all(point => shows_dot(tab, :mystery, point))
+  expect top.count(point => blue_at(tab, :yours, point) < 45) >= 4
+}
+
+test "every line of a lone magnet's field is drawn, and each that fades ends at a cross" {
+  set_time_limit(120s)
+
+  tab = visit(one_magnet)
+  reveal_bare(tab)
+  wait(3s)
+  expect_lines(tab, :mystery, [magnet(0, 2, :down)])
+  expect_lines(tab, :yours, [magnet(0, 0, :up)])
+}
+
+test "the field of four magnets is drawn whole, and at once with reduced motion" {
+  set_time_limit(120s)
+
+  tab = visit("/?magnets=4&planet=1")
+  tab.set_reduced_motion(true)
+  reveal_bare(tab)
+  wait(500ms)
+  hidden = [
+    magnet(1, -2, :down), magnet(-1, 1, :down_right), magnet(2, 1, :right), magnet(-1, -2, :down),
+  ]
+  expect_lines(tab, :mystery, hidden)
+}
+
+test "the field is drawn again at the new size when the window changes" {
+  tab = visit(one_magnet)
+  reveal_bare(tab)
+  wait(3s)
+  tab.resize(1600, 1100)
+  wait(500ms)
+  for side in Side.all {
+    for corner in corners { expect shows_dot(tab, side, corner) }
+  }
+}
