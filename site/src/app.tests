@@ -1,4 +1,5 @@
 import test_tabs { css }
+import ./grid
 import ./helpers { at }
 import ./visitor { canvas, color_at, shows_magnet, two_magnets, visit }
 import ./world { Side }
@@ -20,6 +21,20 @@ test "nothing is drawn in either planet that depends on where the hidden magnets
   for side in Side.all {
     for point in [at(0.12, 1.7), at(0.22, 1.75), at(0.22, 2.1)] {
       expect color_at(first, side, point) == color_at(other, side, point)
+    }
+  }
+}
+
+test "before the reveal, no point of the grid gives away whether it hides a magnet" {
+  // The offsets are on a bar, or on its outline. No aurora has lit the ground yet.
+  (first, other) = (visit("/?magnets=4&planet=1"), visit("/?magnets=4&planet=2"))
+  test_tabs.wait(250ms)
+  for side in Side.all {
+    for spot in grid.all_spots {
+      for offset in [at(0.0, 0.0), at(0.12, 0.12), at(-0.22, -0.22)] {
+        point = spot.position() + offset
+        expect color_at(first, side, point) == color_at(other, side, point)
+      }
     }
   }
 }

@@ -22,6 +22,15 @@ pub fn planet(side: Side, round: Round, comparison: Comparison) -> Text {
   inside + readings.join("")
 }
 
+// Before the reveal, the words give away nothing but the readings and the hints. Two rounds that
+// share those are described alike, whatever magnets they hide.
+pub proof fn keeps_the_secret(side: Side, round: Round, other: Round, comparison: Comparison) {
+  require not round.is_revealed() and not other.is_revealed()
+  require identical(round.bench, other.bench) and identical(round.hints, other.hints)
+  claim planet(side, round, comparison) == planet(side, other, comparison)
+  claim words.message(round, comparison) == words.message(other, comparison)
+}
+
 fn list_magnets(magnets: Magnets) -> Text {
   magnets.all.map(it => "A magnet is in {magnet(it)}.").join(" ")
 }

@@ -46,6 +46,17 @@ test "a screen reader hears each planet's readings, but not the hidden magnets" 
   )
 }
 
+test "a screen reader hears where a hint is, and which way the magnet faces only at the reveal" {
+  tab = visit(one_magnet)
+  tab.click("Hint")
+  expect tab.name_of(canvas(:mystery))
+    .starts_with("The mystery planet. A magnet is buried in column 3, row 5. Puff 1:")
+  tab.click("Reveal")
+  tab.click("Reveal them")
+  expect tab.name_of(canvas(:mystery))
+    .starts_with("The mystery planet. A magnet is in column 3, row 5, facing down. Puff 1:")
+}
+
 test "the help lists the keys, and they do nothing while it's open" {
   tab = visit(one_magnet)
   tab.click("How it works")
