@@ -120,3 +120,19 @@ test "the marker stays through the reveal" {
   wait(3s)
   expect marker_at(tab, at(0.0, 4.2), round_compass, below) == :amber
 }
+
+// "Worst fit" fills the label, and "Fits" only its middle.
+test "the flag's words are the long ones only while the observation doesn't fit" {
+  tab = visit(one_magnet)
+  remove(tab, "Compass A")
+  expect has_letters(tab, -0.2) and has_letters(tab, -0.56)
+  visitor.solve_one_magnet(tab)
+  expect has_letters(tab, -0.2) and not has_letters(tab, -0.56)
+}
+
+// Whether there's any ink in a short stretch of the label over puff 1.
+fn has_letters(tab: BrowserTab, from: F64) -> Bool {
+  wait(250ms)
+  stretch = List.filled_by(10, i => at(4.2 + from + F64(i) * 0.02, -0.97))
+  stretch.any(point => color_at(tab, :mystery, point).g < 120)
+}
