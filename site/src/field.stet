@@ -24,9 +24,6 @@ pub fn Field.of(magnets: Magnets) -> Field {
   }
 
   proof has_poles_on(magnets, all_spots)
-  prove every magnet in magnets.all { all_spots.has(magnet.spot) } by {
-    grid.is_listed(magnet.spot)
-  }
 
   Field { poles: all_spots.filter_map(spot => poles_at(magnets, spot)) }
 }

@@ -98,10 +98,6 @@ fn lattice() -> List<Cell> {
 
   var cells = List<Cell>()
   for y in -lattice_reach..=lattice_reach {
-    invariant every row in -lattice_reach..y {
-      every column in -29..=29 { cells.has((column, row)) }
-    }
-
     for x in -lattice_reach..=lattice_reach {
       invariant every row in -lattice_reach..y {
         every column in -29..=29 { cells.has((column, row)) }

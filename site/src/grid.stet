@@ -9,9 +9,6 @@ pub data Spot { x: Coordinate, y: Coordinate } where x.abs() + y.abs() < 4
 
 pub const all_spots: List<Spot> = list_spots()
 
-// Whatever goes through `all_spots` misses no point that a magnet can be on.
-pub proof fn is_listed(spot: Spot) { claim all_spots.has(spot) }
-
 fn list_spots() -> List<Spot> {
   var spots = List<Spot>()
   for y in -2..=2 {

@@ -26,11 +26,7 @@ pub fn Magnets.of(wanted: [Magnet]) -> Magnets {
   claim if wanted.all_distinct(magnet => magnet.spot) { result.all == wanted }
 
   var magnets = Magnets { all: [] }
-  for done, magnet in wanted {
-    invariant if wanted.all_distinct(it => it.spot) { magnets.all == wanted[..done] }
-
-    magnets.add(magnet)
-  }
+  for magnet in wanted { magnets.add(magnet) }
 
   magnets
 }

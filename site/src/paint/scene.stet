@@ -98,7 +98,8 @@ fn probe(pen: Pen, observation: Observation, side: Side, age: F64) {
     :needle(angle) => instruments.compass(pen, observation.probe, angle, age)
     :streams(_, _) => {
       // The mystery planet's crosses are drawn on both planets.
-      is_dead = endings.crowds_tag(observation.real) or endings.crowds_tag(observation.reading_on(side))
+      is_dead =
+        endings.crowds_tag(observation.real) or endings.crowds_tag(observation.reading_on(side))
       instruments.puff(pen, observation.probe, is_dead, age)
     }
   }
