@@ -64,6 +64,11 @@ class Tab:
         reply = self.call("Runtime.evaluate", expression=code, returnByValue=True, awaitPromise=True)
         return reply.get("result", {}).get("value")
 
+    def click(self, label):
+        button = f"[...document.querySelectorAll('button')].find(it => it.innerText.trim() == '{label}')"
+        wait_until(f"There's no {label} button", lambda: self.run(f"!!{button}"))
+        self.run(f"{button}.click()")
+
     def pictures(self):
         """Both canvases, a few frames from now."""
         return self.run("""(async () => {
@@ -87,15 +92,30 @@ def wait_until(complaint, condition):
         time.sleep(0.2)
 
 
-def check(site):
+# Each stage of a round draws different things, and is reached by pressing these buttons.
+STAGES = {
+    "at the start": [],
+    "after a hint": ["Hint"],
+    "after the reveal": ["Reveal", "Reveal them"],
+    "on the next planet": ["Reveal", "Reveal them", "Try another"],
+}
+
+
+def check(site, stage, buttons):
+    """Whatever is on show, a reset changes no pixel of it."""
     with Tab(f"{site}/?magnets=2&planet=1") as tab:
         wait_until("The page didn't open", lambda: tab.pictures())
+        for label in buttons:
+            tab.click(label)
+            tab.pictures()
+
         before = tab.pictures()
         tab.reset_graphics()
-        wait_until("The planets weren't drawn again", lambda: tab.pictures() == before)
+        wait_until(f"The planets weren't drawn again {stage}", lambda: tab.pictures() == before)
 
 
 files = functools.partial(Files, directory=os.environ["SITE"])
 with http.server.ThreadingHTTPServer(("127.0.0.1", 0), files) as server:
     threading.Thread(target=server.serve_forever, daemon=True).start()
-    check(f"http://127.0.0.1:{server.server_port}")
+    for stage, buttons in STAGES.items():
+        check(f"http://127.0.0.1:{server.server_port}", stage, buttons)
