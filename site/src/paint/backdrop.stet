@@ -18,7 +18,7 @@ pub fn Backdrop.blank() -> Backdrop? {
 
 pub fn Backdrop.copy_to(edit self, screen: Pen, map: FieldMap?, growth: F64) {
   wanted = Contents { size: screen.canvas.width, field: map?.field, growth }
-  if @contents != wanted {
+  if @contents != wanted or @is_wiped() {
     @repaint(wanted.size, map, growth)
     @contents = wanted
   }
@@ -26,6 +26,10 @@ pub fn Backdrop.copy_to(edit self, screen: Pen, map: FieldMap?, growth: F64) {
   screen.reset_transform()
   screen.draw_image(@pen.canvas, 0, 0)
 }
+
+// A browser wipes a canvas when its graphics are reset. That also resets the pen, which `repaint`
+// always leaves in the planet's units.
+fn Backdrop.is_wiped(self) -> Bool { @pen.get_transform().is_identity }
 
 fn Backdrop.repaint(self, size: Int, map: FieldMap?, growth: F64) {
   canvas = @pen.canvas
