@@ -77,3 +77,11 @@ test "a wrong guess that fits a lone compass doesn't win" {
   tab.click("Reveal")
   expect status(tab).starts_with("You found 0 of 1 magnet. Everything fitted, but")
 }
+
+test "a reload keeps the visitor's observations and their guess" {
+  tab = visit(one_magnet)
+  tap(tab, :mystery, at(0.0, -4.0))
+  drag_through(tab, :yours, [at(0.0, 0.0), at(2.0, 1.0)])
+  tab.reload()
+  expect visitor.tags(tab) == "12A3" and shows_magnet(tab, :yours, at(2.0, 1.0), -90.0)
+}
