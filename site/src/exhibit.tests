@@ -85,3 +85,71 @@ test "a reload keeps the visitor's observations and their guess" {
   tab.reload()
   expect visitor.tags(tab) == "12A3" and shows_magnet(tab, :yours, at(2.0, 1.0), -90.0)
 }
+
+type Move = key(Key) | sweep(x: i8, y: i8) | hint | reveal_magnets
+
+table Key | chord: Str {
+  left    | "left"
+  down    | "down"
+  turn    | "r"
+  puff    | "p"
+  compass | "c"
+  remove  | "backspace"
+  undo    | "ctrl+z"
+}
+
+fn make_move(tab: BrowserTab, move: Move) {
+  match move {
+    :key(key) => tab.press(key.chord)
+    :sweep(x, y) => drag_through(tab, :yours, [at(-5.0, -5.0), at(F64(x), F64(y)) / 23.0])
+    :hint => if tab.is_enabled("Hint") { tab.click("Hint") }
+    :reveal_magnets => for label in ["Reveal", "Reveal them"] {
+      if tab.count(role(:button, label)) == 1 { tab.click(label) }
+    }
+  }
+}
+
+// Every magnet, reading and hint on both planets, and all that's said about them.
+fn round_on_show(tab: BrowserTab) -> List<Text> {
+  Side.all.map(side => tab.name_of(visitor.canvas(side))) + visitor.bars(tab) + [status(tab)]
+}
+
+test "whatever was done in a round is there on coming back to it" (
+  moves: [Move; 5],
+  has_been_elsewhere: Bool,
+) {
+  set_time_limit(120s)
+
+  tab = visit(two_magnets)
+  for move in moves { make_move(tab, move) }
+  before = round_on_show(tab)
+  if has_been_elsewhere {
+    tab.visit(one_magnet)
+    tab.press("p")
+    tab.visit(two_magnets)
+  } else {
+    tab.reload()
+  }
+
+  expect round_on_show(tab) == before
+}
+
+test "leaving a planet asks first after a reload too, but only if it's been worked on" {
+  for is_worked_on in [false, true] {
+    tab = visit(one_magnet)
+    if is_worked_on { tab.press("p") }
+    tab.reload()
+    tab.click("New planet")
+    expect tab.is_visible(role(:dialog)) == is_worked_on
+  }
+}
+
+test "a planet that was revealed is still open after a reload, with its whole field" {
+  tab = visit(one_magnet)
+  tab.click("Reveal")
+  tab.click("Reveal them")
+  tab.reload()
+  wait(3s)
+  expect shows_magnet(tab, :mystery, at(0.0, 2.0), 90.0)
+  expect line_pixels(tab, :mystery, at(0.8, 5.7)) > 0
+}
