@@ -1,19 +1,26 @@
 // The page's state, and the changes that its controls can make.
 import router
+import storage
 import widgets/dialog
 import widgets/toasts
 import ./field { Field }
 import ./field_map { FieldMap }
+import ./memory { Memory }
 import ./probes { Kind, Name }
 import ./puzzle { Level, PlanetNumber, Puzzle }
+import ./round { Round }
 import ./session { Session }
 import ./timing { Timing }
 import ./vector { Vector }
 import ./world { Side }
 
-pub var session = Session(puzzle_in_address())
+// This belongs to the tab, so a friend or a new tab starts afresh. Where the browser refuses to
+// store it, a notice at every move would be worse than forgetting.
+live memory = storage.slot("rounds", Memory {}, area: :tab, shows_notice: false)
+
+pub var session = Session(@memory.value.recall(puzzle_in_address()))
 pub var tool = Kind.puff
-pub var timing = Timing()
+pub var timing = Timing(@session.round.is_revealed())
 
 pub live round = @session.round
 pub live comparison = @round.compare()
@@ -39,6 +46,13 @@ task keep_address {
   router.replace("?magnets={@round.puzzle.level}&planet={@round.puzzle.number}")
 }
 
+task keep_round {
+  restart on @round
+
+  latest = @round
+  @memory.change(it => it.keep(latest))
+}
+
 pub action change_planet(level: Level) {
   skip if running
 
@@ -56,8 +70,8 @@ pub action change_planet(level: Level) {
 }
 
 pub fn start(level: Level) {
-  @session = Session(Puzzle { level, number: random_number() })
-  @timing = Timing()
+  @session = Session(Round(Puzzle { level, number: random_number() }))
+  @timing = Timing(false)
 }
 
 pub fn press(side: Side, point: Vector) {

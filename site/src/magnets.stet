@@ -1,4 +1,5 @@
 // The magnets inside one planet.
+import json { Json }
 import ./grid { Heading, Spot, all_spots, spot_at }
 import ./vector { Vector }
 
@@ -17,9 +18,12 @@ pub fn Magnet.south_pole(self) -> Vector {
 
 pub type Magnets { pub readonly all: List<Magnet> }
   // No two magnets ever share a spot.
+  // allow(slow-guard): the grid has only 21 spots.
   claim every later in 0..@all.size {
     every earlier in 0..later { @all[earlier].spot != @all[later].spot }
   }
+
+pub Magnets is Json
 
 // Any magnet whose spot an earlier one has taken is left out.
 pub fn Magnets.of(wanted: [Magnet]) -> Magnets {

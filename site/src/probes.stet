@@ -1,4 +1,5 @@
 // The puffs and compasses that a visitor has put in the sky. Both planets get the same ones.
+import json { Json }
 import ./vector { Vector }
 import ./world
 
@@ -24,9 +25,12 @@ pub data Probe { name: Name, at: Vector }
 // They're in order of age, with the oldest first.
 pub type Probes { pub readonly all: List<Probe> }
   // No name is used twice, so no more are out than the supply has.
+  // allow(slow-guard): there are only 13 names.
   claim every later in 0..@all.size {
     every earlier in 0..later { @all[earlier].name != @all[later].name }
   }
+
+pub Probes is Json
 
 pub fn Probes.new() -> Probes { Probes { all: [] } }
 

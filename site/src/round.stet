@@ -15,6 +15,9 @@ pub data Bench { guess: Magnets, probes: Probes }
 // How the guess stood at the reveal. A magnet is found if both its spot and its heading are right.
 pub data Verdict { found: Int, misturned: Int, all_fitted: Bool }
 
+// All that's needed to take a round up again. The hidden magnets follow from the puzzle.
+pub data Progress { puzzle: Puzzle, bench: Bench, hints: List<Spot>, verdict: Verdict? }
+
 pub type Round {
   pub readonly puzzle: Puzzle,
   pub readonly hidden: Magnets,
@@ -22,6 +25,7 @@ pub type Round {
   pub readonly hints: List<Spot> = [],
   pub readonly verdict: Verdict? = none,
 }
+  claim @hidden == @puzzle.hidden()
   // A visitor has just as many magnets as are hidden: enough to win, and none to spare.
   claim @bench.guess.all.size == @hidden.all.size and @hidden.all.size == @puzzle.level
   // A hint never misleads.
@@ -37,6 +41,18 @@ pub fn Round.new(puzzle: Puzzle) -> Round {
   hidden = puzzle.hidden()
   bench = Bench { guess: puzzle.starting_guess(), probes: opening_probes(Field.of(hidden)) }
   Round { puzzle, hidden, bench }
+}
+
+pub fn Round.progress(self) -> Progress {
+  Progress { puzzle: @puzzle, bench: @bench, hints: @hints, verdict: @verdict }
+}
+
+// Progress comes from the browser's storage, so this gives none if it doesn't suit its puzzle.
+pub fn Round.resume(progress: Progress) -> Round? {
+  Progress { puzzle, bench, hints, verdict } = progress
+  hidden = puzzle.hidden()
+  if bench.guess.all.size != puzzle.level or hints.any(spot => hidden.is_free(spot)) { return none }
+  Round { puzzle, hidden, bench, hints, verdict }
 }
 
 // A round opens with two puffs and a compass, each put where it has something to show.

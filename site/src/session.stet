@@ -2,7 +2,6 @@
 import extra/undo
 import ./grip { Grip }
 import ./probes { Kind, Name, orbit }
-import ./puzzle { Puzzle }
 import ./round { Bench, Round }
 import ./vector { Vector }
 import ./world { Side }
@@ -30,7 +29,7 @@ pub type Session {
     old @round.verdict is none or @round.verdict == old @round.verdict
   }
 
-pub fn Session.new(puzzle: Puzzle) -> Session { Session { round: Round(puzzle) } }
+pub fn Session.new(take round: Round) -> Session { Session { round } }
 
 pub fn Session.grip_at(self, side: Side, point: Vector) -> Grip {
   grip.grip_at(@round.bench, @selected_magnet, side, point)
@@ -191,4 +190,7 @@ pub fn Session.reveal_magnets(edit self) {
 
 pub fn Session.hint(edit self) { @round.hint() }
 
-pub fn Session.has_work_to_lose(self) -> Bool { @can_undo() and not @round.is_revealed() }
+// A round that's been taken up again has work in it, though there's nothing to undo.
+pub fn Session.has_work_to_lose(self) -> Bool {
+  not @round.is_revealed() and (@can_undo() or @round.bench != Round(@round.puzzle).bench)
+}

@@ -1,8 +1,9 @@
 import ./helpers { at, magnet }
 import ./magnets { Magnet }
+import ./puzzle { Puzzle }
 
 // The guess starts as (0, 0) and (-1, 0), both facing up, and the first is selected.
-fn two_magnets() -> Session { Session(Puzzle { level: 2, number: 1 }) }
+fn two_magnets() -> Session { Session(Round(Puzzle { level: 2, number: 1 })) }
 
 fn guess(session: Session) -> List<Magnet> { session.round.bench.guess.all }
 

@@ -21,7 +21,10 @@ pub type Timing {
   releases: Map<Name, F64> = Map(),
 }
 
-pub fn Timing.new() -> Timing { Timing {} }
+// A round that's taken up again may have been revealed already.
+pub fn Timing.new(is_revealed: Bool) -> Timing {
+  Timing { revealed_at: if is_revealed { 0.0 } else { none } }
+}
 
 // For someone who has asked for less motion, time stands still and everything is already settled.
 pub fn Timing.advance(edit self, seconds: F64, is_still: Bool) {
