@@ -58,3 +58,11 @@ test "a bar is full at 180°, and half full at about 45°" {
   wait(1s)
   expect tab.bounding_boxes(css(".track span")).map(bar => bar.height.round()) == [22.0, 22.0, 3.0]
 }
+
+test "Reveal can be pressed after the pointer has rested on Hint" {
+  tab = visit(one_magnet)
+  tab.hover("Hint")
+  wait(1s)
+  tab.click("Reveal")
+  expect tab.is_visible("Reveal the magnets already?")
+}
