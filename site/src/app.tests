@@ -1,4 +1,4 @@
-import test_tabs { css }
+import test_tabs { BoundingBox, css }
 import ./grid
 import ./helpers { at }
 import ./visitor { canvas, color_at, shows_magnet, two_magnets, visit }
@@ -58,4 +58,34 @@ test "a visitor who presses things at random breaks nothing" {
   set_time_limit(120s)
 
   visit(two_magnets).run_random_steps(40)
+}
+
+test "no tooltip covers a button, in any layout" {
+  set_time_limit(120s)
+
+  tab = visit(two_magnets)
+  tab.press("p")  // This enables Remove and Undo.
+  tips = ["How it works", "5 left", "4 left", "Remove", "Turn left", "Turn right", "Shows"]
+  expect tab.count(css("[data-tip]")) == tips.size
+
+  var covering = List<Text>()
+  for (width, height) in [(340, 1200), (760, 1000), (1280, 800), (1366, 640)] {
+    tab.resize(width, height)
+    for tip in tips {
+      tab.hover(css("[data-tip^='{tip}']"))
+      test_tabs.wait(500ms)
+      box = tab.bounding_box(test_tabs.role(:tooltip))
+      middles = tab.bounding_boxes(css("button")).map(it => BoundingBox {
+        x: it.x + it.width / 2.0,
+        y: it.y + it.height / 2.0,
+        width: 1.0,
+        height: 1.0,
+      })
+
+      if middles.any(middle => middle.overlaps(box)) { covering.push("{tip} at {width}") }
+      tab.press("escape")
+    }
+  }
+
+  expect covering == []
 }
