@@ -36,6 +36,7 @@ view Actions() {
     <button
       disabled={not @round.can_hint()}
       data-tip="Shows where one magnet is, but not which way it faces"
+      data-tip-side="top"
       on.click={exhibit.hint()}
     >
       <Icon name={icons.lightbulb}/>"Hint"
