@@ -86,26 +86,27 @@ test "a reload keeps the visitor's observations and their guess" {
   expect visitor.tags(tab) == "12A3" and shows_magnet(tab, :yours, at(2.0, 1.0), -90.0)
 }
 
-type Move = key(Key) | sweep(x: i8, y: i8) | hint | reveal_magnets
+// There's one of each kind of change that a visitor can make.
+type Move = keys(Text) | drag(from: Vector, to: Vector) | clicks(List<Text>)
 
-table Key | chord: Str {
-  left    | "left"
-  down    | "down"
-  turn    | "r"
-  puff    | "p"
-  compass | "c"
-  remove  | "backspace"
-  undo    | "ctrl+z"
-}
+const moves: List<Move> = [
+  :keys("down"),
+  :keys("m r"),
+  :keys("p left"),
+  :keys("c c backspace"),
+  :keys("r r ctrl+z"),
+  :drag(at(-5.0, -5.0), at(4.37, -3.21)),
+  :drag(at(-1.0, 0.0), at(2.0, 1.0)),
+  :clicks(["Hint"]),
+  :clicks(["Reveal", "Reveal them"]),
+  :keys("shift+r"),
+]
 
 fn make_move(tab: BrowserTab, move: Move) {
   match move {
-    :key(key) => tab.press(key.chord)
-    :sweep(x, y) => drag_through(tab, :yours, [at(-5.0, -5.0), at(F64(x), F64(y)) / 23.0])
-    :hint => if tab.is_enabled("Hint") { tab.click("Hint") }
-    :reveal_magnets => for label in ["Reveal", "Reveal them"] {
-      if tab.count(role(:button, label)) == 1 { tab.click(label) }
-    }
+    :keys(keys) => for key in keys.split(' ') { tab.press(key) }
+    :drag(from, to) => drag_through(tab, :yours, [from, to])
+    :clicks(labels) => for label in labels { tab.click(label) }
   }
 }
 
@@ -114,24 +115,28 @@ fn round_on_show(tab: BrowserTab) -> List<Text> {
   Side.all.map(side => tab.name_of(visitor.canvas(side))) + visitor.bars(tab) + [status(tab)]
 }
 
-test "whatever was done in a round is there on coming back to it" (
-  moves: [Move; 5],
-  has_been_elsewhere: Bool,
-) {
+test "whatever was done in a round is there on coming back to it" {
   set_time_limit(120s)
 
-  tab = visit(two_magnets)
-  for move in moves { make_move(tab, move) }
-  before = round_on_show(tab)
-  if has_been_elsewhere {
-    tab.visit(one_magnet)
-    tab.press("p")
-    tab.visit(two_magnets)
-  } else {
-    tab.reload()
-  }
+  for goes_elsewhere in [false, true] {
+    tab = visit(two_magnets)
+    for move in moves {
+      before = round_on_show(tab)
+      make_move(tab, move)
+      after = round_on_show(tab)
+      expect after != before
 
-  expect round_on_show(tab) == before
+      if goes_elsewhere {
+        tab.visit(one_magnet)
+        tab.press("p")
+        tab.visit(two_magnets)
+      } else {
+        tab.reload()
+      }
+
+      expect round_on_show(tab) == after
+    }
+  }
 }
 
 test "leaving a planet asks first after a reload too, but only if it's been worked on" {
