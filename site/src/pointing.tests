@@ -156,3 +156,11 @@ test "on a phone, a finger on a magnet drags it, and a finger on the sky scrolls
   tab.finger_up()
   expect tab.bounding_box(canvas(:yours)).y < top and tags(tab) == "12A"
 }
+
+test "a double click on a dialog's button doesn't release a puff behind it" {
+  tab = visit(one_magnet)
+  tab.click("Reveal")
+  wait(1s)
+  tab.double_click("Keep looking")
+  expect tags(tab) == "12A"
+}
