@@ -1,6 +1,8 @@
+import browser
 import widgets/dialog
 import widgets/toasts
 import widgets/tooltips
+import ./double_press
 import ./keys
 import ./masthead { Masthead }
 import ./readout { Readout }
@@ -8,7 +10,7 @@ import ./stage { Stage }
 import ./toolbars { MysteryToolbar, YourToolbar }
 
 view Page() {
-  <main class="dark" on.keydown={keys.press(event)}>
+  <main class="dark" on.keydown={keys.press(event)} on.mount={double_press.watch(element)}>
     <Masthead/>
     <div class="planets">
       <section>

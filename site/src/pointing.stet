@@ -1,4 +1,5 @@
 // Turns pointer events on either canvas into presses and drags.
+import ./double_press
 import ./exhibit
 import ./vector { Vector }
 import ./world { Side, sky_reach }
@@ -31,6 +32,7 @@ fn point_of(event: PointerEvent) -> Vector {
 
 pub fn down(side: Side, event: PointerEvent) {
   if event.button != 0 or (@contact is some(first) and first.id != event.id) { return }
+  if double_press.is_second_half(Vector { x: event.client_x, y: event.client_y }) { return }
 
   point = point_of(event)
   if (event.touch or event.pen) and not exhibit.session.grip_at(side, point).is_on_piece() {
