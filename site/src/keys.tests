@@ -65,3 +65,16 @@ test "the help lists the keys, and they do nothing while it's open" {
   press_all(tab, "p escape")
   expect not tab.is_visible(role(:dialog)) and tags(tab) == "12A"
 }
+
+// A keyboard repeats about this often in a second.
+fn hold_key(tab: BrowserTab, key: Str) {
+  tab.key_down(key)
+  for _ in 0..15 { tab.key_repeat(key) }
+  tab.key_up(key)
+}
+
+test "holding P releases one puff" {
+  tab = visit(one_magnet)
+  hold_key(tab, "p")
+  expect tags(tab) == "12A3"
+}
