@@ -78,3 +78,27 @@ test "holding P releases one puff" {
   hold_key(tab, "p")
   expect tags(tab) == "12A3"
 }
+
+test "holding any plain key leaves the same observations as one press" {
+  set_time_limit(120s)
+
+  var repeating = List<Text>()
+  for command in commands {
+    if command.keys.contains("+") { continue }
+    tab = visit(one_magnet)
+    tab.click("Puff 2, 129° off")
+    tab.key_down(command.keys)
+    once = tags(tab)
+    for _ in 0..3 { tab.key_repeat(command.keys) }
+    if tags(tab) != once { repeating.push(command.keys) }
+    tab.close()
+  }
+
+  expect repeating == []
+}
+
+test "a held arrow goes on moving" {
+  tab = visit(one_magnet)
+  hold_key(tab, "right")
+  expect tab.texts(css(".selection")) == ["The selected magnet is in column 5, row 3, facing up."]
+}
