@@ -41,7 +41,8 @@ pub fn press(event: KeyEvent) {
     :nudge(across, down) => exhibit.nudge(across, down)
     :turn(eighths) => exhibit.turn_magnet(eighths)
     :next_magnet => exhibit.next_magnet()
-    :place(kind) => exhibit.place_in_open(kind)
+    // A held key would soon pick up every probe that's out, and use it again.
+    :place(kind) => if not event.repeat { exhibit.place_in_open(kind) }
     :remove => exhibit.remove_probe()
     :undo => exhibit.undo()
     :redo => exhibit.redo()
