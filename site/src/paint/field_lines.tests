@@ -97,3 +97,23 @@ test "the field is drawn again at the new size when the window changes" {
     for corner in corners { expect shows_dot(tab, side, corner) }
   }
 }
+
+// A cross is blue, with something darker between its arms.
+fn shows_clear_cross(tab: BrowserTab, side: Side, point: Vector) -> Bool {
+  gaps = [at(0.09, 0.0), at(-0.09, 0.0), at(0.0, 0.09), at(0.0, -0.09)]
+  shows_cross(tab, side, point) and gaps.all(gap => blue_at(tab, side, point + gap) < 150)
+}
+
+fn faded_ends(magnets: [Magnet]) -> List<Vector> {
+  halves = FieldMap.of(field_of(magnets)).lines.flat_map(line => [line.against, line.along])
+  halves.filter(half => half.ending == :faded).map(half => half.end()).filter(is_in_view)
+}
+
+test "a line that fades under the marker's flag still ends at a cross" {
+  tab = visit(one_magnet)
+  reveal_bare(tab)
+  visitor.tap(tab, :mystery, at(0.0, -4.05))
+  wait(3s)
+  end = faded_ends([magnet(0, 2, :down)]).first_where(it => it.y < 0.0 and 0.3 < it.x < 0.8)
+  expect shows_clear_cross(tab, :mystery, end else panic("a line fades there"))
+}
