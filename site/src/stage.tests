@@ -132,3 +132,13 @@ test "a stream that leaves the sky ends at an arrow" {
   expect visitor.is_green(visitor.color_at(tab, :mystery, at(0.13, 5.75)))
   expect not visitor.is_green(visitor.color_at(tab, :yours, at(0.13, 5.75)))
 }
+
+test "the ring round a selected probe doesn't strike through the cross of a stream" {
+  tab = visit(one_magnet)
+  visitor.tap(tab, :mystery, at(0.0, -3.55))
+  tab.click("Compass")
+  visitor.tap(tab, :mystery, at(0.5, -4.95))
+  wait(2s)
+  expect shows_dead_end(tab, :mystery, at(0.0, -4.95))
+  expect shows_outline_cross(tab, :yours, at(0.0, -4.95))
+}

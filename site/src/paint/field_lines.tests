@@ -117,3 +117,46 @@ test "a line that fades under the marker's flag still ends at a cross" {
   end = faded_ends([magnet(0, 2, :down)]).first_where(it => it.y < 0.0 and 0.3 < it.x < 0.8)
   expect shows_clear_cross(tab, :mystery, end else panic("a line fades there"))
 }
+
+// From a cross, these are the places for a marked compass that put each part of it on the cross.
+const covers = [
+  ("dial", at(0.0, 0.0)),
+  ("selection", at(0.0, 0.5)),
+  ("marker's ring", at(0.0, 0.72)),
+  ("flag", at(0.0, 1.26)),
+]
+
+test "no part of a compass or its marker hides any cross of the reveal" {
+  set_time_limit(120s)
+
+  tab = visit(one_magnet)
+  tab.set_reduced_motion(true)
+  reveal_bare(tab)
+  tab.click("Compass")
+  visitor.hold(tab, :mystery, [at(0.0, 4.2)])
+  var hiding = Set<Text>()
+  for (side, lone) in [(Side.mystery, magnet(0, 2, :down)), (Side.yours, magnet(0, 0, :up))] {
+    ends = faded_ends([lone]).filter(end => end.x > 0.0 and end.y < 0.0)
+    expect ends.size > 2
+    for end in ends {
+      for (part, offset) in covers {
+        visitor.point_at(tab, :mystery, end + offset)
+        wait(250ms)
+        if not shows_clear_cross(tab, side, end) { _ = hiding.add(part) }
+      }
+    }
+  }
+
+  expect hiding == Set<Text>()
+}
+
+test "your magnets and their knob don't hide the cross in a dead spot between them" {
+  tab = visit(visitor.two_magnets)
+  tab.set_reduced_motion(true)
+  reveal_bare(tab)
+  for key in "up shift+r shift+r shift+r m r".split(' ') { tab.press(key) }
+  wait(500ms)
+  ends = faded_ends([magnet(0, -1, :down_left), magnet(-1, 0, :up_right)])
+  between = ends.first_where(end => end.distance_to(at(-0.5, -0.5)) < 0.01)
+  expect shows_clear_cross(tab, :yours, between else panic("a line fades there"))
+}
