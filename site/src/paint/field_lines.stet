@@ -1,11 +1,13 @@
 // The whole field, as it's shown after the reveal.
 import browser
 import ../field_map { FieldMap }
+import ../trace { Trace }
 import ../vector { Vector }
 import ./endings
-import ./shapes { Color, Pen, circle, path, scatter, stroke }
+import ./shapes { Color, Pen, circle, disc, path, scatter, stroke }
 
 const corner_distance = 8.6
+const cross_radius = 0.13
 const points_between_sparks = 26
 
 // The field spreads out from the middle as `growth` goes from 0 to 1.
@@ -16,15 +18,34 @@ pub fn draw(pen: Pen, map: FieldMap, growth: F64) {
   pen.clip()
   dead_zones(pen, map)
   for line in map.lines {
-    for half in [line.against, line.along] {
-      pen.begin_path()
-      path(pen, half.points)
-      stroke(pen, Color.fit.with(0.4), 0.028)
-      if half.ending == :faded { endings.cross(pen, half.end(), Color.fit.with(0.9)) }
-    }
+    for half in [line.against, line.along] { line_through(pen, half.points) }
   }
 
   pen.restore()
+}
+
+pub fn crosses(pen: Pen, map: FieldMap, growth: F64) {
+  for line in map.lines {
+    for half in [line.against, line.along] {
+      if half.ending == :faded and half.end().length() < growth * corner_distance {
+        cross(pen, half)
+      }
+    }
+  }
+}
+
+// A dark disc lets the cross show over anything. The line goes on across it, to meet the cross.
+fn cross(pen: Pen, half: Trace) {
+  (end, before) = (half.end(), half.points[max(half.points.size - 2, 0)])
+  disc(pen, end, cross_radius, Color.night.with(1.0))
+  line_through(pen, [end + (before - end).with_length(cross_radius), end])
+  endings.cross(pen, end, Color.fit.with(0.9))
+}
+
+fn line_through(pen: Pen, points: [Vector]) {
+  pen.begin_path()
+  path(pen, points)
+  stroke(pen, Color.fit.with(0.4), 0.028)
 }
 
 fn dead_zones(pen: Pen, map: FieldMap) {

@@ -43,6 +43,10 @@ pub fn draw(
   if session.selected_probe is some(name) and session.round.bench.probes.get(name) is some(it) {
     instruments.selection(pen, it)
   }
+
+  // The marks at the ends of traces come last, so that nothing can hide one.
+  if map is some(whole) { field_lines.crosses(pen, whole, growth) }
+  stream_endings(pen, side, comparison.observations, timing)
 }
 
 // The hidden magnets aren't drawn at all until the reveal, even under the cover.
@@ -63,8 +67,7 @@ fn your_magnets(pen: Pen, session: Session, timing: Timing) {
   if timing.poses.get(session.selected_magnet) is some(pose) { bars.knob(pen, pose) }
 }
 
-// Each layer is finished before the next, so that no stream is drawn across a probe, and nothing
-// hides the mark at the end of a trace.
+// Each layer is finished before the next, so that no stream is drawn across a probe.
 fn observations(pen: Pen, side: Side, comparison: Comparison, timing: Timing) {
   all = comparison.observations
   if side == :yours {
@@ -75,6 +78,9 @@ fn observations(pen: Pen, side: Side, comparison: Comparison, timing: Timing) {
   each_stream(all, side, timing, (trace, way, age) => streams.stream(pen, trace, way, age))
   for it in all { probe(pen, it, side, timing.age_of(it.probe.name)) }
   if comparison.worst() is some(worst) { mismatch.marker(pen, worst, timing.now) }
+}
+
+fn stream_endings(pen: Pen, side: Side, all: [Observation], timing: Timing) {
   if side == :yours {
     for it in all { mismatch.target_endings(pen, it) }
   }
