@@ -30,6 +30,8 @@ pub fn Observation.fits(self) -> Bool {
 
 // For a puff, this is the stream that fits worse, as it is on the mystery planet and on yours.
 pub fn Observation.worse_stream(self) -> (Way, Trace, Trace)? {
+  claim (result is not none) == (@real is :streams(_, _) and @yours is :streams(_, _))
+
   // It never pairs one planet's green stream with the other's pink, or swaps the planets.
   claim if result is some((way, real, yours)) {
     @real is :streams(real_along, real_against)

@@ -93,6 +93,7 @@ pub fn Field.is_too_weak(self, point: Vector) -> Bool { @at(point).length() < we
 // The angle at which a compass needle settles, or none if the field is too weak to turn it.
 pub fn Field.needle(self, point: Vector) -> F64? {
   claim (result is none) == @is_too_weak(point)
+  claim if result is some(angle) { identical(angle, @at(point).angle()) }
 
   if @is_too_weak(point) { return none }
   @at(point).angle()

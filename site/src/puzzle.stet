@@ -25,7 +25,9 @@ pub fn Puzzle.hidden(self) -> Magnets {
   claim result.all.size == @level
   claim every magnet in result.all { not @starting_guess().all.has(magnet) }
   claim every a in result.all {
-    every b in result.all { a == b or not are_close(a.spot, b.spot) }
+    every b in result.all {
+      a == b or (a.spot.x - b.spot.x).abs() >= 2 or (a.spot.y - b.spot.y).abs() >= 2
+    }
   }
 
   var rng = random.stream(@number, @level), spots = all_spots
