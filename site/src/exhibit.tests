@@ -158,3 +158,13 @@ test "a planet that was revealed is still open after a reload, with its whole fi
   expect shows_magnet(tab, :mystery, at(0.0, 2.0), 90.0)
   expect line_pixels(tab, :mystery, at(0.8, 5.7)) > 0
 }
+
+test "a round can be played where nothing can be stored, or what's stored can't be read" {
+  tab = visit(one_magnet)
+  tab.store(:tab, "rounds", "\{\"rounds\": [7", is_heard: false)
+  tab.set_storage_full(true)
+  tab.reload()
+  solve_one_magnet(tab)
+  tab.click("Reveal")
+  expect status(tab).starts_with("You found the magnet!") and not tab.is_visible(role(:alert))
+}
