@@ -61,6 +61,13 @@ pub fn compare(hidden: Magnets, guess: Magnets, probes: Probes) -> Comparison {
       and it.misfit == reading.misfit(it.real, it.yours)
   }
 
+  // A puff never fits while either of its streams ends one way here and another way there.
+  claim every it in result.observations {
+    if it.real is :streams(real_along, real_against) and it.yours is :streams(along, against) {
+      not it.fits() or (real_along.ending == along.ending and real_against.ending == against.ending)
+    }
+  }
+
   (real_field, your_field) = (Field.of(hidden), Field.of(guess))
   Comparison { observations: probes.all.map(probe => observe(real_field, your_field, probe)) }
 }

@@ -48,7 +48,8 @@ pub view Help(on.close) {
         "The "
         <b class="mismatch">"marker"</b>
         " points to the observation that fits worst. "
-        "One that behaves quite differently on the two planets counts as 180° off."
+        "Streams are compared by where they end, and never fit if they end in different ways. "
+        "A compass that feels a field on only one planet counts as 180° off."
       </li>
     </ul>
     <p class="muted">

@@ -34,11 +34,19 @@ pub fn take_reading(field: Field, probe: Probe) -> Reading {
 // An angle in thousandths of a degree. It's a whole number so that any two can be put in order.
 pub type Misfit = Int where 0 <= it <= 180_000
 
-// This is the misfit of two readings that aren't even alike, such as a stream that lands and one
+// This is the misfit of two readings that aren't even alike, such as a needle that turns and one
 // that doesn't.
 pub const unalike: Misfit = 180_000
 
+// Streams that end in different ways are at least this far off, which is too far to fit.
+const least_for_other_ending: Misfit = 3000
+
 pub fn misfit(real: Reading, yours: Reading) -> Misfit {
+  // A compass that feels a field on only one planet is as far off as anything can be.
+  claim if real is :needle(a) and yours is :needle(b) and (a is none) != (b is none) {
+    result == 180_000
+  }
+
   match (real, yours) {
     (:needle(none), :needle(none)) => 0
     (:needle(some(a)), :needle(some(b))) => from_radians(turn_between(a, b).abs())
@@ -51,11 +59,12 @@ pub fn misfit(real: Reading, yours: Reading) -> Misfit {
 // For two auroras, this is the angle between them, seen from the planet's center. Streams that end
 // in the sky can differ in height too, which counts as much as that distance along the ground.
 pub fn stream_misfit(real: Trace, yours: Trace) -> Misfit {
-  if real.ending != yours.ending { return unalike }
+  claim real.ending == yours.ending or result >= 3000
 
   round = turn_between(real.end().angle(), yours.end().angle())
   up = (yours.end().length() - real.end().length()) / world.planet_radius
-  from_radians(round.hypot(up))
+  apart = from_radians(round.hypot(up))
+  if real.ending == yours.ending { apart } else { max(apart, least_for_other_ending) }
 }
 
 fn from_radians(angle: F64) -> Misfit {

@@ -27,8 +27,18 @@ test "a puff is as far off as the worse of its two auroras" {
   expect misfit(real, :streams(stream(:landed, 12.0), stream(:landed, -175.0))) == 10_000
 }
 
-test "streams that end in different ways are unalike, however near they are" {
-  expect stream_misfit(stream(:landed, 10.0), stream(:faded, 10.0, height: 0.01)) == unalike
+test "any two streams differ by where they end, and by at least 3° if it's in different ways" {
+  for real in Ending.all {
+    for yours in Ending.all {
+      near = stream_misfit(stream(real, 10.0), stream(yours, 11.0))
+      expect near == if real == yours { 1000 } else { 3000 }
+      expect stream_misfit(stream(real, 10.0), stream(yours, 13.5)) == 3500
+
+      // A height of one radius is 57.296°, and with 40° round the planet that makes 69.877°.
+      expect stream_misfit(stream(real, 170.0), stream(yours, -150.0, height: 3.1)) == 69_877
+      expect stream_misfit(stream(real, 0.0), stream(yours, 179.0, height: 3.1)) == 180_000
+    }
+  }
 }
 
 test "streams that fade on one bearing differ by their heights" {

@@ -2,6 +2,7 @@ import test_tabs { css, wait }
 import ./helpers { at }
 import ./vector { Vector }
 import ./visitor { bars, color_at, is_marked, is_pink, one_magnet, status, visit }
+import ./world { Side }
 
 with test_tabs
 
@@ -65,4 +66,42 @@ test "Reveal can be pressed after the pointer has rested on Hint" {
   wait(1s)
   tab.click("Reveal")
   expect tab.is_visible("Reveal the magnets already?")
+}
+
+test "streams that end in different ways are measured, and the marker goes by that" {
+  tab = visit(visitor.two_magnets)
+  expect bars(tab) == ["133° 1", "64° 2", "85° A"]
+  expect status(tab)
+    .ends_with("Puff 1's pink stream lands on the mystery planet, but flies off on yours.")
+  visitor.remove(tab, "Puff 1")
+  expect tab.texts(css(".worst .tag")) == ["A"]
+}
+
+test "a stream that fades just where yours flies off is 3° off, and doesn't fit" {
+  tab = visit(visitor.three_magnets)
+  visitor.remove_opening_probes(tab)
+  for (from, to, turns) in [
+    (at(-1.0, 0.0), at(-2.0, 0.0), 1),
+    (at(1.0, 0.0), at(2.0, 1.0), 6),
+    (at(0.0, 0.0), at(-1.0, 2.0), 5),
+  ] {
+    visitor.drag_through(tab, :yours, [from, to])
+    for _ in 0..turns { tab.press("r") }
+  }
+
+  visitor.tap(tab, :mystery, at(-5.5, 5.0))
+  expect bars(tab) == ["3° 1"] and tab.count(css(".bars .fits")) == 0
+  expect status(tab)
+    .ends_with("Puff 1's green stream fades out on the mystery planet, but flies off on yours.")
+}
+
+test "a compass that feels only one planet's field takes the marker from a stream that fades" {
+  tab = visit(one_magnet)
+  visitor.remove_opening_probes(tab)
+  visitor.tap(tab, :mystery, at(0.0, -4.05))
+  expect bars(tab) == ["54° 1"]
+  tab.click("Compass")
+  visitor.tap(tab, :mystery, at(0.0, -5.4))
+  expect bars(tab) == ["54° 1", "180° A"]
+  expect Side.all.all(side => is_marked(tab, side, at(0.0, -5.4)))
 }

@@ -70,7 +70,7 @@ fn shows_outline_cross(tab: BrowserTab, side: Side, point: Vector) -> Bool {
 test "the outline of a stream that fades ends at a cross, even on the marker's flag" {
   for (height, is_marked) in [(3.55, false), (4.05, true)] {
     tab = visit(one_magnet)
-    if is_marked { visitor.remove(tab, "Compass A") }
+    if is_marked { visitor.remove_opening_probes(tab) }
     expect not shows_outline_cross(tab, :yours, at(0.0, -4.95))
     visitor.tap(tab, :mystery, at(0.0, -height))
     wait(2s)

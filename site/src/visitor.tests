@@ -9,6 +9,8 @@ pub const one_magnet = "/?magnets=1&planet=1"
 // This one hides (0, 1) facing up and left, and (0, -2) facing down and left.
 pub const two_magnets = "/?magnets=2&planet=1"
 
+pub const three_magnets = "/?magnets=3&planet=1"
+
 pub fn visit(address: Str) -> BrowserTab {
   tab = open_blank_tab()
   tab.set_frame_rate(4)
@@ -95,6 +97,10 @@ pub fn tags(tab: BrowserTab) -> Text { tab.texts(css(".bars .tag")).join("") }
 pub fn remove(tab: BrowserTab, title: Str) {
   tab.click(css(".bars button[aria-label^='{title},']"))
   tab.click("Remove {title}")
+}
+
+pub fn remove_opening_probes(tab: BrowserTab) {
+  for title in ["Puff 1", "Puff 2", "Compass A"] { remove(tab, title) }
 }
 
 pub fn solve_one_magnet(tab: BrowserTab) {

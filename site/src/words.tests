@@ -17,9 +17,10 @@ test "a dead compass is explained, whichever planet it's on" {
     == "Worst fit: Compass A feels a field on your planet, but not on the mystery one."
 }
 
+// Both streams fade at once on yours. The green one ends 0.5 from there, and the pink one 2.4.
 test "a stream that ends another way is explained" {
   expect say(magnet(2, 0, :right), magnet(-2, 0, :right), :puff).detail
-    == "Worst fit: Puff 1's green stream flies off on the mystery planet, but fades out on yours."
+    == "Worst fit: Puff 1's pink stream lands on the mystery planet, but fades out on yours."
 }
 
 test "a lone observation that fits is said to" {

@@ -1,7 +1,7 @@
 import test_tabs { BrowserTab, wait }
 import ../helpers { at, field_of, magnet }
 import ../magnets { Magnet }
-import ../visitor { color_at, one_magnet, remove, visit }
+import ../visitor { color_at, one_magnet, visit }
 import ../world { Side, sky_reach }
 
 with test_tabs
@@ -10,7 +10,7 @@ expect corner_distance > at(sky_reach, sky_reach).length()
 
 // The probes are removed first, so that nothing but the field is drawn in the sky.
 fn reveal_bare(tab: BrowserTab) {
-  for title in ["Puff 1", "Puff 2", "Compass A"] { remove(tab, title) }
+  visitor.remove_opening_probes(tab)
   tab.click("Reveal")
   tab.click("Reveal them")
 }
