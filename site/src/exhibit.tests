@@ -55,6 +55,22 @@ test "revealing too soon asks first, and saying no shows nothing" {
   expect status(tab).starts_with("Your planet fits 0 of 3")
 }
 
+test "with no probe out, Reveal says that nothing's been tested, even of the right guess" {
+  tab = visit(one_magnet)
+  untested = "You haven't tested your planet yet, and the reveal ends this round."
+  visitor.remove_opening_probes(tab)
+  tab.click("Reveal")
+  expect tab.is_visible("Reveal the magnets already?") and tab.is_visible(untested)
+  tab.click("Keep looking")
+
+  wait(1s)
+  solve_one_magnet(tab)
+  tab.click("Reveal")
+  expect tab.is_visible(untested)
+  tab.click("Reveal them")
+  expect status(tab).starts_with("You found the magnet!")
+}
+
 test "the verdict counts what was found, and what was only turned wrong" {
   tab = visit(two_magnets)
   drag_through(tab, :yours, [at(0.0, 0.0), at(0.0, 1.0)])
