@@ -12,6 +12,7 @@ import ./round { Round }
 import ./session { Session }
 import ./timing { Timing }
 import ./vector { Vector }
+import ./words
 import ./world { Side }
 
 // This belongs to the tab, so a friend or a new tab starts afresh. Where the browser refuses to
@@ -104,10 +105,10 @@ pub fn choose_tool(kind: Kind) { @tool = kind }
 pub action reveal_magnets() {
   skip if running
 
-  if not @comparison.all_fit() {
+  if words.reveal_warning(@comparison) is some(warning) {
     is_sure = await dialog.confirm(
       "Reveal the magnets already?",
-      detail: "Your planet doesn't match yet, and the reveal ends this round.",
+      detail: warning,
       accept: "Reveal them",
       decline: "Keep looking",
     )

@@ -49,6 +49,7 @@ test "revealing too soon asks first, and saying no shows nothing" {
   tab = visit(one_magnet)
   tab.click("Reveal")
   expect tab.has_text(role(:dialog), "Reveal the magnets already?")
+  expect tab.is_visible("Your planet doesn't match yet, and the reveal ends this round.")
   tab.click("Keep looking")
   wait(2s)
   expect not shows_magnet(tab, :mystery, at(0.0, 2.0), 90.0)

@@ -15,6 +15,20 @@ pub fn message(round: Round, comparison: Comparison) -> Message {
   }
 }
 
+const untested = "You haven't tested your planet yet, and the reveal ends this round."
+const unmatched = "Your planet doesn't match yet, and the reveal ends this round."
+
+// What a visitor is told before the reveal, if there's a reason to think again.
+pub fn reveal_warning(comparison: Comparison) -> Text? {
+  claim (result == untested) == comparison.observations.is_empty()
+
+  // Nobody is told that their planet doesn't match, unless an observation shows that.
+  claim (result == unmatched) == any it in comparison.observations { not it.fits() }
+  claim (result is none) == comparison.all_fit()
+
+  if comparison.all_fit() { none } else { unmatched }
+}
+
 fn success(total: Int, hints: Int) -> Message {
   magnets = match total {
     1 => "the magnet"
