@@ -26,6 +26,7 @@ pub fn reveal_warning(comparison: Comparison) -> Text? {
   claim (result == unmatched) == any it in comparison.observations { not it.fits() }
   claim (result is none) == comparison.all_fit()
 
+  if comparison.observations.is_empty() { return untested }
   if comparison.all_fit() { none } else { unmatched }
 }
 
