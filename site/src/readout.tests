@@ -1,4 +1,4 @@
-import test_tabs { css, wait }
+import test_tabs { BrowserTab, css, wait }
 import ./helpers { at }
 import ./vector { Vector }
 import ./visitor { bars, color_at, is_marked, is_pink, one_magnet, status, visit }
@@ -104,4 +104,17 @@ test "a compass that feels only one planet's field takes the marker from a strea
   visitor.tap(tab, :mystery, at(0.0, -5.4))
   expect bars(tab) == ["54° 1", "180° A"]
   expect Side.all.all(side => is_marked(tab, side, at(0.0, -5.4)))
+}
+
+fn hints(tab: BrowserTab) -> Int {
+  tab.name_of(visitor.canvas(:mystery)).split('.').list().count(it => it.contains("is buried"))
+}
+
+test "a double click or a double tap on Hint gives one hint" {
+  tab = visit(visitor.three_magnets)
+  tab.double_click("Hint")
+  expect hints(tab) == 1
+  wait(1s)
+  for _ in 0..2 { tab.tap("Hint") }
+  expect hints(tab) == 2
 }
