@@ -1,4 +1,5 @@
-// The first half of a double press may close a dialog, and the second then lands on a planet.
+// The second half of a double press may land on a planet, once the first has closed a dialog. Or it
+// may press a button again, and do something that can't be undone.
 import browser
 import ./vector { Vector }
 
@@ -9,6 +10,10 @@ const furthest_slip = 24.0
 data Press { at: Vector, time: MonotonicTime }
 var first_half: Press? = none
 
+// The latest click or tap on any button.
+data Click { button: Element, time: MonotonicTime, is_repeat: Bool }
+var latest_click: Click? = none
+
 // This listens on the way down, since a dialog may keep a press from bubbling out of it.
 pub fn watch(page: HTMLElement) {
   page.on_pointerdown(press => {
@@ -16,10 +21,24 @@ pub fn watch(page: HTMLElement) {
     at = Vector { x: press.client_x, y: press.client_y }
     @first_half = Press { at, time: Clock.monotonic() }
   }, capture: true)
+
+  page.on_click(click => {
+    button = click.target?.as<Element>()?.closest("button") else return
+    is_repeat = @latest_click is some(last) and last.button == button and is_recent(last.time)
+    @latest_click = Click { button, time: Clock.monotonic(), is_repeat }
+  }, capture: true)
 }
+
+fn is_recent(time: MonotonicTime) -> Bool { Clock.monotonic() - time < longest_gap }
 
 // Whether a press that's being made now belongs with the last one.
 pub fn is_second_half(at: Vector) -> Bool {
   first = @first_half else return false
-  Clock.monotonic() - first.time < longest_gap and first.at.distance_to(at) < furthest_slip
+  is_recent(first.time) and first.at.distance_to(at) < furthest_slip
+}
+
+// The browser's own count isn't enough, since it may be 1 for a second tap, or if the mouse has
+// slipped. It's 0 for a key.
+pub fn is_second_click(click_count: Int) -> Bool {
+  click_count > 1 or (click_count == 1 and @latest_click?.is_repeat == true)
 }

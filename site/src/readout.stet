@@ -1,6 +1,7 @@
 // The panel under the planets, which says how well the guess fits.
 import icons { Icon }
 import ./comparison { Observation }
+import ./double_press { is_second_click }
 import ./exhibit
 import ./words
 
@@ -28,7 +29,7 @@ view Actions() {
   // One button both reveals and moves on, so that it keeps the focus. The second half of a double
   // click is ignored, or it would skip the reveal.
   fn go_on(click_count: Int) {
-    if click_count > 1 { return }
+    if is_second_click(click_count) { return }
     if @round.is_revealed() { exhibit.start(@round.next_level()) } else { exhibit.reveal_magnets() }
   }
 
@@ -37,7 +38,7 @@ view Actions() {
       disabled={not @round.can_hint()}
       data-tip="Shows where one magnet is, but not which way it faces"
       data-tip-side="top"
-      on.click={exhibit.hint()}
+      on.click={if not is_second_click(event.click_count) { exhibit.hint() }}
     >
       <Icon name={icons.lightbulb}/>"Hint"
     </button>
