@@ -91,14 +91,14 @@ test "the other mouse button places nothing" {
   expect tags(tab) == "12A"
 }
 
-fn finger_down(tab: BrowserTab, point: Vector, finger: Int = 1) {
-  pixel = pixel_of(tab, :yours, point)
-  tab.finger_down(canvas(:yours), pixel.x, pixel.y, finger: finger)
+fn finger_down(tab: BrowserTab, point: Vector, finger: Int = 1, side: Side = :yours) {
+  pixel = pixel_of(tab, side, point)
+  tab.finger_down(canvas(side), pixel.x, pixel.y, finger: finger)
 }
 
-fn finger_move(tab: BrowserTab, point: Vector) {
-  pixel = pixel_of(tab, :yours, point)
-  tab.finger_move(canvas(:yours), pixel.x, pixel.y)
+fn finger_move(tab: BrowserTab, point: Vector, finger: Int = 1, side: Side = :yours) {
+  pixel = pixel_of(tab, side, point)
+  tab.finger_move(canvas(side), pixel.x, pixel.y, finger: finger)
 }
 
 test "a finger drags a magnet, and a second finger doesn't disturb it" {
@@ -109,6 +109,29 @@ test "a finger drags a magnet, and a second finger doesn't disturb it" {
   finger_move(tab, at(0.0, 2.0))
   tab.finger_up()
   expect shows_magnet(tab, :yours, at(0.0, 2.0), -90.0) and tags(tab) == "12A"
+}
+
+test "while a finger rests on the sky, another drags a magnet" {
+  tab = visit(one_magnet)
+  finger_down(tab, at(5.0, -4.0), side: :mystery)
+  finger_down(tab, at(0.0, 0.0), finger: 2)
+  finger_move(tab, at(0.0, 2.0), finger: 2)
+  tab.finger_up(finger: 2)
+  tab.finger_up()
+  expect shows_magnet(tab, :yours, at(0.0, 2.0), -90.0) and tags(tab) == "12A"
+}
+
+test "while a finger rests on the sky, another's tap releases the only new puff" {
+  tab = visit(one_magnet)
+  finger_down(tab, at(5.0, -4.0), side: :mystery)
+  finger_down(tab, at(-5.0, -4.0), finger: 2, side: :mystery)
+  tab.finger_up(finger: 2)
+  tab.finger_up()
+  expect tags(tab) == "12A3"
+
+  // A click there takes hold of that puff, and so releases no other.
+  tap(tab, :mystery, at(-5.0, -4.0))
+  expect tags(tab) == "12A3" and tab.is_enabled("Remove Puff 3")
 }
 
 test "an interrupted drag puts the magnet back" {
