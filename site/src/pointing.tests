@@ -134,6 +134,112 @@ test "while a finger rests on the sky, another's tap releases the only new puff"
   expect tags(tab) == "12A3" and tab.is_enabled("Remove Puff 3")
 }
 
+// Each way of playing, for someone who isn't finger 1.
+type Play = drag_magnet | turn_knob | drag_puff | tap_sky | click_sky | tap_button
+
+// `meanwhile` happens while the second person's finger or button is down.
+fn play(tab: BrowserTab, how: Play, meanwhile: fn()) {
+  match how {
+    :drag_magnet => finger_down(tab, at(0.0, 0.0), finger: 2)
+    :turn_knob => finger_down(tab, at(0.0, -0.8), finger: 2)
+    :drag_puff => finger_down(tab, at(-4.2, 0.0), finger: 2, side: :mystery)
+    :tap_sky => finger_down(tab, at(-5.0, -4.0), finger: 2)
+    :click_sky => hold(tab, :mystery, [at(-5.0, -4.0)])
+    :tap_button => tab.finger_down("Turn left", 15.0, 15.0, finger: 2)
+  }
+
+  meanwhile()
+  if how is (:drag_magnet | :turn_knob | :drag_puff) { finger_move(tab, at(0.0, 2.0), finger: 2) }
+  if how == :click_sky { tab.pointer_up() } else { tab.finger_up(finger: 2) }
+}
+
+// Says what's on both planets, and then undoes it all.
+fn outcome(tab: BrowserTab) -> List<Text> {
+  shown = planets(tab) + bars(tab)
+  while tab.is_enabled("Undo") { tab.press("ctrl+z") }
+  shown
+}
+
+// When a finger that holds nothing slides, or lifts, in the course of someone else's press.
+type Fidget = slides_before | slides_during | lifts_during | slides_after
+
+const resting_places = [
+  (Side.mystery, at(5.0, -4.0)),
+  (Side.mystery, at(1.0, 1.0)),
+  (Side.yours, at(5.0, -4.0)),
+  (Side.yours, at(2.0, -1.0)),
+]
+
+test "a finger that holds nothing makes no difference to what someone else does" {
+  set_time_limit(120s)
+
+  tab = visit(one_magnet)
+  untouched = outcome(tab)
+  for how in Play.all {
+    play(tab, how, () => {})
+    alone = outcome(tab)
+    expect alone != untouched
+
+    // Each place is tried with each way of playing, and with each fidget.
+    for fidget in Fidget.all {
+      (side, point) = resting_places[(Int(how) + Int(fidget)) % resting_places.size]
+      slid = point + at(0.0, 1.0)
+      finger_down(tab, point, side: side)
+      if fidget == :slides_before { finger_move(tab, slid, side: side) }
+      play(tab, how, () => {
+        if fidget == :slides_during { finger_move(tab, slid, side: side) }
+        if fidget == :lifts_during { tab.finger_up() }
+      })
+
+      if fidget == :slides_after { finger_move(tab, slid, side: side) }
+      if fidget != :lifts_during { tab.finger_up() }
+      expect (how, fidget, outcome(tab)) == (how, fidget, alone)
+    }
+  }
+}
+
+test "a finger that holds a piece keeps it, whatever someone else does" {
+  set_time_limit(120s)
+
+  tab = visit(one_magnet)
+  untouched = outcome(tab)
+  for piece in [at(0.0, 0.0), at(0.0, -0.8), at(-4.2, 0.0), at(0.0, 4.2)] {
+    finger_down(tab, piece)
+    finger_move(tab, at(2.0, -1.0))
+    tab.finger_up()
+    alone = outcome(tab)
+    expect alone != untouched
+
+    for how in Play.all {
+      finger_down(tab, piece)
+      play(tab, how, () => {})
+      finger_move(tab, at(2.0, -1.0))
+      tab.finger_up()
+      expect outcome(tab) == alone
+    }
+  }
+}
+
+test "a finger whose piece has been let go by a key gives way too" {
+  tab = visit(one_magnet)
+  finger_down(tab, at(0.0, 0.0))
+  tab.press("r")
+  play(tab, :drag_magnet, () => finger_move(tab, at(-2.0, 0.0)))
+  tab.finger_up()
+  expect shows_magnet(tab, :yours, at(0.0, 2.0), -45.0)
+}
+
+test "on a phone, a finger that has given way doesn't scroll the page" {
+  tab = visit(one_magnet)
+  tab.resize(390, 900)
+  finger_down(tab, at(5.0, -2.0))
+  top = tab.bounding_box(canvas(:yours)).y
+  play(tab, :tap_sky, () => {})
+  finger_move(tab, at(5.0, -5.5))
+  tab.finger_up()
+  expect tab.bounding_box(canvas(:yours)).y == top and tags(tab) == "12A3"
+}
+
 test "an interrupted drag puts the magnet back" {
   tab = visit(one_magnet)
   finger_down(tab, at(0.0, 0.0))
