@@ -5,12 +5,13 @@ import widgets/tooltips
 import ./double_press
 import ./keys
 import ./masthead { Masthead }
+import ./pointing
 import ./readout { Readout }
 import ./stage { Stage }
 import ./toolbars { MysteryToolbar, YourToolbar }
 
 view Page() {
-  <main class="dark" on.keydown={keys.press(event)} on.mount={double_press.watch(element)}>
+  <main class="dark" on.keydown={keys.press(event)} on.mount={watch_presses(element)}>
     <Masthead/>
     <div class="planets">
       <section>
@@ -27,4 +28,9 @@ view Page() {
     <toasts.ToastList/>
     <tooltips.Tooltips/>
   </main>
+}
+
+fn watch_presses(page: HTMLElement) {
+  double_press.watch(page)
+  pointing.let_any_finger_click(page)
 }

@@ -1,4 +1,5 @@
 // Turns pointer events on either canvas into presses and drags.
+import browser
 import ./double_press
 import ./exhibit
 import ./vector { Vector }
@@ -8,12 +9,13 @@ import ./world { Side, sky_reach }
 // lifts. `waiting_at` is where it landed.
 data Contact { id: Int, waiting_at: Vector? = none }
 
-// Only the first pointer to come down counts, so a stray finger can't disturb a drag.
+// One pointer counts at a time. If it holds a piece it keeps it, so a stray finger can't disturb a
+// drag. Otherwise it gives way to the next press.
 var contact: Contact? = none
 
 var hover: (Side, Vector)? = none
 
-pub live is_holding_piece = exhibit.session.held()?.is_on_piece() else false
+live is_holding_piece = exhibit.session.held()?.is_on_piece() else false
 
 pub fn cursor_on(side: Side) -> Literal {
   if @is_holding_piece { return "grabbing" }
@@ -31,7 +33,7 @@ fn point_of(event: PointerEvent) -> Vector {
 }
 
 pub fn down(side: Side, event: PointerEvent) {
-  if event.button != 0 or (@contact is some(first) and first.id != event.id) { return }
+  if event.button != 0 or (@is_holding_piece and @contact?.id != event.id) { return }
   if double_press.is_second_half(Vector { x: event.client_x, y: event.client_y }) { return }
 
   point = point_of(event)
@@ -66,6 +68,32 @@ pub fn cancel(event: PointerEvent) {
 fn abandon() {
   @contact = none
   exhibit.cancel()
+}
+
+// Once a browser has taken a finger to scroll or zoom, it reports no other until they've all
+// lifted. So it only gets one that's alone and holds nothing, on a page that can scroll.
+pub fn may_scroll(touch: TouchEvent) -> Bool {
+  not @is_holding_piece and touch.touches.size == 1 and page_can_scroll()
+}
+
+fn page_can_scroll() -> Bool {
+  in_view = window.visual_viewport else return true
+  F64(document.document_element.scroll_height) > in_view.height + 1.0
+}
+
+// A browser makes a click only of a lone finger's tap, so this makes one for any other finger.
+pub fn let_any_finger_click(page: HTMLElement) {
+  page.on_pointerup(lift => {
+    if lift.is_primary or lift.pointer_type != "touch" or @is_holding_piece { return }
+    button = lift.target?.as<Element>()?.closest("button:enabled") else return
+    if button.contains(document.element_from_point(lift.client_x, lift.client_y)) { click(button) }
+  }, capture: true)
+}
+
+action click(button: Element) {
+  overlap if running
+
+  _ = await button.dispatch_event(MouseEvent("click", bubbles: true, cancelable: true, detail: 1))
 }
 
 // A button that's let go while another window has the focus is never reported.

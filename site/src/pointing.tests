@@ -182,6 +182,9 @@ test "a finger that holds nothing makes no difference to what someone else does"
 
     // Each place is tried with each way of playing, and with each fidget.
     for fidget in Fidget.all {
+      // A finger gives way only to a press on a planet. Until then, lifting it in place is a tap.
+      if how == :tap_button and fidget == :lifts_during { continue }
+
       (side, point) = resting_places[(Int(how) + Int(fidget)) % resting_places.size]
       slid = point + at(0.0, 1.0)
       finger_down(tab, point, side: side)
@@ -227,6 +230,23 @@ test "a finger whose piece has been let go by a key gives way too" {
   play(tab, :drag_magnet, () => finger_move(tab, at(-2.0, 0.0)))
   tab.finger_up()
   expect shows_magnet(tab, :yours, at(0.0, 2.0), -45.0)
+}
+
+test "beside a resting finger, a button works as it does alone" {
+  tab = visit(visitor.three_magnets)
+  finger_down(tab, at(5.0, -4.0))
+  for label in ["Hint", "Hint", "Reveal", "Keep looking"] {
+    tab.finger_down(label, 15.0, 15.0, finger: 2)
+    tab.finger_up(finger: 2)
+    expect tab.is_visible("Reveal the magnets already?") == (label == "Reveal")
+    wait(if label == "Hint" { 250ms } else { 1s })
+  }
+
+  // This finger slides off the button, and so doesn't press it.
+  tab.finger_down("Hint", 15.0, 15.0, finger: 2)
+  tab.finger_move("Hint", -80.0, 15.0, finger: 2)
+  tab.finger_up(finger: 2)
+  expect visitor.hints(tab) == 1
 }
 
 test "on a phone, a finger that has given way doesn't scroll the page" {

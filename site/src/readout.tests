@@ -1,7 +1,7 @@
-import test_tabs { BrowserTab, css, wait }
+import test_tabs { css, wait }
 import ./helpers { at }
 import ./vector { Vector }
-import ./visitor { bars, color_at, is_marked, is_pink, one_magnet, status, visit }
+import ./visitor { bars, color_at, hints, is_marked, is_pink, one_magnet, status, visit }
 import ./world { Side }
 
 with test_tabs
@@ -104,10 +104,6 @@ test "a compass that feels only one planet's field takes the marker from a strea
   visitor.tap(tab, :mystery, at(0.0, -5.4))
   expect bars(tab) == ["54° 1", "180° A"]
   expect Side.all.all(side => is_marked(tab, side, at(0.0, -5.4)))
-}
-
-fn hints(tab: BrowserTab) -> Int {
-  tab.name_of(visitor.canvas(:mystery)).split('.').list().count(it => it.contains("is buried"))
 }
 
 test "a double click or a double tap on Hint gives one hint" {

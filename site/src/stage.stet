@@ -22,9 +22,8 @@ pub view Stage(side: Side) {
 }
 
 fn animate(canvas: HTMLCanvasElement, side: Side) {
-  // A finger scrolls the page unless it has landed on a piece.
   canvas.on_touchstart(touch => {
-    if pointing.is_holding_piece { touch.prevent_default() }
+    if not pointing.may_scroll(touch) { touch.prevent_default() }
   }, passive: false)
 
   pen = canvas.get_context("2d") else return

@@ -93,6 +93,10 @@ pub fn tap(tab: BrowserTab, side: Side, point: Vector) { drag_through(tab, side,
 
 pub fn tags(tab: BrowserTab) -> Text { tab.texts(css(".bars .tag")).join("") }
 
+pub fn hints(tab: BrowserTab) -> Int {
+  tab.name_of(canvas(:mystery)).split('.').list().count(it => it.contains("is buried"))
+}
+
 // Selects a probe by its bar, as in `remove(tab, "Puff 1")`, and removes it.
 pub fn remove(tab: BrowserTab, title: Str) {
   tab.click(css(".bars button[aria-label^='{title},']"))
