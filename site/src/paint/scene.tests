@@ -1,0 +1,139 @@
+// Reads the labels back from the canvases, wherever they've been put.
+import test_tabs { BrowserTab, TestColor, wait }
+import ../helpers { at }
+import ../vector { Vector }
+import ../visitor { color_at, one_magnet, tap }
+
+with test_tabs
+
+// The window is large so that a letter is many pixels wide, and nothing has to be waited for.
+fn visit_still(address: Str) -> BrowserTab {
+  tab = visitor.visit(address)
+  tab.resize(1600, 1100)
+  tab.set_reduced_motion(true)
+  tab
+}
+
+const ink = TestColor { r: 8, g: 9, b: 26 }
+const amber = TestColor { r: 255, g: 194, b: 75 }
+
+table Probe | paper: TestColor                     | ring: F64 {
+  puff      | TestColor { r: 240, g: 243, b: 255 } | 0.45
+  compass   | TestColor { r: 170, g: 178, b: 224 } | 0.72
+}
+
+fn is_near(a: TestColor, b: TestColor) -> Bool {
+  (a.r - b.r).abs() + (a.g - b.g).abs() + (a.b - b.b).abs() < 16
+}
+
+// Whether some points have ink on them, and nothing but that and the paper.
+fn is_only_print(tab: BrowserTab, side: Side, points: [Vector], paper: TestColor) -> Bool {
+  colors = points.map(point => color_at(tab, side, point))
+  colors.any(it => it.r < paper.r / 2) and colors.all(it => {
+    g = ink.g + (paper.g - ink.g) * (it.r - ink.r) / (paper.r - ink.r)
+    b = ink.b + (paper.b - ink.b) * (it.r - ink.r) / (paper.r - ink.r)
+    it.r <= paper.r and is_near(it, TestColor { r: it.r, g, b })
+  })
+}
+
+fn is_blank(tab: BrowserTab, side: Side, points: [Vector], paper: TestColor) -> Bool {
+  points.all(point => is_near(color_at(tab, side, point), paper))
+}
+
+fn row(middle: Vector, half_width: F64) -> List<Vector> {
+  List.filled_by(13, i => middle + at(F64(i - 6) / 6.0 * half_width, 0.0))
+}
+
+fn circle(middle: Vector, radius: F64) -> List<Vector> {
+  List.filled_by(16, i => middle + Vector.polar((F64(i) * 22.5).to_radians(), radius))
+}
+
+fn is_in_view(point: Vector) -> Bool { max(point.x.abs(), point.y.abs()) < 6.0 }
+
+// Where the flag's label is, if it points at the probe's ring and has nothing across it.
+fn whole_flag(tab: BrowserTab, side: Side, probe: Probe, center: Vector) -> Vector? {
+  for way in [at(0.0, -1.0), at(0.0, 1.0), at(-1.0, 0.0), at(1.0, 0.0)] {
+    pointer = center + way * (probe.ring + 0.2)
+    if not is_in_view(pointer) or not is_blank(tab, side, [pointer], amber) { continue }
+
+    straight = center + way * (probe.ring + 0.29) + at(way.x * 0.85, way.y * 0.25)
+    for middle in row(straight, 0.6 * way.y.abs()) {
+      margins = row(middle + at(0.0, -0.18), 0.74) + row(middle + at(0.0, 0.18), 0.74)
+      words = row(middle + at(0.0, -0.06), 0.74) + row(middle + at(0.0, 0.06), 0.74)
+      if margins.all(is_in_view)
+          and is_blank(tab, side, margins, amber)
+          and is_only_print(tab, side, words, amber) {
+        return middle
+      }
+    }
+  }
+
+  none
+}
+
+// Whether a probe's tag, on it or beside it, has an unbroken rim and only its letter inside.
+fn has_whole_tag(tab: BrowserTab, side: Side, probe: Probe, center: Vector) -> Bool {
+  beside = List.filled_by(72, i => center + Vector.polar(F64(i * 5).to_radians(), 0.537))
+  ([center] + beside).any(middle => {
+    circle(middle, 0.2).all(is_in_view)
+      and is_blank(tab, side, circle(middle, 0.165), probe.paper)
+      and is_only_print(tab, side, circle(middle, 0.04) + circle(middle, 0.1), probe.paper)
+  })
+}
+
+// A cross has light arms, and it's dark between them.
+fn has_whole_cross(tab: BrowserTab, side: Side, middle: Vector) -> Bool {
+  arms = [at(-0.05, -0.05), at(0.05, -0.05), at(-0.05, 0.05), at(0.05, 0.05)]
+  gaps = [at(0.115, 0.0), at(-0.115, 0.0), at(0.0, 0.115), at(0.0, -0.115)]
+  arms.all(offset => color_at(tab, side, middle + offset).g > 80)
+    and is_blank(tab, side, gaps.map(offset => middle + offset), ink)
+}
+
+// Whether gray letters run from end to end of "too weak", with no part of the marker behind them.
+fn has_whole_caption(tab: BrowserTab, side: Side, cross: Vector) -> Bool {
+  [-0.42, 0.42].any(down => {
+    line = List.filled_by(68, i => color_at(tab, side, cross + at(F64(i - 34) * 0.02, down + 0.03)))
+    line.chunks(17).all(part => part.any(it => it.g > 150)) and line.all(it => it.r < it.b + 60)
+  })
+}
+
+test "a stream that fades just over its puff leaves the cross, the flag and the caption whole" {
+  tab = visit_still(one_magnet)
+  visitor.remove_opening_probes(tab)
+  tap(tab, :mystery, at(0.0, -4.05))
+  wait(500ms)
+  for side in Side.all {
+    expect has_whole_cross(tab, side, at(0.0, -4.95))
+    expect whole_flag(tab, side, :puff, at(0.0, -4.05)) is not none
+  }
+
+  expect has_whole_caption(tab, :mystery, at(0.0, -4.95))
+}
+
+test "no cross of the reveal touches the flag's words" {
+  tab = visit_still(one_magnet)
+  visitor.remove_opening_probes(tab)
+  tap(tab, :mystery, at(3.0, -3.0))
+  tab.click("Reveal")
+  tab.click("Reveal them")
+  wait(500ms)
+  for side in Side.all {
+    expect whole_flag(tab, side, :puff, at(3.0, -3.0)) is not none
+  }
+}
+
+test "the tags of puffs in the corners, and of a selected compass, can be read whole" {
+  tab = visit_still("/?magnets=3&planet=12")
+  tap(tab, :mystery, at(5.8, 5.8))
+  tap(tab, :mystery, at(5.8, -5.8))
+  tab.click("Compass")
+  tap(tab, :mystery, at(-5.0, 0.0))
+  wait(500ms)
+  expect tab.texts(test_tabs.css(".worst .tag")) == ["B"]
+  for side in Side.all {
+    expect has_whole_tag(tab, side, :puff, at(5.6, 5.6))
+    expect has_whole_tag(tab, side, :puff, at(5.6, -5.6))
+    expect has_whole_tag(tab, side, :compass, at(-5.0, 0.0))
+    expect whole_flag(tab, side, :compass, at(-5.0, 0.0)) is not none
+  }
+}
