@@ -2,7 +2,7 @@
 import test_tabs { BrowserTab, TestColor, wait }
 import ../helpers { at }
 import ../vector { Vector }
-import ../visitor { color_at, one_magnet, tap }
+import ../visitor { canvas, one_magnet, tap }
 
 with test_tabs
 
@@ -11,7 +11,16 @@ fn visit_still(address: Str) -> BrowserTab {
   tab = visitor.visit(address)
   tab.resize(1600, 1100)
   tab.set_reduced_motion(true)
+  expect tab.bounding_box(canvas(:yours)).width == sky_width
   tab
+}
+
+const sky_width = 772.0
+
+// These tests read too many pixels to measure the canvas for each.
+fn color_at(tab: BrowserTab, side: Side, point: Vector) -> TestColor {
+  pixel = (point + at(6.0, 6.0)) * (sky_width / 12.0)
+  tab.color_at(canvas(side), pixel.x, pixel.y)
 }
 
 const ink = TestColor { r: 8, g: 9, b: 26 }
@@ -135,5 +144,90 @@ test "the tags of puffs in the corners, and of a selected compass, can be read w
     expect has_whole_tag(tab, side, :puff, at(5.6, -5.6))
     expect has_whole_tag(tab, side, :compass, at(-5.0, 0.0))
     expect whole_flag(tab, side, :compass, at(-5.0, 0.0)) is not none
+  }
+}
+
+// These take in the corners, the edges, the ground, and where either planet's field gives out.
+const places = [
+  at(4.2, 0.0), at(-5.6, 1.0), at(5.6, 5.6), at(-5.6, -5.6), at(0.0, 5.6), at(1.0, -5.6),
+  at(0.0, -4.5), at(-0.5, -3.5), at(-3.0, -3.6), at(4.5, -2.5), at(5.0, -4.5), at(-4.4, 5.0),
+]
+
+// Drags a lone probe through those places, before the reveal and after it.
+fn spoiled_labels(probe: Probe) -> List<Text> {
+  tab = visit_still(one_magnet)
+  visitor.remove_opening_probes(tab)
+  if probe == :compass { tab.click("Compass") }
+
+  var spoiled = List<Text>()
+  for stage in ["before", "after"] {
+    visitor.hold(tab, :mystery, [places[places.size - 1]])
+    for place in places {
+      visitor.point_at(tab, :mystery, place)
+      wait(250ms)
+      for side in Side.all {
+        scene = "({place.x}, {place.y}), {side.name}, {stage}"
+        if not has_whole_tag(tab, side, probe, place) { spoiled.push("tag at {scene}") }
+        if whole_flag(tab, side, probe, place) is none { spoiled.push("flag at {scene}") }
+      }
+    }
+
+    tab.pointer_up()
+    if stage == "before" {
+      tab.click("Reveal")
+      tab.click("Reveal them")
+    }
+  }
+
+  spoiled
+}
+
+test "wherever a puff is, its tag and its flag can be read" {
+  set_time_limit(120s)
+
+  expect spoiled_labels(:puff) == []
+}
+
+test "wherever a compass is, its tag and its flag can be read" {
+  set_time_limit(120s)
+
+  expect spoiled_labels(:compass) == []
+}
+
+test "the flag keeps still while streams arrive and the field spreads, and on a new selection" {
+  set_time_limit(120s)
+
+  tab = visit_still(one_magnet)
+  tab.set_reduced_motion(false)
+  visitor.remove_opening_probes(tab)
+  tab.click("Reveal")
+  tab.click("Reveal them")
+  tap(tab, :mystery, at(0.0, -4.05))
+  wait(250ms)
+  first = Side.all.map(side => whole_flag(tab, side, :puff, at(0.0, -4.05)))
+  expect first.all(it => it is not none)
+  for _ in 0..3 {
+    wait(1s)
+    expect Side.all.map(side => whole_flag(tab, side, :puff, at(0.0, -4.05))) == first
+    tab.press("m")
+  }
+}
+
+test "an exit arrow doesn't hide the cross of an outline" {
+  tab = visit_still("/?magnets=3&planet=12")
+  tap(tab, :mystery, at(5.6, 5.6))
+  wait(500ms)
+  expect has_whole_cross(tab, :yours, at(5.6, 5.6))
+}
+
+test "a compass that's dragged over a dead one doesn't hide its cross" {
+  tab = visit_still(one_magnet)
+  tab.click("Compass")
+  tap(tab, :mystery, at(0.0, -5.3))
+  visitor.hold(tab, :mystery, [at(3.0, -5.0)])
+  for offset in [at(0.0, 0.3), at(0.0, 0.5), at(0.38, -0.3), at(0.38, 0.38)] {
+    visitor.point_at(tab, :mystery, at(0.0, -5.3) + offset)
+    wait(250ms)
+    expect has_whole_cross(tab, :mystery, at(0.0, -5.3))
   }
 }
