@@ -7,14 +7,12 @@ import ./shapes { Color, Pen, disc, path, placed, ring, stroke, write }
 
 pub const dead_end_radius = 0.17
 
+// A faded trace's cross is drawn later, over all of these.
 pub fn mark(pen: Pen, trace: Trace, color: Color, opacity: F64) {
   match trace.ending {
     :landed => return
     :escaped => exit_arrow(pen, trace, color, opacity)
-    :faded => {
-      dead_end(pen, trace.end(), color, opacity)
-      caption(pen, trace.end(), if fades_at_once(trace) { 0.75 } else { 0.42 }, opacity)
-    }
+    :faded => caption(pen, trace.end(), if fades_at_once(trace) { 0.75 } else { 0.42 }, opacity)
   }
 }
 

@@ -3,7 +3,6 @@ import browser
 import math { tau }
 import ../probes { Probe }
 import ../vector { Vector }
-import ./endings
 import ./shapes { Color, Pen, circle, disc, glow, placed, polygon, ring, scatter, write }
 
 pub const dial_radius = 0.4
@@ -38,8 +37,6 @@ pub fn compass(pen: Pen, probe: Probe, needle: F64?, age: F64) {
     })
 
     disc(pen, probe.at, 0.035, Color.night.with(1.0))
-  } else {
-    endings.dead_end(pen, probe.at, :white, 1.0)
   }
 
   tag(pen, probe, beside(probe), "#aab2e0")

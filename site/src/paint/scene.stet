@@ -44,9 +44,13 @@ pub fn draw(
     instruments.selection(pen, it)
   }
 
-  // The marks at the ends of traces come last, so that nothing can hide one.
+  each_stream(comparison.observations, side, timing, (trace, way, age) => {
+    endings.mark(pen, trace, streams.color_of(way), streams.arrival(trace, age))
+  })
+
+  // The crosses come last, so that nothing can hide one.
   if map is some(whole) { field_lines.crosses(pen, whole, growth) }
-  stream_endings(pen, side, comparison.observations, timing)
+  crosses(pen, side, comparison.observations, timing)
 }
 
 // The hidden magnets aren't drawn at all until the reveal, even under the cover.
@@ -80,13 +84,15 @@ fn observations(pen: Pen, side: Side, comparison: Comparison, timing: Timing) {
   if comparison.worst() is some(worst) { mismatch.marker(pen, worst, timing.now) }
 }
 
-fn stream_endings(pen: Pen, side: Side, all: [Observation], timing: Timing) {
-  if side == :yours {
-    for it in all { mismatch.target_endings(pen, it) }
+fn crosses(pen: Pen, side: Side, all: [Observation], timing: Timing) {
+  for it in all {
+    if side == :yours { mismatch.target_endings(pen, it) }
+    if it.reading_on(side) is :needle(none) { endings.dead_end(pen, it.probe.at, :white, 1.0) }
   }
 
   each_stream(all, side, timing, (trace, way, age) => {
-    endings.mark(pen, trace, streams.color_of(way), streams.arrival(trace, age))
+    if trace.ending != :faded { return }
+    endings.dead_end(pen, trace.end(), streams.color_of(way), streams.arrival(trace, age))
   })
 }
 

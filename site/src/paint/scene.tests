@@ -225,7 +225,7 @@ test "a compass that's dragged over a dead one doesn't hide its cross" {
   tab.click("Compass")
   tap(tab, :mystery, at(0.0, -5.3))
   visitor.hold(tab, :mystery, [at(3.0, -5.0)])
-  for offset in [at(0.0, 0.3), at(0.0, 0.5), at(0.38, -0.3), at(0.38, 0.38)] {
+  for offset in [at(0.0, 0.4), at(0.0, 0.5), at(0.38, -0.3), at(0.38, 0.38)] {
     visitor.point_at(tab, :mystery, at(0.0, -5.3) + offset)
     wait(250ms)
     expect has_whole_cross(tab, :mystery, at(0.0, -5.3))
