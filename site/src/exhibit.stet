@@ -6,6 +6,7 @@ import widgets/toasts
 import ./field { Field }
 import ./field_map { FieldMap }
 import ./memory { Memory }
+import ./paint/layout { Layout }
 import ./probes { Kind, Name }
 import ./puzzle { Level, PlanetNumber, Puzzle }
 import ./round { Round }
@@ -31,6 +32,9 @@ live hidden_field: Field? = if @round.is_revealed() { Field.of(@round.hidden) } 
 live your_field: Field? = if @round.is_revealed() { Field.of(@round.bench.guess) } else { none }
 pub live hidden_map = @hidden_field.map(FieldMap.of)
 pub live your_map = @your_field.map(FieldMap.of)
+
+pub live mystery_layout = Layout.of(:mystery, @comparison, @hidden_map)
+pub live your_layout = Layout.of(:yours, @comparison, @your_map)
 
 // Whatever the address leaves out or gets wrong is chosen afresh.
 fn puzzle_in_address() -> Puzzle {

@@ -31,7 +31,8 @@ fn animate(canvas: HTMLCanvasElement, side: Side) {
   loop {
     fit_to_screen(canvas)
     map = if side == :mystery { exhibit.hidden_map } else { exhibit.your_map }
-    scene.draw(pen, edit backdrop, side, exhibit.session, exhibit.comparison, map, exhibit.timing)
+    layout = if side == :mystery { exhibit.mystery_layout } else { exhibit.your_layout }
+    scene.draw(pen, edit backdrop, side, exhibit.session, exhibit.comparison, map, layout, exhibit.timing)
     _ = await Window.next_frame()
   }
 }

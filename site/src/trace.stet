@@ -28,6 +28,9 @@ pub data Trace { points: List<Vector>, ending: Ending } where points.size > 0
 
 pub fn Trace.end(self) -> Vector { @points[@points.size - 1] }
 
+// The angle of its last step.
+pub fn Trace.last_heading(self) -> F64 { (@end() - @points[max(@points.size - 2, 0)]).angle() }
+
 pub fn follow(field: Field, start: Vector, way: Way, goal: Goal) -> Trace {
   // A trace never goes on from a point where the field is too weak.
   claim every i in 0..result.points.size - 1 { not field.is_too_weak(result.points[i]) }

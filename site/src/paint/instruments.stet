@@ -3,14 +3,14 @@ import browser
 import math { tau }
 import ../probes { Probe }
 import ../vector { Vector }
+import ./layout { Tag, tag_radius }
 import ./shapes { Color, Pen, circle, disc, glow, placed, polygon, ring, scatter, write }
 
 pub const dial_radius = 0.4
 
-pub fn puff(pen: Pen, probe: Probe, is_dead: Bool, age: F64) {
+pub fn puff(pen: Pen, probe: Probe, age: F64) {
   glow(pen, probe.at, 0.1, 0.65, :white, 0.4)
   if age < 1.0 { burst(pen, probe.at, age) }
-  tag(pen, probe, if is_dead { beside(probe) } else { probe.at }, Color.white.with(1.0))
 }
 
 fn burst(pen: Pen, center: Vector, age: F64) {
@@ -38,8 +38,6 @@ pub fn compass(pen: Pen, probe: Probe, needle: F64?, age: F64) {
 
     disc(pen, probe.at, 0.035, Color.night.with(1.0))
   }
-
-  tag(pen, probe, beside(probe), "#aab2e0")
 }
 
 pub fn selection(pen: Pen, probe: Probe) {
@@ -47,12 +45,8 @@ pub fn selection(pen: Pen, probe: Probe) {
   ring(pen, probe.at, radius, Color.white.with(0.9), 0.04)
 }
 
-fn tag(pen: Pen, probe: Probe, at: Vector, color: Str) {
-  disc(pen, at, 0.2, color)
-  write(pen, probe.name.tag(), at, 0.28, Color.night.with(1.0))
-}
-
-// This is on the side that's toward the middle, so that a tag there is never cut off.
-fn beside(probe: Probe) -> Vector {
-  probe.at - Vector { x: 0.38.copysign(probe.at.x), y: 0.38.copysign(probe.at.y) }
+pub fn tag(pen: Pen, it: Tag) {
+  color = if it.name.kind == :compass { "#aab2e0" } else { Color.white.with(1.0) }
+  disc(pen, it.patch.middle, tag_radius, color)
+  write(pen, it.name.tag(), it.patch.middle, 0.28, Color.night.with(1.0))
 }

@@ -7,6 +7,7 @@ import ../vector { Vector, turn_between }
 import ../world { planet_radius }
 import ./endings
 import ./instruments { dial_radius }
+import ./layout
 import ./shapes { Color, Pen, disc, path, placed, polygon, stroke, write }
 import ./streams
 
@@ -69,7 +70,7 @@ pub fn gap(pen: Pen, worst: Observation) {
 pub fn marker(pen: Pen, worst: Observation, seconds: F64) {
   at = worst.probe.at
   color = if worst.fits() { Color.fit } else { Color.mismatch }
-  radius = if worst.probe.name.kind == :compass { 0.72 } else { 0.45 }
+  radius = layout.ring_radius(worst.probe)
   for quarter in 0..4 {
     start = F64(quarter) * tau / 4.0 + seconds * 0.7
     pen.begin_path()

@@ -13,6 +13,7 @@ import ./endings
 import ./field_lines
 import ./fireworks
 import ./instruments
+import ./layout { Layout }
 import ./mismatch
 import ./planet
 import ./shapes { Pen, use_planet_units }
@@ -26,6 +27,7 @@ pub fn draw(
   session: Session,
   comparison: Comparison,
   map: FieldMap?,
+  layout: Layout,
   timing: Timing,
 ) {
   growth = timing.reveal_progress(2.6)
@@ -45,8 +47,11 @@ pub fn draw(
   }
 
   each_stream(comparison.observations, side, timing, (trace, way, age) => {
-    endings.mark(pen, trace, streams.color_of(way), streams.arrival(trace, age))
+    if trace.ending != :escaped { return }
+    endings.exit_arrow(pen, trace, streams.color_of(way), streams.arrival(trace, age))
   })
+
+  labels(pen, layout, timing)
 
   // The crosses come last, so that nothing can hide one.
   if map is some(whole) { field_lines.crosses(pen, whole, growth) }
@@ -84,6 +89,15 @@ fn observations(pen: Pen, side: Side, comparison: Comparison, timing: Timing) {
   if comparison.worst() is some(worst) { mismatch.marker(pen, worst, timing.now) }
 }
 
+// These go over the rings, so that no ring cuts one.
+fn labels(pen: Pen, layout: Layout, timing: Timing) {
+  for it in layout.captions {
+    endings.caption(pen, it.patch.middle, streams.arrival(it.stream, timing.age_of(it.puff)))
+  }
+
+  for tag in layout.tags { instruments.tag(pen, tag) }
+}
+
 fn crosses(pen: Pen, side: Side, all: [Observation], timing: Timing) {
   for it in all {
     if side == :yours { mismatch.target_endings(pen, it) }
@@ -108,12 +122,7 @@ fn each_stream(all: [Observation], side: Side, timing: Timing, paint: fn(Trace, 
 fn probe(pen: Pen, observation: Observation, side: Side, age: F64) {
   match observation.reading_on(side) {
     :needle(angle) => instruments.compass(pen, observation.probe, angle, age)
-    :streams(_, _) => {
-      // The mystery planet's crosses are drawn on both planets.
-      is_dead =
-        endings.crowds_tag(observation.real) or endings.crowds_tag(observation.reading_on(side))
-      instruments.puff(pen, observation.probe, is_dead, age)
-    }
+    :streams(_, _) => instruments.puff(pen, observation.probe, age)
   }
 
   if side == :yours { mismatch.target_needle(pen, observation) }

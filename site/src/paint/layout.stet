@@ -1,0 +1,111 @@
+// Where one planet's labels go, so that they can be read. Nothing here depends on the time or on
+// what's selected, so a label keeps still until something is moved.
+import ../comparison { Comparison, Observation }
+import ../field_map { FieldMap }
+import ../probes { Name, Probe }
+import ../reading { Reading }
+import ../trace { Ending, Trace }
+import ../vector { Vector }
+import ../world { Side }
+import ./patch { Patch }
+
+pub const tag_radius = 0.2
+
+// The mismatch marker's ring is the widest of those round a probe.
+pub fn ring_radius(probe: Probe) -> F64 { if probe.name.kind == :compass { 0.72 } else { 0.45 } }
+
+pub data Tag { name: Name, patch: Patch }
+
+// The words "too weak", for a stream that fades.
+pub data Caption { puff: Name, stream: Trace, patch: Patch }
+
+pub data Layout { captions: List<Caption>, tags: List<Tag> }
+
+// Each kind of label makes way for those that are placed before it.
+pub fn Layout.of(side: Side, comparison: Comparison, map: FieldMap?) -> Layout {
+  all = comparison.observations
+  crosses = all.flat_map(it => crosses_of(it, side)) + (map.map(field_crosses) else [])
+  arrows = all.flat_map(it => arrows_of(it, side))
+  rings = all.map(it => Patch { middle: it.probe.at, padding: ring_radius(it.probe) + 0.04 })
+
+  captions = all.flat_map(it => {
+    streams_that(:faded, it.reading_on(side)).map(stream => Caption {
+      puff: it.probe.name,
+      stream,
+      patch: place_caption(stream.end(), crosses + rings),
+    })
+  })
+
+  marks = crosses + arrows + captions.map(it => it.patch)
+  tags = all.map(it => Tag {
+    name: it.probe.name,
+    patch: place_tag(it.probe, crosses_of(it, side) + arrows_of(it, side), marks),
+  })
+
+  Layout { captions, tags }
+}
+
+fn streams_that(ending: Ending, reading: Reading) -> List<Trace> {
+  :streams(along, against) = reading else return []
+  [along, against].filter(stream => stream.ending == ending)
+}
+
+// Your planet shows the mystery planet's crosses too, at the ends of the dashed outlines.
+fn crosses_of(it: Observation, side: Side) -> List<Patch> {
+  if it.reading_on(side) is :needle(none) { return [Patch { middle: it.probe.at, padding: 0.19 }] }
+
+  var faded = streams_that(:faded, it.real)
+  if side == :yours { faded += streams_that(:faded, it.yours) }
+  faded.map(stream => Patch { middle: stream.end(), padding: 0.19 })
+}
+
+fn field_crosses(map: FieldMap) -> List<Patch> {
+  halves = map.lines.flat_map(line => [line.against, line.along])
+  halves.filter(it => it.ending == :faded).map(it => Patch { middle: it.end(), padding: 0.13 })
+}
+
+// A stream has an arrow where it leaves, and your compass has one for the mystery planet's needle.
+fn arrows_of(it: Observation, side: Side) -> List<Patch> {
+  if side == :yours and it.real is :needle(some(angle)) {
+    return [Patch { middle: it.probe.at + Vector.polar(angle, 0.5), padding: 0.18 }]
+  }
+
+  streams_that(:escaped, it.reading_on(side)).map(stream => Patch {
+    middle: stream.end() - Vector.polar(stream.last_heading(), 0.32),
+    padding: 0.24,
+  })
+}
+
+// A caption goes just over or under its cross, toward the middle if there's room.
+fn place_caption(cross: Vector, obstacles: [Patch]) -> Patch {
+  inward = 1.0.copysign(-cross.y)
+  places = [0.42, 0.75, -0.42, -0.75].map(distance => Patch {
+    middle: Vector { x: cross.x.clamp(-5.2, 5.2), y: cross.y + inward * distance },
+    half_size: Vector { x: 0.7, y: 0.13 },
+  })
+
+  places.min_by(it => (it.is_cut_off(), it.clashes(obstacles))) else panic("there are four places")
+}
+
+// A tag beside its probe is turned one of these ways, in degrees, from the diagonal that's toward
+// the middle. None is straight up, down or across, where the flag's pointer may be.
+const tag_turns = [0.0, 20.0, -20.0, 70.0, -70.0, 90.0, -90.0, 110.0, -110.0, 160.0, -160.0, 180.0]
+
+// A puff's tag is on the puff itself, if there's room.
+fn tag_places(probe: Probe) -> List<Patch> {
+  inward = Vector { x: 1.0.copysign(-probe.at.x), y: 1.0.copysign(-probe.at.y) }.angle()
+  var middles = tag_turns.map(turn => probe.at + Vector.polar(inward + turn.to_radians(), 0.537))
+  if probe.name.kind == :puff { middles.insert(0, probe.at) }
+  middles.map(middle => Patch { middle, padding: tag_radius })
+}
+
+fn place_tag(probe: Probe, own_marks: [Patch], all_marks: [Patch]) -> Patch {
+  // Its own arrows and crosses are never on a tag that has anywhere else to go.
+  claim every place in tag_places(probe) {
+    place.is_cut_off() or place.clashes(own_marks) > 0
+      or (not result.is_cut_off() and result.clashes(own_marks) == 0)
+  }
+
+  tag_places(probe).min_by(it => (it.is_cut_off(), it.clashes(own_marks), it.clashes(all_marks)))
+    else panic("there are twelve places")
+}
