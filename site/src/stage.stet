@@ -32,7 +32,16 @@ fn animate(canvas: HTMLCanvasElement, side: Side) {
     fit_to_screen(canvas)
     map = if side == :mystery { exhibit.hidden_map } else { exhibit.your_map }
     layout = if side == :mystery { exhibit.mystery_layout } else { exhibit.your_layout }
-    scene.draw(pen, edit backdrop, side, exhibit.session, exhibit.comparison, map, layout, exhibit.timing)
+    scene.draw(
+      pen,
+      edit backdrop,
+      side,
+      exhibit.session,
+      exhibit.comparison,
+      map,
+      layout,
+      exhibit.timing,
+    )
     _ = await Window.next_frame()
   }
 }

@@ -67,7 +67,7 @@ fn shows_outline_cross(tab: BrowserTab, side: Side, point: Vector) -> Bool {
 }
 
 // The stream goes straight up in steps of 0.1, so from either height it stops at 4.95.
-test "the outline of a stream that fades ends at a cross, even on the marker's flag" {
+test "the outline of a stream that fades ends at a cross, even by the marker's ring" {
   for (height, is_marked) in [(3.55, false), (4.05, true)] {
     tab = visit(one_magnet)
     if is_marked { visitor.remove_opening_probes(tab) }

@@ -109,7 +109,7 @@ fn faded_ends(magnets: [Magnet]) -> List<Vector> {
   halves.filter(half => half.ending == :faded).map(half => half.end()).filter(is_in_view)
 }
 
-test "a line that fades under the marker's flag still ends at a cross" {
+test "a line that fades by the marker's ring still ends at a cross" {
   tab = visit(one_magnet)
   reveal_bare(tab)
   visitor.tap(tab, :mystery, at(0.0, -4.05))

@@ -6,43 +6,45 @@ import ../probes { Name, Probe }
 import ../reading { Reading }
 import ../trace { Ending, Trace }
 import ../vector { Vector }
-import ../world { Side }
+import ../world { Side, planet_radius }
+import ./flag { Flag, Surroundings }
 import ./patch { Patch }
 
 pub const tag_radius = 0.2
 
 // The mismatch marker's ring is the widest of those round a probe.
-pub fn ring_radius(probe: Probe) -> F64 { if probe.name.kind == :compass { 0.72 } else { 0.45 } }
+pub fn ring_radius(probe: Probe) -> F64 {
+  if probe.name.kind == :compass { 0.72 } else { 0.45 }
+}
 
 pub data Tag { name: Name, patch: Patch }
 
 // The words "too weak", for a stream that fades.
 pub data Caption { puff: Name, stream: Trace, patch: Patch }
 
-pub data Layout { captions: List<Caption>, tags: List<Tag> }
+pub data Layout { captions: List<Caption>, tags: List<Tag>, flag: Flag? }
 
 // Each kind of label makes way for those that are placed before it.
 pub fn Layout.of(side: Side, comparison: Comparison, map: FieldMap?) -> Layout {
   all = comparison.observations
   crosses = all.flat_map(it => crosses_of(it, side)) + (map.map(field_crosses) else [])
   arrows = all.flat_map(it => arrows_of(it, side))
-  rings = all.map(it => Patch { middle: it.probe.at, padding: ring_radius(it.probe) + 0.04 })
+  captions = place_captions(all, side, crosses)
+  too_weak = captions.map(it => it.patch)
+  tags = place_tags(all, side, crosses + arrows + too_weak)
 
-  captions = all.flat_map(it => {
-    streams_that(:faded, it.reading_on(side)).map(stream => Caption {
-      puff: it.probe.name,
-      stream,
-      patch: place_caption(stream.end(), crosses + rings),
-    })
-  })
+  worst = comparison.worst_index() else return Layout { captions, tags, flag: none }
+  probe = all[worst].probe
+  ground = Patch { middle: Vector {}, padding: planet_radius }
+  bodies = all.map(it => Patch { middle: it.probe.at, padding: 0.42 })
+  sky = Surroundings {
+    crosses,
+    writing: too_weak + [tags[worst].patch],
+    auroras: all.flat_map(it => auroras_of(it, side)),
+    clutter: [ground] + bodies + arrows + tags.map(it => it.patch),
+  }
 
-  marks = crosses + arrows + captions.map(it => it.patch)
-  tags = all.map(it => Tag {
-    name: it.probe.name,
-    patch: place_tag(it.probe, crosses_of(it, side) + arrows_of(it, side), marks),
-  })
-
-  Layout { captions, tags }
+  Layout { captions, tags, flag: Flag.beside(probe.at, ring_radius(probe), sky) }
 }
 
 fn streams_that(ending: Ending, reading: Reading) -> List<Trace> {
@@ -76,6 +78,20 @@ fn arrows_of(it: Observation, side: Side) -> List<Patch> {
   })
 }
 
+// This takes in the curtain of rays, and the glow round its foot.
+fn auroras_of(it: Observation, side: Side) -> List<Patch> {
+  streams_that(:landed, it.reading_on(side))
+    .map(stream => Patch { middle: stream.end().with_length(planet_radius + 0.35), padding: 0.8 })
+}
+
+fn place_captions(all: [Observation], side: Side, crosses: [Patch]) -> List<Caption> {
+  rings = all.map(it => Patch { middle: it.probe.at, padding: ring_radius(it.probe) + 0.04 })
+  obstacles = rings + crosses
+  all.flat_map(it => streams_that(:faded, it.reading_on(side)).map(stream => {
+    Caption { puff: it.probe.name, stream, patch: place_caption(stream.end(), obstacles) }
+  }))
+}
+
 // A caption goes just over or under its cross, toward the middle if there's room.
 fn place_caption(cross: Vector, obstacles: [Patch]) -> Patch {
   inward = 1.0.copysign(-cross.y)
@@ -99,13 +115,29 @@ fn tag_places(probe: Probe) -> List<Patch> {
   middles.map(middle => Patch { middle, padding: tag_radius })
 }
 
-fn place_tag(probe: Probe, own_marks: [Patch], all_marks: [Patch]) -> Patch {
+fn place_tags(all: [Observation], side: Side, marks: [Patch]) -> List<Tag> {
+  // A tag that's still to be placed is taken to be where it would like to be.
+  var patches = all.map(it => tag_places(it.probe)[0])
+  for i, it in all {
+    _ = patches.remove(i)
+    own_marks = crosses_of(it, side) + arrows_of(it, side)
+    patches.insert(i, place_tag(it.probe, own_marks, marks, patches))
+  }
+
+  List.filled_by(all.size, i => Tag { name: all[i].probe.name, patch: patches[i] })
+}
+
+fn place_tag(probe: Probe, own_marks: [Patch], marks: [Patch], other_tags: [Patch]) -> Patch {
   // Its own arrows and crosses are never on a tag that has anywhere else to go.
   claim every place in tag_places(probe) {
-    place.is_cut_off() or place.clashes(own_marks) > 0
+    place.is_cut_off()
+      or place.clashes(own_marks) > 0
       or (not result.is_cut_off() and result.clashes(own_marks) == 0)
   }
 
-  tag_places(probe).min_by(it => (it.is_cut_off(), it.clashes(own_marks), it.clashes(all_marks)))
-    else panic("there are twelve places")
+  best = tag_places(probe).min_by(it => {
+    (it.is_cut_off(), it.clashes(own_marks), it.clashes(marks) + it.clashes(other_tags))
+  })
+
+  best else panic("there are twelve places")
 }

@@ -6,6 +6,7 @@ import ../trace { Trace, Way }
 import ../vector { Vector, turn_between }
 import ../world { planet_radius }
 import ./endings
+import ./flag { Flag, label_half_size }
 import ./instruments { dial_radius }
 import ./layout
 import ./shapes { Color, Pen, disc, path, placed, polygon, stroke, write }
@@ -66,32 +67,32 @@ pub fn gap(pen: Pen, worst: Observation) {
   stroke(pen, Color.mismatch.with(0.9), 0.05)
 }
 
-// A ring round the worst-fitting observation, and a flag that points to it.
-pub fn marker(pen: Pen, worst: Observation, seconds: F64) {
+// The marker is a ring round the worst-fitting observation, and a flag that points to it.
+pub fn ring(pen: Pen, worst: Observation, seconds: F64) {
   at = worst.probe.at
-  color = if worst.fits() { Color.fit } else { Color.mismatch }
-  radius = layout.ring_radius(worst.probe)
   for quarter in 0..4 {
     start = F64(quarter) * tau / 4.0 + seconds * 0.7
     pen.begin_path()
-    pen.arc(at.x, at.y, radius, start, start + 1.15)
-    stroke(pen, color.with(1.0), 0.07)
+    pen.arc(at.x, at.y, layout.ring_radius(worst.probe), start, start + 1.15)
+    stroke(pen, marker_color(worst), 0.07)
   }
-
-  // The flag is on the side away from the planet, unless it would be cut off there.
-  is_below = (at.y > 0.0) == (at.y.abs() + radius < 5.1)
-  label = if worst.fits() { "Fits" } else { "Worst fit" }
-  flag(pen, at, if is_below { 1.0 } else { -1.0 }, radius + 0.08, label, color)
 }
 
-fn flag(pen: Pen, at: Vector, downward: F64, distance: F64, label: Str, color: Color) {
-  tip = at.y + downward * distance
-  base = tip + downward * 0.24
-  polygon(pen, [(at.x, tip), (at.x - 0.16, base), (at.x + 0.16, base)], color.with(1.0))
+pub fn flag(pen: Pen, worst: Observation, place: Flag) {
+  length = place.pointer_length
+  placed(pen, place.tip, place.way.angle(), () => {
+    polygon(pen, [(0.0, 0.0), (length, -0.16), (length, 0.16)], marker_color(worst))
+  })
 
-  middle = Vector { x: at.x.clamp(-5.1, 5.1), y: tip + downward * 0.46 }
+  (corner, size) = (place.middle - label_half_size, label_half_size * 2.0)
   pen.begin_path()
-  pen.round_rect(middle.x - 0.85, middle.y - 0.25, 1.7, 0.5, 0.14)
+  pen.round_rect(corner.x, corner.y, size.x, size.y, 0.14)
+  pen.fill_style = marker_color(worst)
   pen.fill()
-  write(pen, label, middle, 0.28, Color.night.with(1.0))
+  label = if worst.fits() { "Fits" } else { "Worst fit" }
+  write(pen, label, place.middle, 0.28, Color.night.with(1.0))
+}
+
+fn marker_color(worst: Observation) -> Text {
+  (if worst.fits() { Color.fit } else { Color.mismatch }).with(1.0)
 }

@@ -40,10 +40,11 @@ fn marker_on(tab: BrowserTab, side: Side, center: Vector, radius: F64, downward:
   ])
   beside_tip = [-1.0, 1.0].map(way => tip + at(0.13 * way, downward * 0.06))
 
-  // The ring is four turning arcs, and its gaps are too short to take in both angles.
-  has_ring = [0.1, 0.7].any(angle => {
-    toward_middle = Vector.polar((center * -1.0).angle() + angle, radius)
-    shade_of(color_at(tab, side, center + toward_middle)) == shade
+  // The ring is four turning arcs, and its gaps are too short to take in both angles. The probe's
+  // tag is over the ring, on the diagonal between them.
+  diagonal = at(1.0.copysign(-center.x), 1.0.copysign(-center.y)).angle()
+  has_ring = [-0.5, 0.5].any(angle => {
+    shade_of(color_at(tab, side, center + Vector.polar(diagonal + angle, radius))) == shade
   })
 
   if has_ring
@@ -80,11 +81,15 @@ test "the flag points at the ring, and both follow the worst observation as it's
 test "when everything fits, the marker stays and turns blue, until something stops fitting" {
   tab = visit(one_magnet)
   visitor.solve_one_magnet(tab)
-  expect marker_at(tab, at(4.2, 0.0), round_puff, above) == :blue
+  expect marker_at(tab, at(4.2, 0.0), round_puff, below) == :blue  // An aurora is above.
   remove(tab, "Puff 2")
   remove(tab, "Compass A")
   tab.click("Turn left")
-  expect marker_at(tab, at(4.2, 0.0), round_puff, above) == :amber
+  wait(250ms)
+  expect marker_on(tab, :mystery, at(4.2, 0.0), round_puff, below) == :amber
+
+  // Your aurora has moved.
+  expect marker_on(tab, :yours, at(4.2, 0.0), round_puff, above) == :amber
 }
 
 // Off the axis, a needle leans by twice its bearing from the magnet: here 1.9°, and 2.9° for yours.
@@ -130,9 +135,9 @@ test "the flag's words are the long ones only while the observation doesn't fit"
   expect has_letters(tab, -0.2) and not has_letters(tab, -0.56)
 }
 
-// Whether there's any ink in a short stretch of the label over puff 1.
+// Whether there's any ink in a short stretch of the label under puff 1.
 fn has_letters(tab: BrowserTab, from: F64) -> Bool {
   wait(250ms)
-  stretch = List.filled_by(10, i => at(4.2 + from + F64(i) * 0.02, -0.97))
+  stretch = List.filled_by(10, i => at(4.2 + from + F64(i) * 0.02, 1.01))
   stretch.any(point => color_at(tab, :mystery, point).g < 120)
 }

@@ -14,7 +14,11 @@ pub fn Patch.overlaps(self, other: Patch) -> Bool {
   gap.length() <= @padding + other.padding
 }
 
-pub fn Patch.clashes(self, others: [Patch]) -> Int { others.count(other => @overlaps(other)) }
+pub fn Patch.clashes(self, others: [Patch]) -> Size {
+  claim (result == 0) == every other in others { not @overlaps(other) }
+
+  others.count(other => @overlaps(other))
+}
 
 // Something that all but touches the edge looks cut off too.
 pub fn Patch.is_cut_off(self) -> Bool {

@@ -51,7 +51,7 @@ pub fn draw(
     endings.exit_arrow(pen, trace, streams.color_of(way), streams.arrival(trace, age))
   })
 
-  labels(pen, layout, timing)
+  labels(pen, comparison, layout, timing)
 
   // The crosses come last, so that nothing can hide one.
   if map is some(whole) { field_lines.crosses(pen, whole, growth) }
@@ -86,16 +86,19 @@ fn observations(pen: Pen, side: Side, comparison: Comparison, timing: Timing) {
 
   each_stream(all, side, timing, (trace, way, age) => streams.stream(pen, trace, way, age))
   for it in all { probe(pen, it, side, timing.age_of(it.probe.name)) }
-  if comparison.worst() is some(worst) { mismatch.marker(pen, worst, timing.now) }
+  if comparison.worst() is some(worst) { mismatch.ring(pen, worst, timing.now) }
 }
 
 // These go over the rings, so that no ring cuts one.
-fn labels(pen: Pen, layout: Layout, timing: Timing) {
+fn labels(pen: Pen, comparison: Comparison, layout: Layout, timing: Timing) {
   for it in layout.captions {
     endings.caption(pen, it.patch.middle, streams.arrival(it.stream, timing.age_of(it.puff)))
   }
 
   for tag in layout.tags { instruments.tag(pen, tag) }
+  if comparison.worst() is some(worst) and layout.flag is some(place) {
+    mismatch.flag(pen, worst, place)
+  }
 }
 
 fn crosses(pen: Pen, side: Side, all: [Observation], timing: Timing) {

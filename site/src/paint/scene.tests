@@ -1,6 +1,6 @@
 // Reads the labels back from the canvases, wherever they've been put.
-import test_tabs { BrowserTab, TestColor, wait }
-import ../helpers { at }
+import test_tabs { BrowserTab, TestColor, css, wait }
+import ../helpers { at, field_of, magnet }
 import ../vector { Vector }
 import ../visitor { canvas, one_magnet, tap }
 
@@ -25,6 +25,7 @@ fn color_at(tab: BrowserTab, side: Side, point: Vector) -> TestColor {
 
 const ink = TestColor { r: 8, g: 9, b: 26 }
 const amber = TestColor { r: 255, g: 194, b: 75 }
+const blue = TestColor { r: 143, g: 216, b: 255 }
 
 table Probe | paper: TestColor                     | ring: F64 {
   puff      | TestColor { r: 240, g: 243, b: 255 } | 0.45
@@ -61,17 +62,19 @@ fn is_in_view(point: Vector) -> Bool { max(point.x.abs(), point.y.abs()) < 6.0 }
 
 // Where the flag's label is, if it points at the probe's ring and has nothing across it.
 fn whole_flag(tab: BrowserTab, side: Side, probe: Probe, center: Vector) -> Vector? {
+  paper = if tab.count(css(".worst.fits")) == 1 { blue } else { amber }
   for way in [at(0.0, -1.0), at(0.0, 1.0), at(-1.0, 0.0), at(1.0, 0.0)] {
-    pointer = center + way * (probe.ring + 0.2)
-    if not is_in_view(pointer) or not is_blank(tab, side, [pointer], amber) { continue }
+    pointer = center + way * (probe.ring + 0.26)
+    if not is_in_view(pointer) or not is_blank(tab, side, [pointer], paper) { continue }
 
-    straight = center + way * (probe.ring + 0.29) + at(way.x * 0.85, way.y * 0.25)
-    for middle in row(straight, 0.6 * way.y.abs()) {
+    straight =
+      [0.29, 0.85].map(gap => center + way * (probe.ring + gap) + at(way.x * 0.85, way.y * 0.25))
+    for middle in straight.flat_map(it => row(it, 0.6 * way.y.abs())) {
       margins = row(middle + at(0.0, -0.18), 0.74) + row(middle + at(0.0, 0.18), 0.74)
       words = row(middle + at(0.0, -0.06), 0.74) + row(middle + at(0.0, 0.06), 0.74)
       if margins.all(is_in_view)
-          and is_blank(tab, side, margins, amber)
-          and is_only_print(tab, side, words, amber) {
+          and is_blank(tab, side, margins, paper)
+          and is_only_print(tab, side, words, paper) {
         return middle
       }
     }
@@ -138,7 +141,7 @@ test "the tags of puffs in the corners, and of a selected compass, can be read w
   tab.click("Compass")
   tap(tab, :mystery, at(-5.0, 0.0))
   wait(500ms)
-  expect tab.texts(test_tabs.css(".worst .tag")) == ["B"]
+  expect tab.texts(css(".worst .tag")) == ["B"]
   for side in Side.all {
     expect has_whole_tag(tab, side, :puff, at(5.6, 5.6))
     expect has_whole_tag(tab, side, :puff, at(5.6, -5.6))
@@ -185,7 +188,23 @@ fn spoiled_labels(probe: Probe) -> List<Text> {
 test "wherever a puff is, its tag and its flag can be read" {
   set_time_limit(120s)
 
-  expect spoiled_labels(:puff) == []
+  // That one corner is too crowded, and the next test says what happens there.
+  expect spoiled_labels(:puff) == ["flag at (5.6, 5.6), yours, after"]
+}
+
+// Your field's crosses are on both of the flag's ways out of this corner.
+test "where no side of the ring is clear, the cross stays on top of the flag" {
+  tab = visit_still(one_magnet)
+  visitor.remove_opening_probes(tab)
+  tap(tab, :mystery, at(5.6, 5.6))
+  tab.click("Reveal")
+  tab.click("Reveal them")
+  wait(500ms)
+  halves = FieldMap.of(field_of([magnet(0, 0, :up)])).lines.flat_map(it => [it.against, it.along])
+  ends = halves.filter(it => it.ending == :faded).map(it => it.end())
+  cross = ends.first_where(it => it.x > 0.0 and it.y > 5.5) else panic("a line fades there")
+  expect is_blank(tab, :yours, [at(cross.x - 0.3, 5.4), at(cross.x + 0.3, 5.4)], amber)
+  expect [at(-0.05, -0.05), at(0.05, 0.05)].all(arm => color_at(tab, :yours, cross + arm).b > 150)
 }
 
 test "wherever a compass is, its tag and its flag can be read" {

@@ -1,0 +1,115 @@
+import ../comparison { compare }
+import ../helpers { at, magnet }
+import ../magnets { Magnet, Magnets }
+import ../probes { Kind, Probes }
+
+// These measure the drawing for themselves, and share no sizes with the code.
+fn distance_to_box(point: Vector, middle: Vector, half_width: F64, half_height: F64) -> F64 {
+  offset = point - middle
+  max(offset.x.abs() - half_width, 0.0).hypot(max(offset.y.abs() - half_height, 0.0))
+}
+
+fn ends_of(reading: Reading, ending: Ending) -> List<Vector> {
+  :streams(along, against) = reading else return []
+  [along, against].filter(it => it.ending == ending).map(it => it.end())
+}
+
+fn shown_crosses(it: Observation, side: Side) -> List<Vector> {
+  ends_of(it.real, :faded) + ends_of(it.reading_on(side), :faded)
+}
+
+// The points of both chevrons.
+fn shown_arrows(it: Observation, side: Side) -> List<Vector> {
+  :streams(along, against) = it.reading_on(side) else return []
+  [along, against].filter(stream => stream.ending == :escaped).flat_map(stream => {
+    forward = (stream.end() - stream.points[stream.points.size - 2]).with_length(1.0)
+    [(0.12, 0.0), (0.27, 0.15), (0.27, -0.15), (0.3, 0.0), (0.45, 0.15), (0.45, -0.15)].map(
+      ((back, aside)) => stream.end() - forward * back + at(-forward.y, forward.x) * aside
+    )
+  })
+}
+
+// Some of these are beyond the edge, and so are pushed up against it.
+fn probes_at(places: [(Kind, u8, u8)]) -> Probes {
+  var probes = Probes()
+  for (kind, x, y) in places {
+    _ = probes.place(kind, at(F64(x) - 127.5, F64(y) - 127.5) / 20.0)
+  }
+
+  probes
+}
+
+fn expect_readable_tags(layout: Layout, comparison: Comparison, side: Side) {
+  expect layout.tags.map(it => it.name) == comparison.observations.map(it => it.probe.name)
+  for i, it in comparison.observations {
+    tag = layout.tags[i].patch.middle
+    expect tag.distance_to(it.probe.at) < 0.55 and max(tag.x.abs(), tag.y.abs()) < 5.8
+    expect shown_crosses(it, side).all(cross => cross.distance_to(tag) > 0.38)
+    expect shown_arrows(it, side).all(point => point.distance_to(tag) > 0.22)
+  }
+}
+
+fn expect_pointing_flag(flag: Flag, probe: Probe) {
+  expect flag.middle.x.abs() + 0.85 < 6.0 and flag.middle.y.abs() + 0.25 < 6.0
+
+  // It starts just outside the ring, points at its center, and ends on the label.
+  ring = if probe.name.kind == :compass { 0.72 } else { 0.45 }
+  expect (probe.at + flag.way * (ring + 0.08)).distance_to(flag.tip) < 0.001
+  expect distance_to_box(flag.tip + flag.way * flag.pointer_length, flag.middle, 0.85, 0.25) == 0.0
+}
+
+test "however crowded the sky, tags clear their own marks, and the flag points at the worst" (
+  hidden: [Magnet; 2],
+  guess: [Magnet; 2],
+  places: [(Kind, u8, u8); 13],
+) {
+  comparison = compare(Magnets.of(hidden), Magnets.of(guess), probes_at(places))
+  worst = comparison.worst() else panic("there are probes")
+  for side in Side.all {
+    layout = Layout.of(side, comparison, none)
+    expect_readable_tags(layout, comparison, side)
+    expect_pointing_flag(layout.flag else panic("there's a worst"), worst.probe)
+  }
+}
+
+test "before the reveal, a lone puff's flag is clear wherever the puff is" {
+  set_time_limit(120s)
+
+  for (hidden, guess) in [
+    (magnet(0, 2, :down), magnet(0, 0, :up)),
+    (magnet(-2, 1, :up_right), magnet(2, -1, :left)),
+  ] {
+    for x in 0..=255 by 5 {
+      for y in 0..=255 by 5 {
+        puff = probes_at([(:puff, u8(x), u8(y))])
+        comparison = compare(Magnets.of([hidden]), Magnets.of([guess]), puff)
+        for side in Side.all { expect_clear_flag(comparison, side) }
+      }
+    }
+  }
+}
+
+fn expect_clear_flag(comparison: Comparison, side: Side) {
+  (layout, it) = (Layout.of(side, comparison, none), comparison.observations[0])
+  flag = layout.flag else panic("there's a worst")
+  expect_readable_tags(layout, comparison, side)
+  expect_pointing_flag(flag, it.probe)
+  expect shown_crosses(it, side)
+    .all(cross => distance_to_box(cross, flag.middle, 0.72, 0.14) > 0.19)
+  expect distance_to_box(layout.tags[0].patch.middle, flag.middle, 0.85, 0.25) > 0.2
+
+  expect layout.captions.map(caption => caption.stream.end())
+    == ends_of(it.reading_on(side), :faded)
+  for caption in layout.captions {
+    expect distance_to_box(caption.patch.middle, flag.middle, 0.85 + 0.68, 0.25 + 0.12) > 0.0
+  }
+}
+
+// The puff's green stream comes down at 10° above the horizontal, under the flag's usual place.
+test "the flag leaves its usual side if an aurora is there" {
+  var probes = Probes()
+  _ = probes.place(:puff, at(4.2, 0.0))
+  comparison = compare(Magnets.of([magnet(0, 2, :down)]), Magnets.of([magnet(0, 0, :up)]), probes)
+  expect Layout.of(:mystery, comparison, none).flag?.way == at(0.0, 1.0)
+  expect Layout.of(:yours, comparison, none).flag?.way == at(0.0, -1.0)
+}
