@@ -6,11 +6,14 @@ import ./shapes { Color, Pen, disc, path, placed, ring, stroke, write }
 
 pub const dead_end_radius = 0.17
 
+// Every cross's disc is drawn before any cross's arms, so that one doesn't hide another.
+pub type Layer = discs | arms
+
 // A crossed ring marks a place where the field is too weak to follow.
-pub fn dead_end(pen: Pen, at: Vector, color: Color, opacity: F64) {
+pub fn dead_end(pen: Pen, layer: Layer, at: Vector, color: Color, opacity: F64) {
+  if layer == :arms { return cross(pen, at, Color.white.with(opacity)) }
   disc(pen, at, dead_end_radius, Color.night.with(opacity))
   ring(pen, at, dead_end_radius, color.with(opacity), 0.035)
-  cross(pen, at, Color.white.with(opacity))
 }
 
 pub fn cross(pen: Pen, at: Vector, color: Str) {

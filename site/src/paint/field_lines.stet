@@ -3,7 +3,7 @@ import browser
 import ../field_map { FieldMap }
 import ../trace { Trace }
 import ../vector { Vector }
-import ./endings
+import ./endings { Layer }
 import ./shapes { Color, Pen, circle, disc, path, scatter, stroke }
 
 const corner_distance = 8.6
@@ -24,22 +24,22 @@ pub fn draw(pen: Pen, map: FieldMap, growth: F64) {
   pen.restore()
 }
 
-pub fn crosses(pen: Pen, map: FieldMap, growth: F64) {
+pub fn crosses(pen: Pen, layer: Layer, map: FieldMap, growth: F64) {
   for line in map.lines {
     for half in [line.against, line.along] {
       if half.ending == :faded and half.end().length() < growth * corner_distance {
-        cross(pen, half)
+        cross(pen, layer, half)
       }
     }
   }
 }
 
 // A dark disc lets the cross show over anything. The line goes on across it, to meet the cross.
-fn cross(pen: Pen, half: Trace) {
+fn cross(pen: Pen, layer: Layer, half: Trace) {
+  if layer == :arms { return endings.cross(pen, half.end(), Color.fit.with(0.9)) }
   (end, before) = (half.end(), half.points[max(half.points.size - 2, 0)])
   disc(pen, end, cross_radius, Color.night.with(1.0))
   line_through(pen, [end + (before - end).with_length(cross_radius), end])
-  endings.cross(pen, end, Color.fit.with(0.9))
 }
 
 fn line_through(pen: Pen, points: [Vector]) {

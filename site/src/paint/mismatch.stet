@@ -5,7 +5,7 @@ import ../comparison { Observation }
 import ../trace { Trace, Way }
 import ../vector { Vector, turn_between }
 import ../world { planet_radius }
-import ./endings
+import ./endings { Layer }
 import ./flag { Flag, label_half_size }
 import ./instruments { dial_radius }
 import ./layout
@@ -22,12 +22,12 @@ pub fn target_streams(pen: Pen, observation: Observation) {
 }
 
 // An outline that fades ends at a dim cross, on a dark disc that lets it show over anything.
-pub fn target_endings(pen: Pen, observation: Observation) {
+pub fn target_endings(pen: Pen, layer: Layer, observation: Observation) {
   :streams(along, against) = observation.real else return
   for (trace, way) in [(along, Way.along), (against, Way.against)] {
     if trace.ending != :faded { continue }
-    disc(pen, trace.end(), endings.dead_end_radius, Color.night.with(1.0))
-    endings.dead_end(pen, trace.end(), streams.color_of(way), 0.5)
+    if layer == :discs { disc(pen, trace.end(), endings.dead_end_radius, Color.night.with(1.0)) }
+    endings.dead_end(pen, layer, trace.end(), streams.color_of(way), 0.5)
   }
 }
 

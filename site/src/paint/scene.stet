@@ -9,7 +9,7 @@ import ../trace { Trace, Way }
 import ../world { Side }
 import ./backdrop { Backdrop }
 import ./bars
-import ./endings
+import ./endings { Layer }
 import ./field_lines
 import ./fireworks
 import ./instruments
@@ -54,8 +54,10 @@ pub fn draw(
   labels(pen, comparison, layout, timing)
 
   // The crosses come last, so that nothing can hide one.
-  if map is some(whole) { field_lines.crosses(pen, whole, growth) }
-  crosses(pen, side, comparison.observations, timing)
+  for layer in Layer.all {
+    if map is some(whole) { field_lines.crosses(pen, layer, whole, growth) }
+    crosses(pen, layer, side, comparison.observations, timing)
+  }
 }
 
 // The hidden magnets aren't drawn at all until the reveal, even under the cover.
@@ -101,15 +103,17 @@ fn labels(pen: Pen, comparison: Comparison, layout: Layout, timing: Timing) {
   }
 }
 
-fn crosses(pen: Pen, side: Side, all: [Observation], timing: Timing) {
+fn crosses(pen: Pen, layer: Layer, side: Side, all: [Observation], timing: Timing) {
   for it in all {
-    if side == :yours { mismatch.target_endings(pen, it) }
-    if it.reading_on(side) is :needle(none) { endings.dead_end(pen, it.probe.at, :white, 1.0) }
+    if side == :yours { mismatch.target_endings(pen, layer, it) }
+    if it.reading_on(side) is :needle(none) {
+      endings.dead_end(pen, layer, it.probe.at, :white, 1.0)
+    }
   }
 
   each_stream(all, side, timing, (trace, way, age) => {
     if trace.ending != :faded { return }
-    endings.dead_end(pen, trace.end(), streams.color_of(way), streams.arrival(trace, age))
+    endings.dead_end(pen, layer, trace.end(), streams.color_of(way), streams.arrival(trace, age))
   })
 }
 

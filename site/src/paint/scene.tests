@@ -1,6 +1,7 @@
 // Reads the labels back from the canvases, wherever they've been put.
 import test_tabs { BrowserTab, TestColor, css, wait }
 import ../helpers { at, field_of, magnet }
+import ../magnets { Magnet }
 import ../vector { Vector }
 import ../visitor { canvas, one_magnet, tap }
 
@@ -122,15 +123,25 @@ test "a stream that fades just over its puff leaves the cross, the flag and the 
   expect has_whole_caption(tab, :mystery, at(0.0, -4.95))
 }
 
-test "no cross of the reveal touches the flag's words" {
+fn faded_ends(lone: Magnet) -> List<Vector> {
+  halves = FieldMap.of(field_of([lone])).lines.flat_map(line => [line.against, line.along])
+  halves.filter(half => half.ending == :faded).map(half => half.end())
+}
+
+// One of these is so near the cross of the puff's own stream that their discs overlap.
+test "no cross of the reveal touches the flag's words, and every one shows" {
   tab = visit_still(one_magnet)
   visitor.remove_opening_probes(tab)
   tap(tab, :mystery, at(3.0, -3.0))
   tab.click("Reveal")
   tab.click("Reveal them")
   wait(500ms)
-  for side in Side.all {
+  for (side, lone) in [(Side.mystery, magnet(0, 2, :down)), (Side.yours, magnet(0, 0, :up))] {
     expect whole_flag(tab, side, :puff, at(3.0, -3.0)) is not none
+    for end in faded_ends(lone).filter(it => is_in_view(it * 1.02)) {
+      tips = [at(-0.06, -0.06), at(0.06, -0.06), at(-0.06, 0.06), at(0.06, 0.06)]
+      expect tips.all(tip => color_at(tab, side, end + tip).g > 150)
+    }
   }
 }
 
@@ -200,8 +211,7 @@ test "where no side of the ring is clear, the cross stays on top of the flag" {
   tab.click("Reveal")
   tab.click("Reveal them")
   wait(500ms)
-  halves = FieldMap.of(field_of([magnet(0, 0, :up)])).lines.flat_map(it => [it.against, it.along])
-  ends = halves.filter(it => it.ending == :faded).map(it => it.end())
+  ends = faded_ends(magnet(0, 0, :up))
   cross = ends.first_where(it => it.x > 0.0 and it.y > 5.5) else panic("a line fades there")
   expect is_blank(tab, :yours, [at(cross.x - 0.3, 5.4), at(cross.x + 0.3, 5.4)], amber)
   expect [at(-0.05, -0.05), at(0.05, 0.05)].all(arm => color_at(tab, :yours, cross + arm).b > 150)
