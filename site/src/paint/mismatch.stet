@@ -26,7 +26,10 @@ pub fn target_endings(pen: Pen, layer: Layer, observation: Observation) {
   :streams(along, against) = observation.real else return
   for (trace, way) in [(along, Way.along), (against, Way.against)] {
     if trace.ending != :faded { continue }
-    if layer == :discs { disc(pen, trace.end(), endings.dead_end_radius, Color.night.with(1.0)) }
+    if layer == :discs {
+      disc(pen, trace.end(), endings.dead_end_radius, Color.night.with(1.0))
+    }
+
     endings.dead_end(pen, layer, trace.end(), streams.color_of(way), 0.5)
   }
 }
