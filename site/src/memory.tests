@@ -45,3 +45,45 @@ test "stored text that puts two magnets on one point isn't read" {
   expect json.try_decode<Memory>(text) is not none
   expect json.try_decode<Memory>(text.replace(`{"x":-1,"y":0}`, `{"x":0,"y":0}`)) is none
 }
+
+test "the storm is stored with its age, and an age that can't be isn't read" {
+  var round = hinted(1), bench = copy hinted(1).bench, memory = Memory {}
+  bench.probes.switch_storm()
+  _ = bench.probes.place(:puff, at(5.0, 5.0))
+  round.set_bench(bench)
+  memory.keep(round)
+  text = json.encode(memory)
+  expect json.decode<Memory>(text).recall(round.puzzle).bench.probes.older_than_storm == 3
+  expect json.try_decode<Memory>(text.replace(`_storm":3`, `_storm":5`)) is none
+}
+
+// The last version without a storm wrote this.
+const stored_before_storms = [
+  `{"rounds":[{"puzzle":{"level":1,"number":1},"bench":{"guess":{"all":[`,
+  `{"spot":{"x":0,"y":0},"heading":"up"}]},"probes":{"all":[`,
+  `{"name":{"kind":"puff","number":0},"at":{"x":4.2,"y":0}},`,
+  `{"name":{"kind":"puff","number":1},"at":{"x":-4.2,"y":5.143516556418884e-16}},`,
+  `{"name":{"kind":"compass","number":0},"at":{"x":2.571758278209442e-16,"y":4.2}}]}},`,
+  `"hints":[],"verdict":{"found":0,"misturned":0,"all_fitted":false}},`,
+  `{"puzzle":{"level":2,"number":1},"bench":{"guess":{"all":[`,
+  `{"spot":{"x":0,"y":1},"heading":"up_right"},{"spot":{"x":-1,"y":0},"heading":"up"}]},`,
+  `"probes":{"all":[`,
+  `{"name":{"kind":"puff","number":0},"at":{"x":1.087039989430587,"y":4.056888470414087}},`,
+  `{"name":{"kind":"puff","number":1},"at":{"x":-1.0870399894305867,"y":-4.056888470414087}},`,
+  `{"name":{"kind":"compass","number":0},"at":{"x":-4.056888470414086,"y":1.0870399894305882}},`,
+  `{"name":{"kind":"compass","number":1},"at":{"x":4.056888470414087,"y":-1.0870399894305869}}`,
+  `]}},"hints":[{"x":0,"y":-2}]}]}`,
+]
+
+test "rounds that were stored before there were storms come back whole, with the storm off" {
+  memory = json.decode<Memory>(stored_before_storms.join(""))
+  lost = memory.recall(Puzzle { level: 1, number: 1 })
+  expect lost.verdict?.found == 0 and lost.bench.probes.all.size == 3
+
+  played = memory.recall(Puzzle { level: 2, number: 1 })
+  expect played.bench.guess.all == [magnet(0, 1, :up_right), magnet(-1, 0, :up)]
+  expect played.bench.probes.all.map(it => it.name.tag()) == ["1", "2", "A", "B"]
+  expect played.bench.probes.all[3].at == at(4.056888470414087, -1.0870399894305869)
+  expect played.hints == [magnet(0, -2, :up).spot] and not played.is_revealed()
+  expect not lost.bench.probes.has_storm() and not played.bench.probes.has_storm()
+}

@@ -1,4 +1,5 @@
-// The puffs and compasses that a visitor has put in the sky. Both planets get the same ones.
+// The puffs and compasses that a visitor has put in the sky, and the storm. Both planets get the
+// same ones.
 import json { Json }
 import ./vector { Vector }
 import ./world
@@ -23,7 +24,12 @@ pub fn Name.title(self) -> Text { "{@kind.title} {@tag()}" }
 pub data Probe { name: Name, at: Vector }
 
 // They're in order of age, with the oldest first.
-pub type Probes { pub readonly all: List<Probe> }
+pub type Probes {
+  pub readonly all: List<Probe>,
+  // While the storm is on, this many of the probes were there before it.
+  pub readonly older_than_storm: Int? = none,
+}
+  claim if @older_than_storm is some(older) { 0 <= older <= @all.size }
   // No name is used twice, so no more are out than the supply has.
   // allow(slow-guard): there are only 13 names.
   claim every later in 0..@all.size {
@@ -35,6 +41,16 @@ pub Probes is Json
 pub fn Probes.new() -> Probes { Probes { all: [] } }
 
 pub fn Probes.get(self, name: Name) -> Probe? { @all.first_where(probe => probe.name == name) }
+
+pub fn Probes.has_storm(self) -> Bool { @older_than_storm is not none }
+
+pub fn Probes.switch_storm(edit self) {
+  // A storm that's turned on is newer than every probe, and takes the place of none.
+  claim identical(@all, old @all)
+  claim @older_than_storm == if old @has_storm() { none } else { some(@all.size) }
+
+  @older_than_storm = if @has_storm() { none } else { @all.size }
+}
 
 pub fn Probes.left(self, kind: Kind) -> Int {
   kind.supply - @all.count(probe => probe.name.kind == kind)
@@ -49,6 +65,9 @@ pub fn Probes.place(edit self, kind: Kind, point: Vector) -> Name {
     (old @all).filter(probe => probe.name != result)
       + [Probe { name: result, at: within_sky(point) }],
   )
+
+  // The storm is never picked up to make room, and keeps its place among the others.
+  claim @older_than_storm == older_than_storm_without(old self, result)
 
   name = @next_name(kind)
   @remove(name)
@@ -67,7 +86,7 @@ fn Probes.next_name(self, kind: Kind) -> Name {
 
 pub fn Probes.move(edit self, name: Name, point: Vector) {
   // Moving a probe doesn't make it any newer, or disturb another.
-  claim @all.size == old @all.size
+  claim @all.size == old @all.size and @older_than_storm == old @older_than_storm
   claim every i, was in old @all {
     identical(@all[i], if was.name == name { Probe { name, at: within_sky(point) } } else { was })
   }
@@ -79,9 +98,16 @@ pub fn Probes.move(edit self, name: Name, point: Vector) {
 pub fn Probes.remove(edit self, name: Name) {
   claim every probe in @all { probe.name != name }
   claim identical(@all, (old @all).filter(probe => probe.name != name))
+  claim @older_than_storm == older_than_storm_without(old self, name)
 
   index = @all.find_where(probe => probe.name == name) else return
   _ = @all.remove(index)
+  if @older_than_storm is some(older) and index < older { @older_than_storm = older - 1 }
+}
+
+spec fn older_than_storm_without(probes: Probes, name: Name) -> Int? {
+  older = try probes.older_than_storm
+  probes.all[..older].count(probe => probe.name != name)
 }
 
 // A probe keeps this far from the ground and from the edge, so that all of it can be seen.

@@ -36,3 +36,19 @@ test "the most open point is across the planet from a lone probe" {
   _ = probes.place(:puff, at(0.0, 5.0))
   expect (probes.most_open(orbit) else Vector {}).distance_to(at(0.0, -4.2)) < 1e-9
 }
+
+test "the storm uses up nothing, and keeps its age as older probes are picked up" {
+  var probes = Probes()
+  for _ in 0..2 { _ = probes.place(:compass, at(4.0, 0.0)) }
+  probes.switch_storm()
+  expect probes.left(:puff) == 8 and probes.left(:compass) == 3
+  for older in [2, 2, 2, 1, 0, 0] {
+    _ = probes.place(:compass, at(4.0, 0.0))
+    expect probes.older_than_storm == older
+  }
+
+  probes.switch_storm()
+  expect not probes.has_storm() and tags(probes) == "DEABC"
+  probes.switch_storm()
+  expect probes.older_than_storm == 5
+}

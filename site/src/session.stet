@@ -183,6 +183,13 @@ pub fn Session.remove_probe(edit self) {
   @round.set_bench(bench)
 }
 
+pub fn Session.switch_storm(edit self) {
+  @let_go()
+  var bench = @round.bench
+  @history.change(edit bench, it => it.probes.switch_storm())
+  @round.set_bench(bench)
+}
+
 pub fn Session.reveal_magnets(edit self) {
   @let_go()
   @round.reveal_magnets()

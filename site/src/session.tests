@@ -73,6 +73,16 @@ test "undoing in the middle of a drag takes the drag back, and ends it" {
   expect guess(session) == guess(two_magnets())
 }
 
+test "switching the storm is one step to undo, and counts as work" {
+  var session = two_magnets()
+  session.switch_storm()
+  expect session.has_work_to_lose() and Session(session.round).has_work_to_lose()
+  session.undo()
+  expect not session.round.bench.probes.has_storm() and not session.has_work_to_lose()
+  session.redo()
+  expect session.round.bench.probes.has_storm()
+}
+
 type Step =
   | press(Side, i8, i8, Kind)
   | drag(i8, i8)
@@ -85,6 +95,7 @@ type Step =
   | nudge(i8, i8)
   | next_magnet
   | place(Kind)
+  | switch_storm
 
 fn take_step(edit session: Session, step: Step) {
   match step {
@@ -99,6 +110,7 @@ fn take_step(edit session: Session, step: Step) {
     :next_magnet => session.next_magnet()
     :place(kind) => _ = session.place_in_open(kind)
     :remove => session.remove_probe()
+    :switch_storm => session.switch_storm()
   }
 }
 
