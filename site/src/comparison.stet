@@ -1,15 +1,34 @@
-// Takes every probe's reading on both planets, and finds the one that fits worst.
+// Takes every reading on both planets, and finds the one that fits worst.
 import ./field { Field }
 import ./magnets { Magnets }
-import ./probes { Probe, Probes }
+import ./probes { Probe, Probes, Source }
 import ./reading { Misfit, Reading }
+import ./storm
 import ./trace { Trace, Way }
+import ./vector { Vector }
 import ./world { Side }
 
 // An observation fits if it's off by no more than this many whole degrees.
 pub const tolerance = 2
 
-pub data Observation { probe: Probe, real: Reading, yours: Reading, misfit: Misfit }
+pub data Observation { source: Source, real: Reading, yours: Reading, misfit: Misfit }
+
+pub fn Observation.probe(self) -> Probe? {
+  if @source is :probe(probe) { probe } else { none }
+}
+
+// The marker rings a probe, or for the storm, the place on the ground that differs most.
+pub fn Observation.marked_point(self) -> Vector {
+  claim if @real is :curtain(real) and @yours is :curtain(yours) {
+    identical(result, storm.ground_at(F64(real.most_different(yours))))
+  }
+
+  if @real is :curtain(real) and @yours is :curtain(yours) {
+    return storm.ground_at(F64(real.most_different(yours)))
+  }
+
+  @probe()?.at else panic("the storm has a curtain on both planets")
+}
 
 pub fn Observation.reading_on(self, side: Side) -> read Reading {
   if side == :mystery { @real } else { @yours }
@@ -52,12 +71,12 @@ pub fn Observation.worse_stream(self) -> (Way, Trace, Trace)? {
 pub type Comparison { pub readonly observations: List<Observation> }
 
 pub fn compare(hidden: Magnets, guess: Magnets, probes: Probes) -> Comparison {
-  // Every probe is read on both planets, by the same calculation.
-  claim result.observations.size == probes.all.size
+  // Every probe, and the storm if it's on, is read on both planets by the same calculation.
+  claim result.observations.size == probes.sources().size
   claim every i, it in result.observations {
-    identical(it.probe, probes.all[i])
-      and identical(it.real, reading.take_reading(Field.of(hidden), it.probe))
-      and identical(it.yours, reading.take_reading(Field.of(guess), it.probe))
+    identical(it.source, probes.sources()[i])
+      and identical(it.real, reading.take_reading(Field.of(hidden), it.source))
+      and identical(it.yours, reading.take_reading(Field.of(guess), it.source))
       and it.misfit == reading.misfit(it.real, it.yours)
   }
 
@@ -69,13 +88,13 @@ pub fn compare(hidden: Magnets, guess: Magnets, probes: Probes) -> Comparison {
   }
 
   (real_field, your_field) = (Field.of(hidden), Field.of(guess))
-  Comparison { observations: probes.all.map(probe => observe(real_field, your_field, probe)) }
+  Comparison { observations: probes.sources().map(it => observe(real_field, your_field, it)) }
 }
 
-fn observe(real_field: Field, your_field: Field, probe: Probe) -> Observation {
-  real = reading.take_reading(real_field, probe)
-  yours = reading.take_reading(your_field, probe)
-  Observation { probe, real, yours, misfit: reading.misfit(real, yours) }
+fn observe(real_field: Field, your_field: Field, source: Source) -> Observation {
+  real = reading.take_reading(real_field, source)
+  yours = reading.take_reading(your_field, source)
+  Observation { source, real, yours, misfit: reading.misfit(real, yours) }
 }
 
 // The position of the observation that the mismatch marker points to. A tie goes to the oldest.

@@ -23,7 +23,7 @@ test "the worst observation is the one that's beside the misplaced magnet" {
   ])
   comparison =
     compare(Magnets.of([magnet(0, 0, :right)]), Magnets.of([magnet(1, 0, :right)]), probes)
-  expect comparison.worst()?.probe.name.tag() == "C"
+  expect comparison.worst()?.probe()?.name.tag() == "C"
   expect comparison.fitting_count() == 1
 }
 
@@ -33,9 +33,10 @@ test "a tie goes to the oldest, whatever its name and wherever it is in the list
   probes.remove(probes.all[0].name)
   _ = probes.place(:compass, at(5.0, 0.0))
   comparison = compare(Magnets.of([magnet(0, 0, :up)]), Magnets.of([magnet(0, 0, :down)]), probes)
-  expect comparison.observations.map(it => it.probe.name.tag()) == ["1", "B", "A"]
+  expect comparison.observations.map(it => it.source.title())
+    == ["Puff 1", "Compass B", "Compass A"]
   expect comparison.observations.map(it => it.degrees()) == [86, 180, 180]
-  expect comparison.worst_index() == 1 and comparison.worst()?.probe.name.tag() == "B"
+  expect comparison.worst_index() == 1 and comparison.worst()?.probe()?.name.tag() == "B"
 }
 
 test "with no probes there's no marker, and nothing is said to fit" {
@@ -47,10 +48,55 @@ test "with no probes there's no marker, and nothing is said to fit" {
 test "the right magnets fit perfectly, in any order" (
   wanted: [Magnet; 4],
   places: [(Kind, i8, i8); 3],
+  has_storm: Bool,
 ) {
   hidden = Magnets.of(wanted)
-  probes = probes_at(places.map(((kind, x, y)) => (kind, F64(x) / 16.0, F64(y) / 16.0)))
+  var probes = probes_at(places.map(((kind, x, y)) => (kind, F64(x) / 16.0, F64(y) / 16.0)))
+  if has_storm { probes.switch_storm() }
   comparison = compare(hidden, Magnets.of(hidden.all.reversed()), probes)
   expect comparison.observations.all(it => it.misfit == 0) and comparison.all_fit()
-  expect comparison.worst_index() == 0 and comparison.worst()?.probe == probes.all[0]
+  expect comparison.worst_index() == 0 and comparison.worst()?.probe() == probes.all[0]
+}
+
+test "the storm stands among the probes by its age, which settles a tie" {
+  (up, down) = (Magnets.of([magnet(0, 2, :up)]), Magnets.of([magnet(0, 2, :down)]))
+  var probes = probes_at([(:compass, 0.0, 4.2)])
+  probes.switch_storm()
+  _ = probes.place(:compass, at(4.0, 0.0))
+  expect compare(down, up, probes).observations.map(it => (it.source.title(), it.misfit))
+    == [("Compass A", 180_000), ("Storm", 180_000), ("Compass B", 180_000)]
+  expect compare(down, up, probes).worst()?.source.title() == "Compass A"
+  probes.remove(probes.all[0].name)
+  expect compare(down, up, probes).worst()?.source == :storm
+}
+
+// This follows the ticket's words, and shares no sum with the code.
+fn plain_glows(magnets: Magnets) -> List<F64> {
+  List.filled_by(72, place => {
+    out = at(F64(place * 5).to_radians().sin(), -F64(place * 5).to_radians().cos())
+    var field = at(0.0, 0.0)
+    for it in magnets.all {
+      for (pole, sign) in [(it.north_pole(), 1.0), (it.south_pole(), -1.0)] {
+        offset = out * 3.1 - pole
+        field = field + offset * (sign / offset.length().powi(2))
+      }
+    }
+
+    if field.length() < 0.015 { 0.0 } else { field.dot(out) }
+  })
+}
+
+test "the storm's misfit and its ring match plain sums" (hidden: [Magnet; 4], guess: [Magnet; 4]) {
+  var probes = Probes()
+  probes.switch_storm()
+  it = compare(Magnets.of(hidden), Magnets.of(guess), probes).observations[0]
+  (real, yours) = (plain_glows(Magnets.of(hidden)), plain_glows(Magnets.of(guess)))
+  differences = List.filled_by(72, place => (real[place] - yours[place]).abs())
+  degrees = differences.sum() / (real + yours).sum(glow => glow.abs()) * 180.0
+  expect F64(it.misfit).is_near(degrees * 1000.0, 0.501)
+
+  ring = it.marked_point()
+  place = (ring.x.atan2(-ring.y).to_degrees() / 5.0).round().to_int_clamped().floor_mod(72)
+  expect differences.all(other => other < differences[place] + 1e-8)
+  expect ring.length().is_near(3.1, 1e-9)
 }

@@ -1,12 +1,12 @@
 // What each canvas shows, in words, for a screen reader.
-import math { tau }
 import ./comparison { Comparison }
 import ./grid { Spot }
 import ./magnets { Magnet, Magnets }
 import ./reading { Reading }
 import ./round { Round }
+import ./storm { Curtain }
 import ./trace { Trace }
-import ./words
+import ./words { hour }
 import ./world { Side }
 
 pub fn planet(side: Side, round: Round, comparison: Comparison) -> Text {
@@ -18,7 +18,7 @@ pub fn planet(side: Side, round: Round, comparison: Comparison) -> Text {
   }
 
   readings =
-    comparison.observations.map(it => " {it.probe.name.title()}: {describe(it.reading_on(side))}.")
+    comparison.observations.map(it => " {it.source.title()}: {describe(it.reading_on(side))}.")
   inside + readings.join("")
 }
 
@@ -44,6 +44,7 @@ fn describe(it: Reading) -> Text {
     :needle(none) => "too weak"
     :needle(some(angle)) => "points to {hour(angle)} o'clock"
     :streams(along, against) => "green {ending(along)}, pink {ending(against)}"
+    :curtain(curtain) => glows(curtain)
   }
 }
 
@@ -51,7 +52,11 @@ fn ending(trace: Trace) -> Text {
   "{words.verb(trace.ending)} at {hour(trace.end().angle())} o'clock"
 }
 
-// An angle of 0 points right, to three o'clock.
-fn hour(angle: F64) -> Int {
-  ((angle / tau * 12.0).round().to_int_clamped(-6, 6) + 2).floor_mod(12) + 1
+fn glows(curtain: Curtain) -> Text {
+  colors = [("pink", 1), ("green", -1)].map(((color, sign)) => {
+    place = curtain.strongest(sign) else return "no {color}"
+    "strongest {color} at {hour(storm.ground_at(F64(place)).angle())} o'clock"
+  })
+
+  (colors + curtain.crosses().map(it => "a cross at {hour(it.angle())} o'clock")).join(", ")
 }

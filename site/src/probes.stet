@@ -23,6 +23,13 @@ pub fn Name.title(self) -> Text { "{@kind.title} {@tag()}" }
 
 pub data Probe { name: Name, at: Vector }
 
+// What an observation is made with.
+pub type Source = probe(Probe) | storm
+
+pub fn Source.title(self) -> Text {
+  if self is :probe(probe) { probe.name.title() } else { "Storm" }
+}
+
 // They're in order of age, with the oldest first.
 pub type Probes {
   pub readonly all: List<Probe>,
@@ -43,6 +50,20 @@ pub fn Probes.new() -> Probes { Probes { all: [] } }
 pub fn Probes.get(self, name: Name) -> Probe? { @all.first_where(probe => probe.name == name) }
 
 pub fn Probes.has_storm(self) -> Bool { @older_than_storm is not none }
+
+// Every probe, and the storm if it's on, with the oldest first.
+pub fn Probes.sources(self) -> List<Source> {
+  claim result.size == @all.size + if @has_storm() { 1 } else { 0 }
+  claim every i, source in result { (source is :storm) == (@older_than_storm == i) }
+  claim every i, probe in @all {
+    is_after_storm = @older_than_storm is some(older) and older <= i
+    identical(result[if is_after_storm { i + 1 } else { i }], Source.probe(probe))
+  }
+
+  var sources = @all.map(probe => Source.probe(probe))
+  if @older_than_storm is some(older) { sources.insert(older, :storm) }
+  sources
+}
 
 pub fn Probes.switch_storm(edit self) {
   // A storm that's turned on is newer than every probe, and takes the place of none.

@@ -47,9 +47,15 @@ test "streams that fade on one bearing differ by their heights" {
 }
 
 test "one of a puff's streams lands over the south pole, and the other over the north" {
-  probe = Probe { name: probes.Name { kind: :puff, number: 0 }, at: at(4.0, 0.0) }
-  reading = take_reading(helpers.field_of([helpers.magnet(0, 0, :up)]), probe)
+  probe = probes.Probe { name: probes.Name { kind: :puff, number: 0 }, at: at(4.0, 0.0) }
+  reading = take_reading(helpers.field_of([helpers.magnet(0, 0, :up)]), :probe(probe))
   :streams(along, against) = reading else panic("a puff has streams")
   expect along.points[0] == probe.at and along.end().distance_to(at(2.3894, 1.975)) < 0.005
   expect against.points[0] == probe.at and against.end().distance_to(at(2.3894, -1.975)) < 0.005
+}
+
+test "a curtain with no glow matches only another with none" {
+  dark = Reading.curtain(Curtain { glows: List.filled(72, none) })
+  lit = Reading.curtain(Curtain.of(helpers.field_of([helpers.magnet(0, 0, :up)])))
+  expect misfit(dark, dark) == 0 and misfit(dark, lit) == 180_000 and misfit(lit, dark) == 180_000
 }

@@ -27,7 +27,7 @@
 .bars li.worst { --tone: var(--mismatch) }
 .bars li.fits { --tone: var(--fit) }
 
-.bars button {
+.bars .bar {
   display: grid;
   gap: 3px;
   justify-items: center;
@@ -36,8 +36,8 @@
   border-radius: 8px;
 }
 
-.bars button[aria-pressed="true"] { background: var(--line) }
-.bars .worst button { box-shadow: inset 0 0 0 1.5px var(--tone) }
+.bars .bar[aria-pressed="true"] { background: var(--line) }
+.bars .worst .bar { box-shadow: inset 0 0 0 1.5px var(--tone) }
 
 .degrees { color: var(--tone); font-size: 0.72rem; font-weight: 600; font-variant-numeric: tabular-nums }
 
@@ -71,12 +71,19 @@
 
 .tag-compass { background: #aab2e0 }
 
+.tag-storm {
+  display: grid;
+  place-items: center;
+  height: 20px;
+  background: linear-gradient(135deg, var(--north) 25%, var(--south) 75%);
+}
+
 @media (min-aspect-ratio: 7 / 4) and (min-width: 1100px) {
   .readout { flex-direction: column; align-items: stretch; height: auto; padding: 16px }
   .message { flex: 0 0 7rem }
   .bars { flex: 1 1 0; flex-direction: column; max-width: none; min-height: 0; overflow-y: auto }
   .bars li { flex: 0 1 36px; width: auto; min-height: 22px }
-  .bars button { display: flex; flex-direction: row-reverse; gap: 10px; height: 100%; padding: 0 8px }
+  .bars .bar { display: flex; flex-direction: row-reverse; gap: 10px; align-items: center; height: 100%; padding: 0 8px }
   .degrees { width: 2.2rem; font-size: 0.85rem; text-align: right }
   .track { flex: 1; flex-direction: row; height: 10px }
   .actions { grid-template-columns: auto 1fr; width: auto }

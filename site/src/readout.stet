@@ -15,7 +15,7 @@ pub view Readout() {
       <p>{@message.detail}</p>
     </div>
     <ol class="bars" aria-label="Observations">
-      for i, observation in exhibit.comparison.observations key observation.probe.name.tag() {
+      for i, observation in exhibit.comparison.observations key observation.source.title() {
         <Bar observation={observation} is_worst={@worst == i}/>
       }
     </ol>
@@ -57,22 +57,34 @@ view Actions() {
   </div>
 }
 
-// The bar's length goes by the square root, so that the last few degrees can still be seen.
+// A probe's bar selects it. The storm has nothing to select.
 view Bar(observation: Observation, is_worst: Bool) {
-  live name = observation.probe.name
   live remark = if is_worst { ", the worst fit" } else { "" }
-  live length = (F64(observation.degrees()) / 180.0).sqrt() * 100.0
+  live label = "{observation.source.title()}, {observation.degrees()}° off{@remark}"
 
   <li class.fits={observation.fits()} class.worst={is_worst}>
-    <button
-      class="plain"
-      aria-pressed={exhibit.session.selected_probe == @name}
-      on.click={exhibit.select_probe(@name)}
-      aria-label="{@name.title()}, {observation.degrees()}° off{@remark}"
-    >
-      <span class="degrees">"{observation.degrees()}°"</span>
-      <span class="track"><span style.flex-basis="{@length.round()}%"></span></span>
-      <span class="tag tag-{@name.kind.name}">{@name.tag()}</span>
-    </button>
+    match observation.source {
+      :probe(probe) => <button
+        class="bar plain"
+        aria-pressed={exhibit.session.selected_probe == probe.name}
+        on.click={exhibit.select_probe(probe.name)}
+        aria-label={@label}
+      >
+        <Gauge degrees={observation.degrees()}/>
+        <span class="tag tag-{probe.name.kind.name}">{probe.name.tag()}</span>
+      </button>
+      :storm => <div class="bar" role="img" aria-label={@label}>
+        <Gauge degrees={observation.degrees()}/>
+        <span class="tag tag-storm"><Icon name={icons.sun}/></span>
+      </div>
+    }
   </li>
+}
+
+// The length goes by the square root, so that the last few degrees can still be seen.
+view Gauge(degrees: Int) {
+  live length = (F64(degrees) / 180.0).sqrt() * 100.0
+
+  <span class="degrees">"{degrees}°"</span>
+  <span class="track"><span style.flex-basis="{@length.round()}%"></span></span>
 }

@@ -87,13 +87,13 @@ pub fn Round.set_bench(edit self, take bench: Bench) {
 }
 
 pub fn Round.compare(self) -> Comparison {
-  // Every probe that's out is read, in order of age, on the hidden magnets and on the present
-  // guess.
-  claim result.observations.size == @bench.probes.all.size
+  // Every probe that's out, and the storm if it's on, is read in order of age, on the hidden
+  // magnets and on the present guess.
+  claim result.observations.size == @bench.probes.sources().size
   claim every i, it in result.observations {
-    identical(it.probe, @bench.probes.all[i])
-      and identical(it.reading_on(:mystery), take_reading(Field.of(@hidden), it.probe))
-      and identical(it.reading_on(:yours), take_reading(Field.of(@bench.guess), it.probe))
+    identical(it.source, @bench.probes.sources()[i])
+      and identical(it.reading_on(:mystery), take_reading(Field.of(@hidden), it.source))
+      and identical(it.reading_on(:yours), take_reading(Field.of(@bench.guess), it.source))
       and it.misfit == reading.misfit(it.real, it.yours)
   }
 

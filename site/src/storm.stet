@@ -6,6 +6,7 @@ import ./world { planet_radius }
 // The places on the ground are 5° apart, and are numbered clockwise from 12 o'clock.
 pub const place_count = 72
 pub type Place = Int where 0 <= it < place_count
+const places: List<Place> = List.filled_by(place_count, place => place)
 
 // The angle of a place, or of a point between two.
 pub fn angle_of(place: F64) -> F64 { (place * 5.0 - 90.0).to_radians() }
@@ -36,6 +37,37 @@ fn glow_in(field: Field, place: Int) -> Glow? {
 }
 
 pub fn Curtain.glow(self, place: Place) -> Glow { @glows[place] else 0 }
+
+// The pinkest place if `sign` is 1, and the greenest if it's -1.
+pub fn Curtain.strongest(self, sign: Int) -> Place? {
+  claim (result is none) == every place in 0..72 { @glow(place) * sign <= 0 }
+  claim if result is some(best) {
+    every place in 0..72 { @glow(place) * sign <= @glow(best) * sign }
+  }
+
+  best = try places.max_by(place => @glow(place) * sign)
+  if @glow(best) * sign > 0 { best } else { none }
+}
+
+// The sum of the sizes of all its glows.
+pub fn Curtain.total(self) -> Int { @glows.sum(glow => (glow else 0).abs()) }
+
+// The size of the difference at each place.
+pub fn Curtain.differences(self, other: Curtain) -> List<Int> {
+  claim result.size == 72
+  claim every place in 0..72 { result[place] == (@glow(place) - other.glow(place)).abs() }
+
+  List.filled_by(place_count, place => (@glow(place) - other.glow(place)).abs())
+}
+
+pub fn Curtain.most_different(self, other: Curtain) -> Place {
+  claim every place in 0..72 {
+    (@glow(place) - other.glow(place)).abs() <= (@glow(result) - other.glow(result)).abs()
+  }
+
+  differences = @differences(other)
+  places.max_by(place => differences[place]) else panic("there are 72 places")
+}
 
 // The middle of each unbroken run of places that are too weak. A run can pass 12 o'clock.
 pub fn Curtain.crosses(self) -> List<Vector> {

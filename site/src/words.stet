@@ -1,4 +1,5 @@
 // What the page says about the observations, and about how a round ended.
+import math { tau }
 import ./comparison { Comparison, Observation }
 import ./round { Round, Verdict }
 import ./trace { Ending, Trace, Way }
@@ -79,7 +80,7 @@ fn progress(comparison: Comparison) -> Message {
 }
 
 fn mismatch(observation: Observation) -> Text {
-  title = observation.probe.name.title()
+  title = observation.source.title()
   if observation.worse_stream() is some((way, real, yours)) {
     return "{title}'s {color_of(way)} {stream_mismatch(real, yours, observation.degrees())}."
   }
@@ -89,6 +90,10 @@ fn mismatch(observation: Observation) -> Text {
       "{title} feels a field on your planet, but not on the mystery one."
     (:needle(some(_)), :needle(none)) =>
       "{title} feels a field on the mystery planet, but not on yours."
+    (:curtain(_), _) => {
+      place = "{hour(observation.marked_point().angle())} o'clock"
+      "The storm is {observation.degrees()}° off, most of all at {place}."
+    }
     else => "{title}'s needle is {observation.degrees()}° off."
   }
 }
@@ -110,4 +115,9 @@ pub table verb(ending: Ending) -> Str {
   :landed  => "lands"
   :faded   => "fades out"
   :escaped => "flies off"
+}
+
+// An angle of 0 points right, to three o'clock.
+pub fn hour(angle: F64) -> Int {
+  ((angle / tau * 12.0).round().to_int_clamped(-6, 6) + 2).floor_mod(12) + 1
 }

@@ -27,3 +27,15 @@ test "a lone observation that fits is said to" {
   expect say(magnet(2, 0, :left), magnet(2, 0, :left), :puff).headline
     == "Your one observation fits."
 }
+
+test "the storm's misfit is given with the hour where it's largest" {
+  var probes = Probes()
+  probes.switch_storm()
+  for (hidden, ending) in [
+    (magnet(0, 2, :down), "144° off, most of all at 6 o'clock."),
+    (magnet(0, -2, :up), "120° off, most of all at 12 o'clock."),
+  ] {
+    comparison = comparison.compare(Magnets.of([hidden]), Magnets.of([magnet(0, 0, :up)]), probes)
+    expect progress(comparison).detail == "Worst fit: The storm is {ending}"
+  }
+}

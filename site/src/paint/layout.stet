@@ -13,8 +13,8 @@ import ./patch { Patch }
 pub const tag_radius = 0.2
 
 // The mismatch marker's ring is the widest of those round a probe.
-pub fn ring_radius(probe: Probe) -> F64 {
-  if probe.name.kind == :compass { 0.72 } else { 0.45 }
+pub fn ring_radius(it: Observation) -> F64 {
+  if it.probe()?.name.kind == :compass { 0.72 } else { 0.45 }
 }
 
 pub data Tag { name: Name, patch: Patch }
@@ -33,18 +33,17 @@ pub fn Layout.of(side: Side, comparison: Comparison, map: FieldMap?) -> Layout {
   too_weak = captions.map(it => it.patch)
   tags = place_tags(all, side, crosses + arrows + too_weak)
 
-  worst = comparison.worst_index() else return Layout { captions, tags, flag: none }
-  probe = all[worst].probe
+  worst = comparison.worst() else return Layout { captions, tags, flag: none }
   ground = Patch { middle: Vector {}, padding: planet_radius }
-  bodies = all.map(it => Patch { middle: it.probe.at, padding: 0.42 })
+  bodies = all.filter_map(it => it.probe()).map(it => Patch { middle: it.at, padding: 0.42 })
   sky = Surroundings {
     crosses,
-    writing: too_weak + [tags[worst].patch],
+    writing: too_weak + tags.filter(it => it.name == worst.probe()?.name).map(it => it.patch),
     auroras: all.flat_map(it => auroras_of(it, side)),
     clutter: [ground] + bodies + arrows + tags.map(it => it.patch),
   }
 
-  Layout { captions, tags, flag: Flag.beside(probe.at, ring_radius(probe), sky) }
+  Layout { captions, tags, flag: Flag.beside(worst.marked_point(), ring_radius(worst), sky) }
 }
 
 fn streams_that(ending: Ending, reading: Reading) -> List<Trace> {
@@ -54,7 +53,9 @@ fn streams_that(ending: Ending, reading: Reading) -> List<Trace> {
 
 // Your planet shows the mystery planet's crosses too, at the ends of the dashed outlines.
 fn crosses_of(it: Observation, side: Side) -> List<Patch> {
-  if it.reading_on(side) is :needle(none) { return [Patch { middle: it.probe.at, padding: 0.19 }] }
+  if it.reading_on(side) is :needle(none) and it.source is :probe(compass) {
+    return [Patch { middle: compass.at, padding: 0.19 }]
+  }
 
   var faded = streams_that(:faded, it.real)
   if side == :yours { faded += streams_that(:faded, it.yours) }
@@ -68,8 +69,8 @@ fn field_crosses(map: FieldMap) -> List<Patch> {
 
 // A stream has an arrow where it leaves, and your compass has one for the mystery planet's needle.
 fn arrows_of(it: Observation, side: Side) -> List<Patch> {
-  if side == :yours and it.real is :needle(some(angle)) {
-    return [Patch { middle: it.probe.at + Vector.polar(angle, 0.5), padding: 0.18 }]
+  if side == :yours and it.real is :needle(some(angle)) and it.source is :probe(compass) {
+    return [Patch { middle: compass.at + Vector.polar(angle, 0.5), padding: 0.18 }]
   }
 
   streams_that(:escaped, it.reading_on(side)).map(stream => Patch {
@@ -85,11 +86,17 @@ fn auroras_of(it: Observation, side: Side) -> List<Patch> {
 }
 
 fn place_captions(all: [Observation], side: Side, crosses: [Patch]) -> List<Caption> {
-  rings = all.map(it => Patch { middle: it.probe.at, padding: ring_radius(it.probe) + 0.04 })
+  rings = all.map(it => Patch { middle: it.marked_point(), padding: ring_radius(it) + 0.04 })
   obstacles = rings + crosses
-  all.flat_map(it => streams_that(:faded, it.reading_on(side)).map(stream => {
-    Caption { puff: it.probe.name, stream, patch: place_caption(stream.end(), obstacles) }
-  }))
+  with_probes(all)
+    .flat_map(((puff, it)) => streams_that(:faded, it.reading_on(side)).map(stream => {
+      Caption { puff: puff.name, stream, patch: place_caption(stream.end(), obstacles) }
+    }))
+}
+
+// This leaves out the storm, which has no tag or caption.
+fn with_probes(all: [Observation]) -> List<(Probe, Observation)> {
+  all.filter_map(it => it.probe().map(probe => (probe, it)))
 }
 
 // A caption goes just over or under its cross, toward the middle if there's room.
@@ -116,15 +123,17 @@ fn tag_places(probe: Probe) -> List<Patch> {
 }
 
 fn place_tags(all: [Observation], side: Side, marks: [Patch]) -> List<Tag> {
+  tagged = with_probes(all)
+
   // A tag that's still to be placed is taken to be where it would like to be.
-  var patches = all.map(it => tag_places(it.probe)[0])
-  for i, it in all {
+  var patches = tagged.map(((probe, _)) => tag_places(probe)[0])
+  for i, (probe, it) in tagged {
     _ = patches.remove(i)
     own_marks = crosses_of(it, side) + arrows_of(it, side)
-    patches.insert(i, place_tag(it.probe, own_marks, marks, patches))
+    patches.insert(i, place_tag(probe, own_marks, marks, patches))
   }
 
-  List.filled_by(all.size, i => Tag { name: all[i].probe.name, patch: patches[i] })
+  List.filled_by(tagged.size, i => Tag { name: tagged[i].0.name, patch: patches[i] })
 }
 
 fn place_tag(probe: Probe, own_marks: [Patch], marks: [Patch], other_tags: [Patch]) -> Patch {

@@ -40,21 +40,23 @@ fn probes_at(places: [(Kind, u8, u8)]) -> Probes {
 }
 
 fn expect_readable_tags(layout: Layout, comparison: Comparison, side: Side) {
-  expect layout.tags.map(it => it.name) == comparison.observations.map(it => it.probe.name)
-  for i, it in comparison.observations {
+  tagged = comparison.observations.filter(it => it.source is not :storm)
+  expect layout.tags.map(it => it.name.title()) == tagged.map(it => it.source.title())
+  for i, it in tagged {
     tag = layout.tags[i].patch.middle
-    expect tag.distance_to(it.probe.at) < 0.55 and max(tag.x.abs(), tag.y.abs()) < 5.8
+    expect tag.distance_to(it.marked_point()) < 0.55 and max(tag.x.abs(), tag.y.abs()) < 5.8
     expect shown_crosses(it, side).all(cross => cross.distance_to(tag) > 0.38)
     expect shown_arrows(it, side).all(point => point.distance_to(tag) > 0.22)
   }
 }
 
-fn expect_pointing_flag(flag: Flag, probe: Probe) {
+fn expect_pointing_flag(flag: Flag, worst: Observation) {
   expect flag.middle.x.abs() + 0.85 < 6.0 and flag.middle.y.abs() + 0.25 < 6.0
 
   // It starts just outside the ring, points at its center, and ends on the label.
-  ring = if probe.name.kind == :compass { 0.72 } else { 0.45 }
-  expect (probe.at + flag.way * (ring + 0.08)).distance_to(flag.tip) < 0.001
+  ring = if worst.probe()?.name.kind == :compass { 0.72 } else { 0.45 }
+  center = worst.probe()?.at else worst.marked_point()
+  expect (center + flag.way * (ring + 0.08)).distance_to(flag.tip) < 0.001
   expect distance_to_box(flag.tip + flag.way * flag.pointer_length, flag.middle, 0.85, 0.25) == 0.0
 }
 
@@ -68,7 +70,7 @@ test "however crowded the sky, tags clear their own marks, and the flag points a
   for side in Side.all {
     layout = Layout.of(side, comparison, none)
     expect_readable_tags(layout, comparison, side)
-    expect_pointing_flag(layout.flag else panic("there's a worst"), worst.probe)
+    expect_pointing_flag(layout.flag else panic("there's a worst"), worst)
   }
 }
 
@@ -93,7 +95,7 @@ fn expect_clear_flag(comparison: Comparison, side: Side) {
   (layout, it) = (Layout.of(side, comparison, none), comparison.observations[0])
   flag = layout.flag else panic("there's a worst")
   expect_readable_tags(layout, comparison, side)
-  expect_pointing_flag(flag, it.probe)
+  expect_pointing_flag(flag, it)
   expect shown_crosses(it, side)
     .all(cross => distance_to_box(cross, flag.middle, 0.72, 0.14) > 0.19)
   expect distance_to_box(layout.tags[0].patch.middle, flag.middle, 0.85, 0.25) > 0.2

@@ -2,6 +2,7 @@
 import browser
 import math { tau }
 import ../comparison { Observation }
+import ../probes { Probe }
 import ../trace { Trace, Way }
 import ../vector { Vector, turn_between }
 import ../world { planet_radius }
@@ -34,9 +35,9 @@ pub fn target_endings(pen: Pen, layer: Layer, observation: Observation) {
   }
 }
 
-pub fn target_needle(pen: Pen, observation: Observation) {
+pub fn target_needle(pen: Pen, probe: Probe, observation: Observation) {
   :needle(some(angle)) = observation.real else return
-  pointer(pen, observation.probe.at, angle, dial_radius + 0.02, :north)
+  pointer(pen, probe.at, angle, dial_radius + 0.02, :north)
 }
 
 fn target_stream(pen: Pen, trace: Trace, color: Color) {
@@ -72,11 +73,11 @@ pub fn gap(pen: Pen, worst: Observation) {
 
 // The marker is a ring round the worst-fitting observation, and a flag that points to it.
 pub fn ring(pen: Pen, worst: Observation, seconds: F64) {
-  at = worst.probe.at
+  at = worst.marked_point()
   for quarter in 0..4 {
     start = F64(quarter) * tau / 4.0 + seconds * 0.7
     pen.begin_path()
-    pen.arc(at.x, at.y, layout.ring_radius(worst.probe), start, start + 1.15)
+    pen.arc(at.x, at.y, layout.ring_radius(worst), start, start + 1.15)
     stroke(pen, marker_color(worst), 0.07)
   }
 }

@@ -87,7 +87,7 @@ fn observations(pen: Pen, side: Side, comparison: Comparison, timing: Timing) {
   }
 
   each_stream(all, side, timing, (trace, way, age) => streams.stream(pen, trace, way, age))
-  for it in all { probe(pen, it, side, timing.age_of(it.probe.name)) }
+  for it in all { probe(pen, it, side, timing) }
   if comparison.worst() is some(worst) { mismatch.ring(pen, worst, timing.now) }
 }
 
@@ -106,8 +106,8 @@ fn labels(pen: Pen, comparison: Comparison, layout: Layout, timing: Timing) {
 fn crosses(pen: Pen, layer: Layer, side: Side, all: [Observation], timing: Timing) {
   for it in all {
     if side == :yours { mismatch.target_endings(pen, layer, it) }
-    if it.reading_on(side) is :needle(none) {
-      endings.dead_end(pen, layer, it.probe.at, :white, 1.0)
+    if it.reading_on(side) is :needle(none) and it.source is :probe(compass) {
+      endings.dead_end(pen, layer, compass.at, :white, 1.0)
     }
   }
 
@@ -120,17 +120,21 @@ fn crosses(pen: Pen, layer: Layer, side: Side, all: [Observation], timing: Timin
 fn each_stream(all: [Observation], side: Side, timing: Timing, paint: fn(Trace, Way, F64)) {
   for observation in all {
     :streams(along, against) = observation.reading_on(side) else continue
-    age = timing.age_of(observation.probe.name)
+    puff = observation.probe() else continue
+    age = timing.age_of(puff.name)
     paint(along, :along, age)
     paint(against, :against, age)
   }
 }
 
-fn probe(pen: Pen, observation: Observation, side: Side, age: F64) {
-  match observation.reading_on(side) {
-    :needle(angle) => instruments.compass(pen, observation.probe, angle, age)
-    :streams(_, _) => instruments.puff(pen, observation.probe, age)
+fn probe(pen: Pen, observation: Observation, side: Side, timing: Timing) {
+  it = observation.probe() else return
+  age = timing.age_of(it.name)
+  if observation.reading_on(side) is :needle(angle) {
+    instruments.compass(pen, it, angle, age)
+  } else {
+    instruments.puff(pen, it, age)
   }
 
-  if side == :yours { mismatch.target_needle(pen, observation) }
+  if side == :yours { mismatch.target_needle(pen, it, observation) }
 }
