@@ -6,6 +6,7 @@
   --radius: 10px;
   --north: #ff5c9d;
   --south: #3df5b8;
+  --aurora: linear-gradient(135deg, var(--north) 15%, var(--south) 85%);
   --mismatch: #ffc24b;
   --fit: #8fd8ff;
   --line: rgb(160 170 255 / 0.16);

@@ -43,6 +43,12 @@ test "the page fits a phone, a laptop and a low window, with every probe out" {
   tab = visit(two_magnets)
   for _ in 0..6 { tab.press("p") }
   for _ in 0..4 { tab.press("c") }
+  expect_fit_in_any_window(tab)
+  tab.press("s")
+  expect_fit_in_any_window(tab)
+}
+
+fn expect_fit_in_any_window(tab: test_tabs.BrowserTab) {
   for (width, height) in [(340, 700), (760, 1000), (960, 700), (1280, 800), (1366, 640)] {
     tab.resize(width, height)
     expect not tab.overflows_horizontally(css("html"))

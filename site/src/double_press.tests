@@ -20,7 +20,7 @@ fn press(tab: BrowserTab, button: Str, pointer: Pointer, x: F64) {
   }
 }
 
-// The planet, its hints and its verdict, none of which Undo can bring back.
+// The planet, its storm, its hints and its verdict.
 fn what_is_known(tab: BrowserTab) -> List<Text> {
   [tab.address(), tab.name_of(canvas(:mystery)), status(tab)]
 }
@@ -38,11 +38,11 @@ test "each button under the planets ignores a quick second press, and takes one 
   set_time_limit(120s)
 
   var wrong = List<Text>()
-  for number in 1..=2 {
+  for number in 1..=3 {
     button = css(".actions button:nth-of-type({number})")
     for pointer in Pointer.all {
       tab = solved_planet()
-      expect tab.count(css(".actions button")) == 2
+      expect tab.count(css(".actions button")) == 3
       for (gap, x, counts) in [(0s, 30.0, true), (450ms, 70.0, false), (1s, 70.0, true)] {
         wait(gap)
         before = what_is_known(tab)

@@ -103,6 +103,7 @@ pub fn place_in_open(kind: Kind) { @timing.note_release(@session.place_in_open(k
 pub fn turn_magnet(eighths: Int) { @session.turn_magnet(eighths) }
 pub fn select_probe(name: Name) { @session.select_probe(name) }
 pub fn remove_probe() { @session.remove_probe() }
+pub fn switch_storm() { @session.switch_storm() }
 pub fn hint() { @session.hint() }
 pub fn choose_tool(kind: Kind) { @tool = kind }
 

@@ -115,6 +115,7 @@ const moves: List<Move> = [
   :drag(at(-5.0, -5.0), at(4.37, -3.21)),
   :drag(at(-1.0, 0.0), at(2.0, 1.0)),
   :clicks(["Hint"]),
+  :clicks(["Storm"]),
   :clicks(["Reveal", "Reveal them"]),
   :keys("shift+r"),
 ]

@@ -8,6 +8,7 @@ pub type Action =
   | turn(eighths: Int)
   | next_magnet
   | place(Kind)
+  | switch_storm
   | remove
   | undo
   | redo
@@ -26,6 +27,7 @@ pub const commands: List<shortcuts.Command<Action>> = [
   command("m", "Select a magnet", :next_magnet),
   command("p", "Release a puff", :place(:puff)),
   command("c", "Place a compass", :place(:compass)),
+  command("s", "Turn the storm on or off", :switch_storm),
   command("backspace", "Remove a puff or compass", :remove),
   command("mod+z", "Undo", :undo),
   command("mod+shift+z", "Redo", :redo),
@@ -43,6 +45,7 @@ pub fn press(event: KeyEvent) {
     :next_magnet => exhibit.next_magnet()
     // A held key would soon pick up every probe that's out, and use it again.
     :place(kind) => if not event.repeat { exhibit.place_in_open(kind) }
+    :switch_storm => if not event.repeat { exhibit.switch_storm() }
     :remove => exhibit.remove_probe()
     :undo => exhibit.undo()
     :redo => exhibit.redo()

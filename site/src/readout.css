@@ -13,7 +13,12 @@
 .message strong { display: block; font-size: 1.15rem; line-height: 1.25 }
 .message p { margin: 2px 0 0; color: var(--muted-foreground); line-height: 1.35 }
 
-.actions { display: grid; gap: 8px; width: 150px }
+.actions { display: grid; grid-template-columns: auto auto; gap: 8px; min-width: 170px }
+.actions button { padding-inline: 10px }
+.actions button:last-child { grid-column: 1 / -1 }
+
+.storm { box-shadow: inset 1.5px 0 var(--north), inset -1.5px 0 var(--south) }
+.storm[aria-pressed="true"] { background: var(--aurora); color: #08091a }
 
 .bars {
   display: flex;
@@ -75,7 +80,7 @@
   display: grid;
   place-items: center;
   height: 20px;
-  background: linear-gradient(135deg, var(--north) 25%, var(--south) 75%);
+  background: var(--aurora);
 }
 
 @media (min-aspect-ratio: 7 / 4) and (min-width: 1100px) {
@@ -86,7 +91,6 @@
   .bars .bar { display: flex; flex-direction: row-reverse; gap: 10px; align-items: center; height: 100%; padding: 0 8px }
   .degrees { width: 2.2rem; font-size: 0.85rem; text-align: right }
   .track { flex: 1; flex-direction: row; height: 10px }
-  .actions { grid-template-columns: auto 1fr; width: auto }
 }
 
 @media (max-width: 940px) {
@@ -96,7 +100,8 @@
 }
 
 @media (max-width: 740px) {
-  .bars { flex-basis: 100% }
-  .degrees { font-size: 0.6rem; letter-spacing: -0.03em }
+  /* There can be 14 bars, so they take some of the panel's padding too. */
+  .bars { flex-basis: 100%; margin-inline: -10px }
+  .degrees { font-size: clamp(0.6rem, 2.7vw, 0.72rem); letter-spacing: -0.03em }
   .actions { grid-template-columns: 1fr 1fr; width: 100% }
 }

@@ -34,6 +34,7 @@ view Actions() {
   }
 
   <div class="actions">
+    <StormButton/>
     <button
       disabled={not @round.can_hint()}
       data-tip="Shows where one magnet is, but not which way it faces"
@@ -55,6 +56,18 @@ view Actions() {
       }
     </button>
   </div>
+}
+
+// A held Enter would click it again at every repeat.
+view StormButton() {
+  <button
+    class="storm"
+    aria-pressed={exhibit.round.bench.probes.has_storm()}
+    on.click={if not is_second_click(event.click_count) { exhibit.switch_storm() }}
+    on.keydown={if event.key == "Enter" and event.repeat { event.prevent_default() }}
+  >
+    <Icon name={icons.sun}/>"Storm"
+  </button>
 }
 
 // A probe's bar selects it. The storm has nothing to select.

@@ -111,3 +111,14 @@ pub fn solve_one_magnet(tab: BrowserTab) {
   drag_through(tab, :yours, [Vector {}, Vector { y: 2.0 }])
   drag_through(tab, :yours, [Vector { y: 1.2 }, Vector { y: 4.0 }])
 }
+
+// The number on the storm's bar, which there's none of while it's off.
+pub fn storm_reading(tab: BrowserTab) -> Text { tab.texts(css("li:has(.tag-storm)")).join("") }
+
+// Opens a planet with nothing on it but the storm.
+pub fn visit_storm(address: Str) -> BrowserTab {
+  tab = visit(address)
+  remove_opening_probes(tab)
+  tab.click("Storm")
+  tab
+}

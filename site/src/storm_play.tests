@@ -1,0 +1,115 @@
+// The storm as a visitor meets it: its switch, its bar and its words.
+import test_tabs { BrowserTab, css, role, wait }
+import ./helpers { at }
+import ./visitor {
+  bars, canvas, drag_through, is_marked, one_magnet, remove, status, storm_reading, tags, tap,
+  three_magnets, two_magnets, visit, visit_storm,
+}
+import ./world { Side }
+
+with test_tabs
+
+fn worst(tab: BrowserTab) -> Text { tab.name_of(css(".worst .bar")) }
+
+test "the storm has a bar, and when it fits worst the marker rings the ground" {
+  tab = visit(one_magnet)
+  tab.click("Storm")
+  expect bars(tab) == ["129° 1", "129° 2", "180° A", "144°"]
+  expect worst(tab) == "Compass A, 180° off, the worst fit"
+  expect tab.texts(css(".left")) == ["6", "4"] and tab.attribute("Storm", "aria-pressed") == "true"
+  expect Side.all.all(side => is_marked(tab, side, at(0.0, 4.2)))
+
+  remove(tab, "Compass A")
+  expect worst(tab) == "Storm, 144° off, the worst fit"
+  expect Side.all.all(side => is_marked(tab, side, at(0.0, 3.1)))
+  expect not is_marked(tab, :yours, at(0.0, -3.1))
+  expect status(tab)
+    == "Your planet fits 0 of 3 observations. Worst fit: The storm is 144° off, most of all at 6 o'clock."
+}
+
+test "the storm's age counts from when it was last turned on, and Undo brings back its old age" {
+  tab = visit_storm(one_magnet)
+  drag_through(tab, :yours, [at(0.0, 0.0), at(0.0, 2.0)])
+  tab.click("Compass")
+  tap(tab, :mystery, at(0.0, 4.2))
+  expect bars(tab) == ["180°", "180° A"] and worst(tab).starts_with("Storm")
+  for _ in 0..2 {
+    wait(1s)
+    tab.click("Storm")
+  }
+
+  expect bars(tab) == ["180° A", "180°"] and worst(tab).starts_with("Compass A")
+  for _ in 0..2 { tab.click("Undo") }
+  expect bars(tab) == ["180°", "180° A"] and worst(tab).starts_with("Storm")
+}
+
+test "a screen reader hears each planet's strongest pink, its strongest green and its crosses" {
+  tab = visit_storm(two_magnets)
+  expect storm_reading(tab) == "98°"
+  drag_through(tab, :yours, [at(0.0, 0.0), at(0.0, -2.0)])
+  for _ in 0..3 { tab.click("Turn left") }
+  expect status(tab).ends_with("The storm is 51° off, most of all at 8 o'clock.")
+  expect tab.name_of(canvas(:mystery))
+    == "The mystery planet. Storm: strongest pink at 11 o'clock, strongest green at 12 o'clock."
+  expect tab.name_of(canvas(:yours)).ends_with(
+    "Storm: strongest pink at 11 o'clock, strongest green at 12 o'clock, a cross at 4 o'clock."
+  )
+}
+
+test "the storm alone is enough of a test for Reveal, and can be switched afterward" {
+  tab = visit_storm(one_magnet)
+  tab.click("Reveal")
+  expect tab.is_visible("Your planet doesn't match yet, and the reveal ends this round.")
+  tab.click("Keep looking")
+  wait(1s)
+  visitor.solve_one_magnet(tab)
+  expect status(tab).starts_with("Your one observation fits.")
+  tab.click("Reveal")
+  expect status(tab).starts_with("You found the magnet!") and not tab.is_visible(role(:dialog))
+  for reading in ["", "0°"] {
+    tab.press("s")
+    expect storm_reading(tab) == reading and status(tab).starts_with("You found the magnet!")
+  }
+}
+
+test "a double click turns the storm on, a reload keeps it, and a new round has it off" {
+  tab = visit(three_magnets)
+  tab.double_click("Storm")
+  expect storm_reading(tab) == "116°"
+  tab.reload()
+  expect storm_reading(tab) == "116°"
+  tab.click("New planet")
+  tab.click("Leave it")
+  expect bars(tab).size == 3 and tab.attribute("Storm", "aria-pressed") == "false"
+}
+
+test "a key that's held switches the storm once, whether it's S or on the button" {
+  for key in ["s", "enter", "space"] {
+    tab = visit(one_magnet)
+    tab.focus("Storm")
+    tab.key_down(key)
+    for _ in 0..3 { tab.key_repeat(key) }
+    tab.key_up(key)
+    expect storm_reading(tab) == "144°"
+    tab.click("Undo")
+    expect storm_reading(tab) == "" and tab.is_disabled("Undo")
+    tab.close()
+  }
+}
+
+test "on a phone, all 14 bars can be read, and a ninth puff doesn't pick up the storm" {
+  tab = visit("/?magnets=4&planet=77")
+  tab.resize(390, 800)
+  tab.click("Storm")
+  for _ in 0..6 { tab.press("p") }
+  for _ in 0..4 { tab.press("c") }
+  numbers = tab.bounding_boxes(css(".degrees"))
+  expect numbers.size == 14 and not tab.overflows_horizontally(css("html"))
+  expect numbers.all(it => it.x > 10.0 and it.x + it.width < 380.0)
+  for i in 1..14 {
+    expect numbers[i - 1].x + numbers[i - 1].width + 2.0 < numbers[i].x
+  }
+
+  tab.press("p")
+  expect tags(tab) == "2A345678BCDE1" and bars(tab).size == 14 and storm_reading(tab) != ""
+}
