@@ -3,7 +3,7 @@ import ./field { Field }
 import ./magnets { Magnets }
 import ./probes { Probe, Probes, Source }
 import ./reading { Misfit, Reading }
-import ./storm
+import ./storm { Curtain }
 import ./trace { Trace, Way }
 import ./vector { Vector }
 import ./world { Side }
@@ -131,6 +131,15 @@ pub fn Comparison.worst(self) -> Observation? {
   }
 
   @observations[try @worst_index()]
+}
+
+// There's none while the storm is off.
+pub fn Comparison.curtain_on(self, side: Side) -> Curtain? {
+  for it in @observations {
+    if it.reading_on(side) is :curtain(curtain) { return curtain }
+  }
+
+  none
 }
 
 pub fn Comparison.fitting_count(self) -> Int { @observations.count(it => it.fits()) }

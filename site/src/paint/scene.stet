@@ -9,6 +9,7 @@ import ../trace { Trace, Way }
 import ../world { Side }
 import ./backdrop { Backdrop }
 import ./bars
+import ./curtain
 import ./endings { Layer }
 import ./field_lines
 import ./fireworks
@@ -37,6 +38,11 @@ pub fn draw(
   if side == :mystery { mystery_inside(pen, session.round, timing) }
   if not session.round.is_revealed() {
     for spot in session.round.hints { planet.hint(pen, spot.position(), timing.now) }
+  }
+
+  if comparison.curtain_on(side) is some(own) {
+    curtain.draw(pen, own, timing.now)
+    curtain.shade(pen, side, comparison.observations, layout.captions)
   }
 
   observations(pen, side, comparison, timing)
@@ -87,6 +93,7 @@ fn observations(pen: Pen, side: Side, comparison: Comparison, timing: Timing) {
   }
 
   each_stream(all, side, timing, (trace, way, age) => streams.stream(pen, trace, way, age))
+  if side == :yours and comparison.curtain_on(:mystery) is some(real) { curtain.outline(pen, real) }
   for it in all { probe(pen, it, side, timing) }
   if comparison.worst() is some(worst) { mismatch.ring(pen, worst, timing.now) }
 }
