@@ -104,3 +104,40 @@ test "the curtain shimmers, except for someone who has asked for less motion" {
     expect (points.map(it => color_at(tab, :mystery, it)) == before) == is_still
   }
 }
+
+// A cross has light arms, and it's dark between them. An outline's is gray.
+fn cross_at(tab: BrowserTab, side: Side, bearing: F64) -> Text {
+  green_at = [0.05, -0.05].map(x => color_at(tab, side, above(bearing, 0.0) + at(x, 0.05)).g)
+  gaps = [at(0.115, 0.0), at(-0.115, 0.0), at(0.0, 0.115), at(0.0, -0.115)]
+  if gaps.any(it => color_at(tab, side, above(bearing, 0.0) + it).g > 30) { return "none" }
+  if green_at.all(it => it > 220) { return "white" }
+  if green_at.all(it => 100 < it < 160) { "gray" } else { "none" }
+}
+
+fn crosses(tab: BrowserTab, side: Side) -> List<Text> {
+  seen = List.filled_by(72, place => (place * 5, cross_at(tab, side, F64(place * 5))))
+  seen.filter(it => it.1 != "none").map(((bearing, shade)) => "{shade} at {bearing}")
+}
+
+test "a dark run on your planet has one cross, and the mystery planet doesn't show it" {
+  set_time_limit(120s)
+
+  tab = visit_still(visitor.two_magnets)
+  for key in "up up shift+r shift+r shift+r".split(' ') { tab.press(key) }
+  wait(250ms)
+  expect crosses(tab, :yours) == ["white at 115"] and crosses(tab, :mystery) == []
+}
+
+test "a dark run through 12 o'clock has one cross, and so does its outline" {
+  set_time_limit(120s)
+
+  tab = visit_still("/?magnets=2&planet=142")
+  expect visitor.storm_reading(tab) == "136°"
+  expect [335.0, 350.0, 10.0, 25.0].all(it => light_at(tab, :mystery, it, 0.26) == "dark")
+  expect crosses(tab, :mystery) == ["white at 0"] and crosses(tab, :yours) == ["gray at 0"]
+}
+
+test "where the field only runs along the ground, there's no cross" {
+  tab = visit_still(one_magnet)
+  expect [90.0, 270.0].all(it => cross_at(tab, :yours, it) == "none")
+}

@@ -4,13 +4,18 @@ import ../comparison { Comparison, Observation }
 import ../field_map { FieldMap }
 import ../probes { Name, Probe }
 import ../reading { Reading }
+import ../storm { Curtain }
 import ../trace { Ending, Trace }
 import ../vector { Vector }
 import ../world { Side, planet_radius }
 import ./flag { Flag, Surroundings }
 import ./patch { Patch }
+import ./skyline
 
 pub const tag_radius = 0.2
+
+// The storm's ring is on the ground, so its flag could reach in as far as a magnet.
+const magnets_reach = Patch { middle: Vector {}, padding: 2.75 }
 
 // The mismatch marker's ring is the widest of those round a probe.
 pub fn ring_radius(it: Observation) -> F64 {
@@ -36,10 +41,17 @@ pub fn Layout.of(side: Side, comparison: Comparison, map: FieldMap?) -> Layout {
   worst = comparison.worst() else return Layout { captions, tags, flag: none }
   ground = Patch { middle: Vector {}, padding: planet_radius }
   bodies = all.filter_map(it => it.probe()).map(it => Patch { middle: it.at, padding: 0.42 })
+
+  // The storm's flag has no probe of its own to spare, and spares all of theirs.
+  spared = match worst.source {
+    :probe(probe) => tags.filter(it => it.name == probe.name).map(it => it.patch)
+    :storm => [magnets_reach] + bodies + tags.map(it => it.patch)
+  }
+
   sky = Surroundings {
     crosses,
-    writing: too_weak + tags.filter(it => it.name == worst.probe()?.name).map(it => it.patch),
-    auroras: all.flat_map(it => auroras_of(it, side)),
+    writing: too_weak + spared,
+    auroras: all.flat_map(it => auroras_of(it, side)) + marked_tops(worst, side),
     clutter: [ground] + bodies + arrows + tags.map(it => it.patch),
   }
 
@@ -57,9 +69,14 @@ fn crosses_of(it: Observation, side: Side) -> List<Patch> {
     return [Patch { middle: compass.at, padding: 0.19 }]
   }
 
-  var faded = streams_that(:faded, it.real)
-  if side == :yours { faded += streams_that(:faded, it.yours) }
-  faded.map(stream => Patch { middle: stream.end(), padding: 0.19 })
+  var middles = dead_ends(it.real)
+  if side == :yours { middles += dead_ends(it.yours) }
+  middles.map(middle => Patch { middle, padding: 0.19 })
+}
+
+fn dead_ends(reading: Reading) -> List<Vector> {
+  if reading is :curtain(curtain) { return curtain.crosses() }
+  streams_that(:faded, reading).map(stream => stream.end())
 }
 
 fn field_crosses(map: FieldMap) -> List<Patch> {
@@ -83,6 +100,15 @@ fn arrows_of(it: Observation, side: Side) -> List<Patch> {
 fn auroras_of(it: Observation, side: Side) -> List<Patch> {
   streams_that(:landed, it.reading_on(side))
     .map(stream => Patch { middle: stream.end().with_length(planet_radius + 0.35), padding: 0.8 })
+}
+
+// The storm's flag would rather not hide how tall the curtains are at the place that it marks.
+fn marked_tops(worst: Observation, side: Side) -> List<Patch> {
+  (:curtain(real), :curtain(yours)) = (worst.real, worst.yours) else return []
+  place = real.most_different(yours)
+  var shown: List<Curtain> = [real]
+  if side == :yours { shown.push(yours) }
+  shown.map(it => Patch { middle: skyline.top_at(it, place), padding: 0.1 })
 }
 
 fn place_captions(all: [Observation], side: Side, crosses: [Patch]) -> List<Caption> {

@@ -2,6 +2,8 @@ import ../comparison { compare }
 import ../helpers { at, magnet }
 import ../magnets { Magnet, Magnets }
 import ../probes { Kind, Probes }
+import ../puzzle
+import ../round { Round }
 
 // These measure the drawing for themselves, and share no sizes with the code.
 fn distance_to_box(point: Vector, middle: Vector, half_width: F64, half_height: F64) -> F64 {
@@ -10,6 +12,7 @@ fn distance_to_box(point: Vector, middle: Vector, half_width: F64, half_height: 
 }
 
 fn ends_of(reading: Reading, ending: Ending) -> List<Vector> {
+  if reading is :curtain(curtain) and ending == :faded { return curtain.crosses() }
   :streams(along, against) = reading else return []
   [along, against].filter(it => it.ending == ending).map(it => it.end())
 }
@@ -64,8 +67,11 @@ test "however crowded the sky, tags clear their own marks, and the flag points a
   hidden: [Magnet; 2],
   guess: [Magnet; 2],
   places: [(Kind, u8, u8); 13],
+  has_storm: Bool,
 ) {
-  comparison = compare(Magnets.of(hidden), Magnets.of(guess), probes_at(places))
+  var probes = probes_at(places)
+  if has_storm { probes.switch_storm() }
+  comparison = compare(Magnets.of(hidden), Magnets.of(guess), probes)
   worst = comparison.worst() else panic("there are probes")
   for side in Side.all {
     layout = Layout.of(side, comparison, none)
@@ -114,4 +120,51 @@ test "the flag leaves its usual side if an aurora is there" {
   comparison = compare(Magnets.of([magnet(0, 2, :down)]), Magnets.of([magnet(0, 0, :up)]), probes)
   expect Layout.of(:mystery, comparison, none).flag?.way == at(0.0, 1.0)
   expect Layout.of(:yours, comparison, none).flag?.way == at(0.0, -1.0)
+}
+
+test "with the storm and the opening probes, its flag spoils no cross, probe, tag or magnet" {
+  set_time_limit(120s)
+
+  var marked = 0, spoiled = List<Text>()
+  for level in puzzle.levels {
+    for number in 1..=300 {
+      opening = Round(puzzle.Puzzle { level, number })
+      var probes = opening.bench.probes
+      probes.switch_storm()
+      comparison = compare(opening.hidden, opening.bench.guess, probes)
+      if comparison.worst()?.source != :storm { continue }
+
+      marked += 1
+      for side in Side.all {
+        if not is_storm_flag_clear(comparison, side) {
+          spoiled.push("{level}/{number} {side.name}")
+        }
+      }
+    }
+  }
+
+  expect marked > 100 and spoiled == []
+}
+
+fn is_storm_flag_clear(comparison: Comparison, side: Side) -> Bool {
+  (layout, all) = (Layout.of(side, comparison, none), comparison.observations)
+  flag = layout.flag else panic("there's a worst")
+  expect_pointing_flag(flag, all[3])
+  all
+      .flat_map(it => shown_crosses(it, side))
+      .all(cross => distance_to_box(cross, flag.middle, 0.72, 0.14) > 0.19)
+    and all[..3].all(it => distance_to_box(it.marked_point(), flag.middle, 0.85, 0.25) > 0.4)
+    and layout.tags.all(it => distance_to_box(it.patch.middle, flag.middle, 0.85, 0.25) > 0.2)
+    and distance_to_box(at(0.0, 0.0), flag.middle, 0.85, 0.25) > 2.72
+}
+
+// The mystery planet's curtain is 0.94 tall at 6 o'clock, just where the label would be.
+test "the storm's flag leaves the top of the curtain in view" {
+  var probes = Probes()
+  probes.switch_storm()
+  comparison = compare(Magnets.of([magnet(0, 1, :down)]), Magnets.of([magnet(0, 0, :up)]), probes)
+  for side in Side.all {
+    flag = Layout.of(side, comparison, none).flag else panic("there's a worst")
+    expect distance_to_box(at(0.0, 4.04), flag.middle, 0.85, 0.25) > 0.1
+  }
 }

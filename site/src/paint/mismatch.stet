@@ -22,17 +22,21 @@ pub fn target_streams(pen: Pen, observation: Observation) {
   target_stream(pen, against, streams.color_of(:against))
 }
 
-// An outline that fades ends at a dim cross, on a dark disc that lets it show over anything.
 pub fn target_endings(pen: Pen, layer: Layer, observation: Observation) {
+  if observation.real is :curtain(curtain) {
+    for at in curtain.crosses() { target_cross(pen, layer, at, :white) }
+  }
+
   :streams(along, against) = observation.real else return
   for (trace, way) in [(along, Way.along), (against, Way.against)] {
-    if trace.ending != :faded { continue }
-    if layer == :discs {
-      disc(pen, trace.end(), endings.dead_end_radius, Color.night.with(1.0))
-    }
-
-    endings.dead_end(pen, layer, trace.end(), streams.color_of(way), 0.5)
+    if trace.ending == :faded { target_cross(pen, layer, trace.end(), streams.color_of(way)) }
   }
+}
+
+// An outline's cross is dim, and is on a dark disc that lets it show over anything.
+fn target_cross(pen: Pen, layer: Layer, at: Vector, color: Color) {
+  if layer == :discs { disc(pen, at, endings.dead_end_radius, Color.night.with(1.0)) }
+  endings.dead_end(pen, layer, at, color, 0.5)
 }
 
 pub fn target_needle(pen: Pen, probe: Probe, observation: Observation) {

@@ -116,6 +116,10 @@ fn crosses(pen: Pen, layer: Layer, side: Side, all: [Observation], timing: Timin
     if it.reading_on(side) is :needle(none) and it.source is :probe(compass) {
       endings.dead_end(pen, layer, compass.at, :white, 1.0)
     }
+
+    if it.reading_on(side) is :curtain(own) {
+      for at in own.crosses() { endings.dead_end(pen, layer, at, :white, 1.0) }
+    }
   }
 
   each_stream(all, side, timing, (trace, way, age) => {

@@ -1,5 +1,5 @@
 // The top edge of the storm's curtain, which runs smoothly through the heights at its 72 places.
-import ../storm { Curtain, Glow, glow_unit, place_count }
+import ../storm { Curtain, Glow, Place, glow_unit, place_count }
 import ../vector { Vector }
 import ../world { planet_radius }
 
@@ -26,6 +26,10 @@ pub fn rays(curtain: Curtain) -> List<Ray> {
       height: height_between(heights, place, past),
     }
   })
+}
+
+pub fn top_at(curtain: Curtain, place: Place) -> Vector {
+  Vector.polar(storm.angle_of(F64(place)), planet_radius + height_of(curtain.glow(place)).abs())
 }
 
 fn height_of(glow: Glow) -> F64 {
