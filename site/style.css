@@ -51,7 +51,7 @@ main {
 }
 
 .planets > section {
-  overflow: hidden;
+  overflow: clip;
   border-radius: 16px;
   container-type: inline-size;
   background: #0d0f28;

@@ -8,7 +8,7 @@ import ./masthead { Masthead }
 import ./pointing
 import ./readout { Readout }
 import ./stage { Stage }
-import ./toolbars { MysteryToolbar, YourToolbar }
+import ./toolbars { MysteryToolbar, TrendBadge, YourToolbar }
 
 view Page() {
   <main class="dark" on.keydown={keys.press(event)} on.mount={watch_presses(element)}>
@@ -20,6 +20,7 @@ view Page() {
       </section>
       <section>
         <YourToolbar/>
+        <TrendBadge/>
         <Stage side={:yours}/>
       </section>
     </div>

@@ -91,7 +91,7 @@ pub fn compare(hidden: Magnets, guess: Magnets, probes: Probes) -> Comparison {
   Comparison { observations: probes.sources().map(it => observe(real_field, your_field, it)) }
 }
 
-fn observe(real_field: Field, your_field: Field, source: Source) -> Observation {
+pub fn observe(real_field: Field, your_field: Field, source: Source) -> Observation {
   real = reading.take_reading(real_field, source)
   yours = reading.take_reading(your_field, source)
   Observation { source, real, yours, misfit: reading.misfit(real, yours) }

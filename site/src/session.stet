@@ -4,6 +4,7 @@ import ./grip { Grip }
 import ./probes { Kind, Name, orbit }
 import ./round { Bench, Round }
 import ./vector { Vector }
+import ./warmth { Trend }
 import ./world { Side }
 
 // A press that wanders less than this is a tap.
@@ -18,6 +19,8 @@ pub type Session {
   pub readonly round: Round,
   pub readonly selected_magnet: Int = 0,
   pub readonly selected_probe: Name? = none,
+  // What the latest move or turn did to the storm's bar.
+  pub readonly trend: Trend? = none,
   hold: Hold? = none,
   history: undo.History<Bench> = undo.History<Bench>.new(),
 }
@@ -28,6 +31,7 @@ pub type Session {
   claim every method {
     old @round.verdict is none or @round.verdict == old @round.verdict
   }
+  claim @trend is none or @round.bench.probes.has_storm()
 
 pub fn Session.new(take round: Round) -> Session { Session { round } }
 
@@ -56,10 +60,24 @@ pub fn Session.press(edit self, side: Side, point: Vector, tool: Kind) -> Name? 
   }
 
   if under == :ground { held.drag(edit bench, point) }
-  @round.set_bench(bench)
+  @play(bench)
   @select(held)
   @hold = Hold { grip: held, start: point, before, turns_on_tap }
   if under == :sky { @selected_probe } else { none }
+}
+
+// Makes a change in which a magnet may have moved or turned. A drag is compared with where it
+// began.
+fn Session.play(edit self, take bench: Bench) {
+  proved require bench.guess.all.size == @round.hidden.all.size
+  proved require bench.probes.has_storm() == @round.bench.probes.has_storm()
+
+  if bench.probes.has_storm() and bench.guess != @round.bench.guess {
+    from = @hold?.before.guess else @round.bench.guess
+    @trend = warmth.trend(@round.hidden, from, bench.guess)
+  }
+
+  @round.set_bench(bench)
 }
 
 fn Session.select(edit self, grip: Grip) {
@@ -74,14 +92,14 @@ pub fn Session.drag(edit self, point: Vector) {
 
   var bench = @round.bench
   hold.grip.drag(edit bench, point)
-  @round.set_bench(bench)
+  @play(bench)
 }
 
 pub fn Session.lift(edit self) {
   if @hold is some(hold) and hold.turns_on_tap and not hold.is_drag {
     var bench = @round.bench
     bench.guess.turn(@selected_magnet, 1)
-    @round.set_bench(bench)
+    @play(bench)
   }
 
   @let_go()
@@ -89,6 +107,8 @@ pub fn Session.lift(edit self) {
 
 // Puts back whatever the press has changed.
 pub fn Session.cancel(edit self) {
+  claim @trend == if old @held() is none { old @trend } else { none }
+
   hold = @hold.take() else return
   @restore(hold.before)
 }
@@ -97,6 +117,7 @@ pub fn Session.cancel(edit self) {
 fn Session.restore(edit self, take bench: Bench) {
   require bench.guess.all.size == @round.hidden.all.size
 
+  @trend = none
   @round.set_bench(bench)
   @forget_missing_probe()
 }
@@ -116,6 +137,8 @@ fn Session.forget_missing_probe(edit self) {
 pub fn Session.can_undo(self) -> Bool { @history.can_undo() }
 
 pub fn Session.undo(edit self) {
+  claim @trend is none
+
   @let_go()
   var bench = @round.bench
   @history.undo(edit bench)
@@ -123,6 +146,8 @@ pub fn Session.undo(edit self) {
 }
 
 pub fn Session.redo(edit self) {
+  claim @trend is none
+
   @let_go()
   var bench = @round.bench
   @history.redo(edit bench)
@@ -133,7 +158,7 @@ pub fn Session.turn_magnet(edit self, eighths: Int) {
   @let_go()
   var bench = @round.bench
   @history.change(edit bench, it => it.guess.turn(@selected_magnet, eighths))
-  @round.set_bench(bench)
+  @play(bench)
 }
 
 // Moves the selected probe a little way, or else the selected magnet to the next free spot.
@@ -147,7 +172,7 @@ pub fn Session.nudge(edit self, across: Int, down: Int) {
     @history.change(edit bench, it => it.guess.hop(@selected_magnet, across, down))
   }
 
-  @round.set_bench(bench)
+  @play(bench)
 }
 
 // If a probe is selected, this only goes back to the magnet.
@@ -184,7 +209,10 @@ pub fn Session.remove_probe(edit self) {
 }
 
 pub fn Session.switch_storm(edit self) {
+  claim @trend is none
+
   @let_go()
+  @trend = none
   var bench = @round.bench
   @history.change(edit bench, it => it.probes.switch_storm())
   @round.set_bench(bench)

@@ -128,3 +128,64 @@ test "whatever is done, no magnet is lost, and Undo leads back to the start" (st
   for _ in steps { session.undo() }
   expect session.round.bench == start
 }
+
+// The hidden magnet is at (0, 2), facing down, and the storm reads 144°.
+fn one_magnet_in_a_storm() -> Session {
+  var session = Session(Round(Puzzle { level: 1, number: 1 }))
+  session.switch_storm()
+  session
+}
+
+fn storm_bar(session: Session) -> Int? {
+  session.round.compare().observations.first_where(it => it.source == :storm)?.degrees()
+}
+
+// The bar reads 180°, 165°, 144° and 126° at these four points.
+test "a drag is compared with where it began, all the way" {
+  var session = one_magnet_in_a_storm()
+  _ = session.press(:yours, at(0.0, 0.0), :puff)
+  trends = [2.0, 1.0, 0.0, -1.0].map(y => {
+    session.drag(at(0.0, y))
+    session.trend
+  })
+
+  expect trends == [some(Trend.colder), :colder, none, :warmer]
+  session.lift()
+  expect session.trend == :warmer
+}
+
+test "the word stays until a magnet really moves or turns" {
+  var session = one_magnet_in_a_storm()
+  swipe(edit session, :yours, [at(0.0, 2.0)])
+  expect session.trend == :colder
+  session.nudge(0, 1)
+  swipe(edit session, :yours, [at(0.0, 2.0), at(0.3, 2.0)])
+  swipe(edit session, :yours, [at(5.0, 5.0), at(5.0, -5.0)])
+  session.nudge(1, 0)
+  session.remove_probe()
+  session.cancel()
+  session.hint()
+  session.reveal_magnets()
+  expect session.trend == :colder
+
+  swipe(edit session, :yours, [at(0.0, 2.0)])
+  expect session.trend == :warmer and storm_bar(session) == 167
+}
+
+// This goes by the bar itself, as a visitor would.
+test "whatever is done, the word is what the storm's bar says it should be" (steps: List<Step>) {
+  var session = one_magnet_in_a_storm(), began = storm_bar(session), wanted: Trend? = none
+  for step in steps {
+    (was, was_held) = (guess(session), session.held() is not none)
+    if not was_held or step is not (:drag(_, _) | :lift) { began = storm_bar(session) }
+    take_step(edit session, step)
+
+    if step is :undo | :redo | :switch_storm or (step == :cancel and was_held) {
+      wanted = none
+    } else if guess(session) != was and began is some(from) and storm_bar(session) is some(to) {
+      wanted = if to < from { :warmer } else if to > from { :colder } else { none }
+    }
+
+    expect session.trend == wanted
+  }
+}

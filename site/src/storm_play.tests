@@ -113,3 +113,82 @@ test "on a phone, all 14 bars can be read, and a ninth puff doesn't pick up the 
   tab.press("p")
   expect tags(tab) == "2A345678BCDE1" and bars(tab).size == 14 and storm_reading(tab) != ""
 }
+
+fn trend(tab: BrowserTab) -> Text { tab.texts(css(".trend strong")).join("") }
+fn storm_and_trend(tab: BrowserTab) -> Text { "{storm_reading(tab)} {trend(tab)}".trim() }
+
+test "each move or turn is warmer or colder, until everything fits" {
+  tab = visit(one_magnet)
+  tab.press("s")
+  visitor.hold(tab, :yours, [at(0.0, 0.0), at(0.0, -1.0)])
+  expect trend(tab) == "Warmer"
+  visitor.point_at(tab, :yours, at(0.0, 2.0))
+  tab.pointer_up()
+  expect storm_and_trend(tab) == "180° Colder" and worst(tab).starts_with("Compass A")
+
+  for degrees in [167, 131, 74, 0] {
+    tab.click("Turn right")
+    expect storm_and_trend(tab) == "{degrees}° Warmer"
+    expect tab.texts(css(".trend[aria-live][aria-atomic] .sr-only"))
+      == ["The storm is {degrees}° off."]
+  }
+
+  expect status(tab).starts_with("All 4 observations fit.")
+  tab.click("Undo")
+  expect storm_and_trend(tab) == "74°"
+}
+
+test "with two magnets, the storm leads one of them home" {
+  tab = visit_storm(two_magnets)
+  drag_through(tab, :yours, [at(0.0, 0.0), at(0.0, -2.0)])
+  expect storm_and_trend(tab) == "140° Colder"
+  for degrees in [107, 81, 51] {
+    tab.click("Turn left")
+    expect storm_and_trend(tab) == "{degrees}° Warmer"
+  }
+}
+
+type Clearing = redo | cancel | reload | switch
+
+test "Redo, a canceled drag, a reload and the switch each clear the word" {
+  for how in Clearing.all {
+    tab = visit(one_magnet)
+    tab.press("r")
+    expect trend(tab) == ""
+    for key in ["s", "r"] { tab.press(key) }
+    expect trend(tab) == "Warmer"
+    match how {
+      :redo => for key in ["ctrl+z", "ctrl+shift+z"] { tab.press(key) }
+      :cancel => {
+        visitor.hold(tab, :yours, [at(0.0, 0.0), at(0.0, 2.0)])
+        tab.hide()
+        tab.show()
+      }
+      :reload => tab.reload()
+      :switch => for _ in 0..2 { tab.press("s") }
+    }
+
+    expect trend(tab) == "" and storm_reading(tab) != ""
+    tab.close()
+  }
+}
+
+test "the word is in view with your planet, even on a phone, and moves nothing" {
+  tab = visit(one_magnet)
+  tab.press("s")
+  for (width, height) in [(1280, 800), (340, 600), (390, 700), (667, 375)] {
+    tab.resize(width, height)
+    tab.press("ctrl+shift+z")
+    middle = tab.bounding_box(canvas(:yours))
+    tab.scroll_by(css("body"), 0.0, middle.y + (middle.height - F64(height)) / 2.0)
+    wait(1s)
+    sky = tab.bounding_box(canvas(:yours))
+    expect (sky.y + sky.height / 2.0).is_near(F64(height) / 2.0, 100.0)
+
+    tab.press("r")
+    word = tab.bounding_box(css(".trend strong"))
+    expect tab.bounding_box(canvas(:yours)) == sky
+    expect word.y > 0.0 and word.y + word.height < F64(height) and word.x > sky.x
+    expect tab.bounding_boxes(css("button")).all(button => not button.overlaps(word))
+  }
+}

@@ -52,7 +52,9 @@ pub view YourToolbar() {
   <header>
     <hgroup>
       <h2>"Your planet"</h2>
-      <p>"Drag and turn magnets to match the dashes."</p>
+      <p class.covered={exhibit.session.trend is not none}>
+        "Drag and turn magnets to match the dashes."
+      </p>
     </hgroup>
     <p class="selection sr-only" aria-live="polite">
       "The selected magnet is in {description.magnet(@selected)}."
@@ -68,6 +70,20 @@ pub view YourToolbar() {
       "Undo"
     </button>
   </header>
+}
+
+// A screen reader announces only what's changed, so the number is there for a second "Warmer".
+pub view TrendBadge() {
+  live degrees = exhibit.comparison.observations.first_where(it => it.source == :storm)?.degrees()
+
+  <div class="trend" aria-live="polite" aria-atomic="true">
+    if exhibit.session.trend is some(trend) and @degrees is some(degrees) {
+      <strong class="trend-{trend.name}" key={degrees}>
+        <Icon name={if trend == :warmer { icons.flame } else { icons.snowflake }}/>{trend.word}
+      </strong>
+      <span class="sr-only">"The storm is {degrees}° off."</span>
+    }
+  </div>
 }
 
 pub view IconButton(label: Str, children: view(), ...button) {
