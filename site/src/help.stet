@@ -2,7 +2,13 @@
 import widgets/dialog
 import widgets/shortcuts
 import ./comparison { tolerance }
+import ./field { Field }
+import ./grid { Spot }
 import ./keys
+import ./magnets { Magnet, Magnets }
+import ./paint/skyline { Fold }
+import ./storm { Curtain }
+import ./world { planet_radius }
 
 pub view Help(on.close) {
   <dialog.Dialog class="help" aria-label="How it works" on.close={on.close()}>
@@ -26,6 +32,28 @@ pub view Help(on.close) {
         "When every observation is within {tolerance}°, open the planet and see its whole field."
       </li>
     </ol>
+    <section class="storm-lesson">
+      <p>
+        <b>"Stuck? Turn on the storm. "</b>
+        "It lights up the whole ground, and says whether each move is warmer or colder. "
+        <b class="north">"Pink"</b>
+        " lies over a north pole, and "
+        <b class="south">"green"</b>
+        " over a south pole."
+      </p>
+      <StormPicture
+        spot={Spot { x: 0, y: -2 }}
+        label="A magnet just under the ground, with a tall pink peak over its north pole"
+      >
+        "A tall, narrow glow means a magnet close below."
+      </StormPicture>
+      <StormPicture
+        spot={Spot { x: 0, y: 0 }}
+        label="A magnet at the center, with low pink over the half that its north pole faces"
+      >
+        "A low, wide glow means a deep one."
+      </StormPicture>
+    </section>
     <ul class="legend">
       <li>
         <b class="north">"Pink"</b>
@@ -61,4 +89,30 @@ pub view Help(on.close) {
       <shortcuts.Sheet commands={keys.commands}/>
     </details>
   </dialog.Dialog>
+}
+
+// The curtain of a lone magnet that faces up, by the same calculation and scale as the planets'.
+view StormPicture(spot: Spot, label: Str, children: view()) {
+  live curtain = Curtain.of(Field.of(Magnets.of([Magnet { spot, heading: :up }])))
+
+  <figure>
+    <svg viewBox="-4.6 -5.3 9.2 9.2" role="img" aria-label={label}>
+      for i, fold in skyline.folds(@curtain) key i {
+        <polygon class={if fold.is_pink { "north" } else { "south" }} points={corners(fold)}/>
+      }
+      <circle r={planet_radius}/>
+      for (letter, top) in [("N", spot.y * 10 - 8), ("S", spot.y * 10)] key letter {
+        <g class={if letter == "N" { "north" } else { "south" }} transform="scale(0.1)">
+          <rect x={spot.x * 10 - 4} y={top} width="8" height="8"/>
+          <text x={spot.x * 10} y={F64(top) + 6.5}>{letter}</text>
+        </g>
+      }
+    </svg>
+    <figcaption>children()</figcaption>
+  </figure>
+}
+
+// The planet is drawn over the rest of the shape, which is closed underground.
+fn corners(fold: Fold) -> Text {
+  fold.rays.map(ray => ray.at(1.0)).map(it => "{it.x.to_fixed(2)},{it.y.to_fixed(2)}").join(" ")
 }
