@@ -1,6 +1,6 @@
 // The storm's curtain of aurora.
 import browser
-import ../comparison { Observation }
+import ../comparison { Comparison, Observation }
 import ../reading { Reading }
 import ../storm { Curtain }
 import ../vector { Vector }
@@ -13,9 +13,21 @@ fn color_of(fold: Fold) -> Color {
   if fold.is_pink { :north } else { :south }
 }
 
+// All of this goes under the probes' marks, and is dimmed where they'd be lost in it.
+pub fn draw(pen: Pen, side: Side, comparison: Comparison, captions: [Caption], seconds: F64) {
+  light(pen, comparison.curtain_on(side) else return, seconds)
+  for it in comparison.observations {
+    shade_streams(pen, it.reading_on(side), 0.34)
+    if side == :yours { shade_streams(pen, it.real, 0.15) }
+  }
+
+  if side == :yours and comparison.curtain_on(:mystery) is some(real) { outline(pen, real) }
+  shade_marks(pen, side, comparison.observations, captions)
+}
+
 // Its top edge keeps still, so that it can be compared, and only the light inside it moves. It's
 // dimmest by the ground, where a puff's aurora is brightest.
-pub fn draw(pen: Pen, curtain: Curtain, seconds: F64) {
+fn light(pen: Pen, curtain: Curtain, seconds: F64) {
   pen.global_composite_operation = :lighter
   for fold in skyline.folds(curtain) {
     color = color_of(fold)
@@ -70,37 +82,33 @@ fn streamers(pen: Pen, fold: Fold, color: Color, seconds: F64) {
   pen.fill()
 }
 
-// Dims the curtain behind the marks that could be lost in it.
-pub fn shade(pen: Pen, side: Side, all: [Observation], captions: [Caption]) {
+// Dims the outline too, behind the marks that it could strike through.
+fn shade_marks(pen: Pen, side: Side, all: [Observation], captions: [Caption]) {
   for it in all {
-    shade_streams(pen, it.reading_on(side), 0.3)
-    if side == :mystery { continue }
-
-    shade_streams(pen, it.real, 0.12)
-    if it.real is :needle(some(angle)) and it.source is :probe(compass) {
+    if side == :yours and it.real is :needle(some(angle)) and it.source is :probe(compass) {
       glow(pen, compass.at + Vector.polar(angle, 0.5), 0.2, 0.4, :night, 0.9)
     }
   }
 
   for it in captions {
     half = Vector { x: it.patch.half_size.x - 0.1 }
-    shade_line(pen, [it.patch.middle - half, it.patch.middle + half], 0.34)
+    shade_line(pen, [it.patch.middle - half, it.patch.middle + half], 0.36, 0.85)
   }
 }
 
 fn shade_streams(pen: Pen, reading: Reading, width: F64) {
   :streams(along, against) = reading else return
-  for stream in [along, against] { shade_line(pen, stream.points, width) }
+  for stream in [along, against] { shade_line(pen, stream.points, width, 0.6) }
 }
 
-fn shade_line(pen: Pen, points: [Vector], width: F64) {
+fn shade_line(pen: Pen, points: [Vector], width: F64, opacity: F64) {
   pen.begin_path()
   path(pen, points)
-  for spread in [1.5, 1.0] { stroke(pen, Color.night.with(0.4), width * spread) }
+  stroke(pen, Color.night.with(opacity), width)
 }
 
 // The mystery planet's curtain, for drawing on yours. A dark edge lets it show over your own.
-pub fn outline(pen: Pen, curtain: Curtain) {
+fn outline(pen: Pen, curtain: Curtain) {
   pen.set_line_dash([0.17, 0.15])
   for fold in skyline.folds(curtain) {
     pen.begin_path()

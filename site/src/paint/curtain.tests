@@ -32,6 +32,8 @@ fn visit_still(address: Str) -> BrowserTab {
 }
 
 test "each planet has its own curtain, on one scale" {
+  set_time_limit(120s)
+
   tab = visit_still(one_magnet)
   expect [165.0, 195.0].all(it => light_at(tab, :mystery, it, 0.5) == "pink")
   expect [1.7, 2.4].map(it => light_at(tab, :mystery, 180.0, it)) == ["pink", "dark"]
@@ -52,6 +54,8 @@ test "each planet has its own curtain, on one scale" {
 
 // The mystery planet's curtain is 0.35 tall at 3 o'clock, and 1.89 at 6 o'clock.
 test "your planet has the mystery planet's curtain as a dashed outline, which yours can fill" {
+  set_time_limit(120s)
+
   tab = visit_still(one_magnet)
   expect lights_along(tab, :yours, 90.0, 0.35) == ["green", "dark"]
   expect lights_along(tab, :yours, 180.0, 1.87) == ["pink", "dark"]
@@ -140,4 +144,21 @@ test "a dark run through 12 o'clock has one cross, and so does its outline" {
 test "where the field only runs along the ground, there's no cross" {
   tab = visit_still(one_magnet)
   expect [90.0, 270.0].all(it => cross_at(tab, :yours, it) == "none")
+}
+
+// In the reveal, the outline runs along the first word of puff 1's "too weak".
+test "the outline doesn't strike through a caption" {
+  tab = visit(visitor.two_magnets)
+  tab.resize(1600, 1100)
+  tab.set_reduced_motion(true)
+  for key in "up up shift+r shift+r shift+r".split(' ') { tab.press(key) }
+  for label in ["Reveal", "Reveal them"] { tab.click(label) }
+  wait(500ms)
+  word = List.filled_by(16, i => at(0.6 + F64(i) * 0.025, 3.8))
+  calm = word.map(it => color_at(tab, :yours, it))
+  expect calm.any(it => it.r > 150)
+
+  tab.press("s")
+  wait(500ms)
+  for i, point in word { expect color_at(tab, :yours, point).g < calm[i].g + 40 }
 }

@@ -40,11 +40,7 @@ pub fn draw(
     for spot in session.round.hints { planet.hint(pen, spot.position(), timing.now) }
   }
 
-  if comparison.curtain_on(side) is some(own) {
-    curtain.draw(pen, own, timing.now)
-    curtain.shade(pen, side, comparison.observations, layout.captions)
-  }
-
+  curtain.draw(pen, side, comparison, layout.captions, timing.now)
   observations(pen, side, comparison, timing)
   if session.round.is_solved() { fireworks.draw(pen, timing.reveal_progress(2.8)) }
   if side == :yours { your_magnets(pen, session, timing) }
@@ -93,7 +89,6 @@ fn observations(pen: Pen, side: Side, comparison: Comparison, timing: Timing) {
   }
 
   each_stream(all, side, timing, (trace, way, age) => streams.stream(pen, trace, way, age))
-  if side == :yours and comparison.curtain_on(:mystery) is some(real) { curtain.outline(pen, real) }
   for it in all { probe(pen, it, side, timing) }
   if comparison.worst() is some(worst) { mismatch.ring(pen, worst, timing.now) }
 }
