@@ -91,6 +91,17 @@ pub fn compare(hidden: Magnets, guess: Magnets, probes: Probes) -> Comparison {
   Comparison { observations: probes.sources().map(it => observe(real_field, your_field, it)) }
 }
 
+// A visitor who has found the magnets sees the same curtain on both planets, and a storm that fits.
+pub proof fn same_magnets_same_curtain(hidden: Magnets, guess: Magnets) {
+  require every magnet in hidden.all { guess.all.has(magnet) }
+  require every magnet in guess.all { hidden.all.has(magnet) }
+  claim if observe(Field.of(hidden), Field.of(guess), :storm) returns it {
+    identical(it.real, it.yours) and it.misfit == 0
+  }
+
+  field.same_magnets_same_field(hidden, guess)
+}
+
 pub fn observe(real_field: Field, your_field: Field, source: Source) -> Observation {
   real = reading.take_reading(real_field, source)
   yours = reading.take_reading(your_field, source)
@@ -135,6 +146,11 @@ pub fn Comparison.worst(self) -> Observation? {
 
 // There's none while the storm is off.
 pub fn Comparison.curtain_on(self, side: Side) -> Curtain? {
+  claim (result is none) == every it in @observations { it.reading_on(side) is not :curtain(_) }
+  claim if result is some(curtain) {
+    any it in @observations { identical(it.reading_on(side), Reading.curtain(curtain)) }
+  }
+
   for it in @observations {
     if it.reading_on(side) is :curtain(curtain) { return curtain }
   }

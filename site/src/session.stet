@@ -71,6 +71,7 @@ pub fn Session.press(edit self, side: Side, point: Vector, tool: Kind) -> Name? 
 fn Session.play(edit self, take bench: Bench) {
   proved require bench.guess.all.size == @round.hidden.all.size
   proved require bench.probes.has_storm() == @round.bench.probes.has_storm()
+  claim if old bench.guess == old @round.bench.guess { @trend == old @trend }
 
   if bench.probes.has_storm() and bench.guess != @round.bench.guess {
     from = @hold?.before.guess else @round.bench.guess

@@ -25,7 +25,9 @@ pub fn trend(hidden: Magnets, from: Magnets, to: Magnets) -> Trend? {
 
 // It's the very number that the visitor sees, whichever probes are out.
 pub proof fn is_the_bar(hidden: Magnets, guess: Magnets, probes: Probes) {
-  claim every it in comparison.compare(hidden, guess, probes).observations {
-    it.source is not :storm or it.degrees() == storm_degrees(hidden, guess)
+  claim if comparison.compare(hidden, guess, probes) returns shown {
+    if storm_degrees(hidden, guess) returns degrees {
+      every it in shown.observations { it.source is not :storm or it.degrees() == degrees }
+    }
   }
 }

@@ -6,7 +6,7 @@ import ../storm { Curtain }
 import ../vector { Vector }
 import ../world { Side }
 import ./layout { Caption }
-import ./shapes { glow, Color, Pen, circle, path, scatter, stroke }
+import ./shapes { Color, Pen, glow, path, scatter, stroke }
 import ./skyline { Fold, Ray }
 
 fn color_of(fold: Fold) -> Color {
@@ -33,13 +33,8 @@ fn light(pen: Pen, curtain: Curtain, seconds: F64) {
     color = color_of(fold)
     veil(pen, fold, color.with(0.2), 1.0, _ => 0.0)
     for layer in [1.0, 2.0, 3.0] {
-      veil(
-        pen,
-        fold,
-        color.with(0.08),
-        1.0,
-        ray => 0.2 * layer + 0.18 * ripple(ray, seconds + layer),
-      )
+      (hem, moment) = (0.2 * layer, seconds + layer)
+      veil(pen, fold, color.with(0.08), 1.0, ray => hem + 0.18 * ripple(ray, moment))
     }
 
     streamers(pen, fold, color, seconds)

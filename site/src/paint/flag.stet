@@ -33,8 +33,8 @@ fn Flag.clashes(self, others: [Patch]) -> Int {
 // What's in the sky. A cross is drawn over the flag, and the flag over all the rest.
 pub data Surroundings {
   crosses: List<Patch>,
-  // These are every "too weak", and the tag of the flag's own probe. For the storm's flag, they take
-  // in every probe and tag, and the magnets.
+  // These are every "too weak", and the tag of the flag's own probe. For the storm's flag, they
+  // take in every probe and tag, and the magnets.
   writing: List<Patch>,
   auroras: List<Patch>,
   // The flag may cover these, but would rather not.

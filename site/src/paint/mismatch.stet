@@ -35,7 +35,10 @@ pub fn target_endings(pen: Pen, layer: Layer, observation: Observation) {
 
 // An outline's cross is dim, and is on a dark disc that lets it show over anything.
 fn target_cross(pen: Pen, layer: Layer, at: Vector, color: Color) {
-  if layer == :discs { disc(pen, at, endings.dead_end_radius, Color.night.with(1.0)) }
+  if layer == :discs {
+    disc(pen, at, endings.dead_end_radius, Color.night.with(1.0))
+  }
+
   endings.dead_end(pen, layer, at, color, 0.5)
 }
 
