@@ -103,5 +103,8 @@
   /* There can be 14 bars, so they take some of the panel's padding too. */
   .bars { flex-basis: 100%; margin-inline: -10px }
   .degrees { font-size: clamp(0.6rem, 2.7vw, 0.72rem); letter-spacing: -0.03em }
-  .actions { grid-template-columns: 1fr 1fr; width: 100% }
+
+  /* The storm changes the message's height, so with Reveal under it, a double tap could reveal. */
+  .actions { grid-template-columns: 1fr 1fr 1.4fr; width: 100% }
+  .actions button:last-child { grid-column: auto }
 }

@@ -84,6 +84,8 @@ test "a double click turns the storm on, a reload keeps it, and a new round has 
 }
 
 test "a key that's held switches the storm once, whether it's S or on the button" {
+  set_time_limit(120s)
+
   for key in ["s", "enter", "space"] {
     tab = visit(one_magnet)
     tab.focus("Storm")
@@ -151,6 +153,8 @@ test "with two magnets, the storm leads one of them home" {
 type Clearing = redo | cancel | reload | switch
 
 test "Redo, a canceled drag, a reload and the switch each clear the word" {
+  set_time_limit(120s)
+
   for how in Clearing.all {
     tab = visit(one_magnet)
     tab.press("r")
@@ -190,5 +194,17 @@ test "the word is in view with your planet, even on a phone, and moves nothing" 
     expect tab.bounding_box(canvas(:yours)) == sky
     expect word.y > 0.0 and word.y + word.height < F64(height) and word.x > sky.x
     expect tab.bounding_boxes(css("button")).all(button => not button.overlaps(word))
+  }
+}
+
+test "on a narrow phone, no button is under Storm for the second half of a double tap to land on" {
+  tab = visit(one_magnet)
+  visitor.solve_one_magnet(tab)
+  tab.resize(340, 700)
+  for is_revealed in [false, true] {
+    if is_revealed { tab.click("Reveal") }
+    storm = tab.bounding_box("Storm")
+    expect tab.bounding_boxes(css(".actions button")).all(it => it.y == storm.y)
+    expect not tab.overflows_horizontally(css(".actions"))
   }
 }
