@@ -23,9 +23,13 @@ pub type Grip =
   | sky
   | ground
 
-pub fn grip_at(bench: Bench, selected_magnet: Int, side: Side, point: Vector) -> Grip {
+pub fn grip_at(bench: Bench, selected_magnet: Int, just_one: Name?, side: Side, point: Vector) -> Grip {
+  // A probe that can't be seen can't be picked up.
+  claim if just_one is some(shown) and result is :probe(name, _) { name == shown }
+
   var near = List<(F64, Grip)>()
   for probe in bench.probes.all {
+    if not probe.name.is_showing(just_one) { continue }
     distance = probe.at.distance_to(point)
     if distance < probe_reach { near.push((distance, :probe(probe.name, probe.at - point))) }
   }

@@ -19,6 +19,8 @@ pub type Session {
   pub readonly round: Round,
   pub readonly selected_magnet: Int = 0,
   pub readonly selected_probe: Name? = none,
+  // While "Just one" is on, this is the only puff or compass that the planets show.
+  pub readonly just_one: Name? = none,
   // What the latest move or turn did to the storm's bar.
   pub readonly trend: Trend? = none,
   hold: Hold? = none,
@@ -32,11 +34,17 @@ pub type Session {
     old @round.verdict is none or @round.verdict == old @round.verdict
   }
   claim @trend is none or @round.bench.probes.has_storm()
+  // "Just one" never stays on for a probe that's gone.
+  claim if @just_one is some(name) { @round.bench.probes.get(name) is not none }
+  claim if @selected_probe is some(name) { @round.bench.probes.get(name) is not none }
+  // The eraser and the arrow keys never act on a probe that can't be seen.
+  claim @just_one is none or @selected_probe is none or @selected_probe == @just_one
+  claim every method except [switch_just_one] { old @just_one is not none or @just_one is none }
 
 pub fn Session.new(take round: Round) -> Session { Session { round } }
 
 pub fn Session.grip_at(self, side: Side, point: Vector) -> Grip {
-  grip.grip_at(@round.bench, @selected_magnet, side, point)
+  grip.grip_at(@round.bench, @selected_magnet, @just_one, side, point)
 }
 
 pub fn Session.held(self) -> Grip? { @hold?.grip }
@@ -82,8 +90,13 @@ fn Session.play(edit self, take bench: Bench) {
 }
 
 fn Session.select(edit self, grip: Grip) {
-  @selected_probe = if grip is :probe(name, _) { name } else { none }
+  if grip is :probe(name, _) { @select_and_show(name) } else { @selected_probe = none }
   if grip is :magnet(index, _) { @selected_magnet = index }
+}
+
+fn Session.select_and_show(edit self, name: Name) {
+  @selected_probe = name
+  if @just_one is not none { @just_one = name }
 }
 
 pub fn Session.drag(edit self, point: Vector) {
@@ -123,7 +136,7 @@ fn Session.restore(edit self, take bench: Bench) {
   @forget_missing_probe()
 }
 
-// Leaves the held piece where it is. Anything else that's done during a drag does this first.
+// Leaves the held piece where it is. Any other move that's made during a drag does this first.
 fn Session.let_go(edit self) {
   hold = @hold.take() else return
   if hold.before != @round.bench { @history.record(hold.before) }
@@ -133,6 +146,8 @@ fn Session.forget_missing_probe(edit self) {
   if @selected_probe is some(name) and @round.bench.probes.get(name) is none {
     @selected_probe = none
   }
+
+  if @just_one is some(name) and @round.bench.probes.get(name) is none { @just_one = none }
 }
 
 pub fn Session.can_undo(self) -> Bool { @history.can_undo() }
@@ -191,19 +206,20 @@ pub fn Session.place_in_open(edit self, kind: Kind) -> Name {
   var bench = @round.bench
   name = bench.probes.place(kind, point)
   @round.set_bench(bench)
-  @selected_probe = name
+  @select_and_show(name)
   name
 }
 
 pub fn Session.select_probe(edit self, name: Name) {
   @let_go()
-  @selected_probe = name
+  @select_and_show(name)
   @forget_missing_probe()
 }
 
 pub fn Session.remove_probe(edit self) {
   @let_go()
   name = @selected_probe.take() else return
+  @just_one = none
   var bench = @round.bench
   @history.change(edit bench, it => it.probes.remove(name))
   @round.set_bench(bench)
@@ -217,6 +233,20 @@ pub fn Session.switch_storm(edit self) {
   var bench = @round.bench
   @history.change(edit bench, it => it.probes.switch_storm())
   @round.set_bench(bench)
+}
+
+pub fn Session.can_switch_just_one(self) -> Bool {
+  @just_one is not none or @selected_probe is not none
+}
+
+pub fn Session.switch_just_one(edit self) {
+  claim @just_one == if old @just_one is none { @selected_probe } else { none }
+  claim (@just_one != old @just_one) == old @can_switch_just_one()
+
+  // It's only a way of looking, so the round, the history, the word and any drag stay as they were.
+  claim identical(self, Session { ..old self, just_one: @just_one })
+
+  @just_one = if @just_one is none { @selected_probe } else { none }
 }
 
 pub fn Session.reveal_magnets(edit self) {

@@ -96,6 +96,8 @@ type Step =
   | next_magnet
   | place(Kind)
   | switch_storm
+  | select(u8)
+  | switch_just_one
 
 fn take_step(edit session: Session, step: Step) {
   match step {
@@ -111,6 +113,11 @@ fn take_step(edit session: Session, step: Step) {
     :place(kind) => _ = session.place_in_open(kind)
     :remove => session.remove_probe()
     :switch_storm => session.switch_storm()
+    :select(bar) => {
+      out = session.round.bench.probes.all
+      if not out.is_empty() { session.select_probe(out[bar % out.size].name) }
+    }
+    :switch_just_one => session.switch_just_one()
   }
 }
 
@@ -187,5 +194,85 @@ test "whatever is done, the word is what the storm's bar says it should be" (ste
     }
 
     expect session.trend == wanted
+  }
+}
+
+const puff_1 = Name { kind: :puff, number: 0 }
+
+// Puff 1 is at (4.2, 0), and Puff 2 is at (-4.2, 0).
+fn just_puff_1() -> Session {
+  var session = one_magnet_in_a_storm()
+  session.select_probe(puff_1)
+  session.switch_just_one()
+  session
+}
+
+test "the one that's showing can be picked up, and pressing another is like pressing the sky" {
+  for side in Side.all {
+    var session = just_puff_1()
+    expect session.grip_at(side, at(4.2, 0.0)) is :probe(_, _)
+    expect session.grip_at(side, at(-4.2, 0.0)) == :sky
+    session.switch_just_one()
+    expect session.grip_at(side, at(-4.2, 0.0)) is :probe(_, _)
+  }
+}
+
+test "switching Just one in the middle of a drag leaves the word, and the drag is still one step" {
+  var session = just_puff_1()
+  _ = session.press(:yours, at(0.0, 0.0), :puff)
+  session.drag(at(0.0, 1.0))
+  session.switch_just_one()
+  expect session.just_one is none and session.trend == :colder
+  session.drag(at(0.0, 2.0))
+  session.lift()
+  expect guess(session) == [magnet(0, 2, :up)]
+  session.undo()
+  expect guess(session) == [magnet(0, 0, :up)]
+}
+
+test "a canceled drag turns Just one off only if it takes away the one that's showing" {
+  for (start, stays_on) in [(at(4.2, 0.0), true), (at(5.0, 5.0), false)] {
+    var session = just_puff_1()
+    _ = session.press(:mystery, start, :puff)
+    session.drag(at(5.0, -5.0))
+    session.cancel()
+    expect session.just_one == if stays_on { some(puff_1) } else { none }
+  }
+}
+
+test "Redo turns Just one off when it erases the one that's showing, even if that isn't selected" {
+  var session = just_puff_1()
+  session.remove_probe()
+  session.undo()
+  session.select_probe(puff_1)
+  session.switch_just_one()
+  session.next_magnet()
+  expect session.just_one == puff_1
+  session.redo()
+  expect session.just_one is none
+}
+
+test "a ninth puff is the oldest used again, and goes on showing when Undo puts it back" {
+  var session = just_puff_1()
+  for _ in 0..6 { _ = session.place_in_open(:puff) }
+  expect session.just_one?.title() == "Puff 8"
+  _ = session.place_in_open(:puff)
+  expect session.just_one == puff_1
+  session.undo()
+  expect session.just_one == puff_1
+}
+
+test "whatever is done, Just one shows the latest probe to be selected, until that's gone" (
+  steps: List<Step>,
+) {
+  var session = just_puff_1(), is_on = true, latest = puff_1
+  for step in steps {
+    take_step(edit session, step)
+    latest = session.selected_probe else latest
+    if step == :switch_just_one { is_on = not is_on and session.selected_probe is not none }
+    if not session.round.bench.probes.all.any(it => it.name == latest) { is_on = false }
+
+    expect session.just_one == if is_on { some(latest) } else { none }
+    if is_on and session.held() is some(:probe(held, _)) { expect held == latest }
   }
 }
