@@ -3,7 +3,7 @@ import ./field { Field }
 import ./magnets { Magnets }
 import ./probes { Probe, Probes, Source }
 import ./reading { Misfit, Reading }
-import ./storm { Curtain }
+import ./storm
 import ./trace { Trace, Way }
 import ./vector { Vector }
 import ./world { Side }
@@ -142,20 +142,6 @@ pub fn Comparison.worst(self) -> Observation? {
   }
 
   @observations[try @worst_index()]
-}
-
-// There's none while the storm is off.
-pub fn Comparison.curtain_on(self, side: Side) -> Curtain? {
-  claim (result is none) == every it in @observations { it.reading_on(side) is not :curtain(_) }
-  claim if result is some(curtain) {
-    any it in @observations { identical(it.reading_on(side), Reading.curtain(curtain)) }
-  }
-
-  for it in @observations {
-    if it.reading_on(side) is :curtain(curtain) { return curtain }
-  }
-
-  none
 }
 
 pub fn Comparison.fitting_count(self) -> Int { @observations.count(it => it.fits()) }

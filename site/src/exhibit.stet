@@ -11,6 +11,7 @@ import ./probes { Kind, Name }
 import ./puzzle { Level, PlanetNumber, Puzzle }
 import ./round { Round }
 import ./session { Session }
+import ./sight { Sight }
 import ./timing { Timing }
 import ./vector { Vector }
 import ./words
@@ -26,6 +27,8 @@ pub var timing = Timing(@session.round.is_revealed())
 
 pub live round = @session.round
 pub live comparison = @round.compare()
+pub live just_one = @session.just_one
+pub live sight = Sight.of(@comparison, @just_one)
 
 // These are separate steps so that a map is worked out again only when its own magnets change.
 live hidden_field: Field? = if @round.is_revealed() { Field.of(@round.hidden) } else { none }
@@ -33,8 +36,8 @@ live your_field: Field? = if @round.is_revealed() { Field.of(@round.bench.guess)
 pub live hidden_map = @hidden_field.map(FieldMap.of)
 pub live your_map = @your_field.map(FieldMap.of)
 
-pub live mystery_layout = Layout.of(:mystery, @comparison, @hidden_map)
-pub live your_layout = Layout.of(:yours, @comparison, @your_map)
+pub live mystery_layout = Layout.of(:mystery, @sight, @hidden_map)
+pub live your_layout = Layout.of(:yours, @sight, @your_map)
 
 // Whatever the address leaves out or gets wrong is chosen afresh.
 fn puzzle_in_address() -> Puzzle {

@@ -37,7 +37,7 @@ fn animate(canvas: HTMLCanvasElement, side: Side) {
       edit backdrop,
       side,
       exhibit.session,
-      exhibit.comparison,
+      exhibit.sight,
       map,
       layout,
       exhibit.timing,

@@ -1,7 +1,8 @@
 // The storm's curtain of aurora.
 import browser
-import ../comparison { Comparison, Observation }
+import ../comparison { Observation }
 import ../reading { Reading }
+import ../sight { Sight }
 import ../storm { Curtain }
 import ../vector { Vector }
 import ../world { Side }
@@ -14,15 +15,15 @@ fn color_of(fold: Fold) -> Color {
 }
 
 // All of this goes under the probes' marks, and is dimmed where they'd be lost in it.
-pub fn draw(pen: Pen, side: Side, comparison: Comparison, captions: [Caption], seconds: F64) {
-  light(pen, comparison.curtain_on(side) else return, seconds)
-  for it in comparison.observations {
+pub fn draw(pen: Pen, side: Side, sight: Sight, captions: [Caption], seconds: F64) {
+  light(pen, sight.curtain_on(side) else return, seconds)
+  for it in sight.observations {
     shade_streams(pen, it.reading_on(side), 0.34)
     if side == :yours { shade_streams(pen, it.real, 0.15) }
   }
 
-  if side == :yours and comparison.curtain_on(:mystery) is some(real) { outline(pen, real) }
-  shade_marks(pen, side, comparison.observations, captions)
+  if side == :yours and sight.curtain_on(:mystery) is some(real) { outline(pen, real) }
+  shade_marks(pen, side, sight.observations, captions)
 }
 
 // Its top edge keeps still, so that it can be compared, and only the light inside it moves. It's

@@ -1,9 +1,10 @@
 // Where one planet's labels go, so that they can be read. Nothing here depends on the time or on
-// what's selected, so a label keeps still until something is moved.
-import ../comparison { Comparison, Observation }
+// what's selected, so a label keeps still until something is moved or left out.
+import ../comparison { Observation }
 import ../field_map { FieldMap }
 import ../probes { Name, Probe }
 import ../reading { Reading }
+import ../sight { Sight }
 import ../storm { Curtain }
 import ../trace { Ending, Trace }
 import ../vector { Vector }
@@ -30,15 +31,15 @@ pub data Caption { puff: Name, stream: Trace, patch: Patch }
 pub data Layout { captions: List<Caption>, tags: List<Tag>, flag: Flag? }
 
 // Each kind of label makes way for those that are placed before it.
-pub fn Layout.of(side: Side, comparison: Comparison, map: FieldMap?) -> Layout {
-  all = comparison.observations
+pub fn Layout.of(side: Side, sight: Sight, map: FieldMap?) -> Layout {
+  all = sight.observations
   crosses = all.flat_map(it => crosses_of(it, side)) + (map.map(field_crosses) else [])
   arrows = all.flat_map(it => arrows_of(it, side))
-  captions = place_captions(all, side, crosses)
+  captions = place_captions(sight, side, crosses)
   too_weak = captions.map(it => it.patch)
   tags = place_tags(all, side, crosses + arrows + too_weak)
 
-  worst = comparison.worst() else return Layout { captions, tags, flag: none }
+  worst = sight.worst else return Layout { captions, tags, flag: none }
   ground = Patch { middle: Vector {}, padding: planet_radius }
   bodies = all.filter_map(it => it.probe()).map(it => Patch { middle: it.at, padding: 0.42 })
 
@@ -111,13 +112,18 @@ fn marked_tops(worst: Observation, side: Side) -> List<Patch> {
   shown.map(it => Patch { middle: skyline.top_at(it, place), padding: 0.1 })
 }
 
-fn place_captions(all: [Observation], side: Side, crosses: [Patch]) -> List<Caption> {
-  rings = all.map(it => Patch { middle: it.marked_point(), padding: ring_radius(it) + 0.04 })
+fn place_captions(sight: Sight, side: Side, crosses: [Patch]) -> List<Caption> {
+  var rings = sight.observations.map(ring_of)
+  if sight.worst is some(worst) and not sight.shows(worst) { rings.push(ring_of(worst)) }
   obstacles = rings + crosses
-  with_probes(all)
+  with_probes(sight.observations)
     .flat_map(((puff, it)) => streams_that(:faded, it.reading_on(side)).map(stream => {
       Caption { puff: puff.name, stream, patch: place_caption(stream.end(), obstacles) }
     }))
+}
+
+fn ring_of(it: Observation) -> Patch {
+  Patch { middle: it.marked_point(), padding: ring_radius(it) + 0.04 }
 }
 
 // This leaves out the storm, which has no tag or caption.

@@ -1,4 +1,4 @@
-import ../comparison { compare }
+import ../comparison { Comparison, compare }
 import ../helpers { at, magnet }
 import ../magnets { Magnet, Magnets }
 import ../probes { Kind, Probes }
@@ -42,6 +42,10 @@ fn probes_at(places: [(Kind, u8, u8)]) -> Probes {
   probes
 }
 
+fn layout_of_all(side: Side, comparison: Comparison) -> Layout {
+  Layout.of(side, Sight.of(comparison, none), none)
+}
+
 fn expect_readable_tags(layout: Layout, comparison: Comparison, side: Side) {
   tagged = comparison.observations.filter(it => it.source is not :storm)
   expect layout.tags.map(it => it.name.title()) == tagged.map(it => it.source.title())
@@ -74,7 +78,7 @@ test "however crowded the sky, tags clear their own marks, and the flag points a
   comparison = compare(Magnets.of(hidden), Magnets.of(guess), probes)
   worst = comparison.worst() else panic("there are probes")
   for side in Side.all {
-    layout = Layout.of(side, comparison, none)
+    layout = layout_of_all(side, comparison)
     expect_readable_tags(layout, comparison, side)
     expect_pointing_flag(layout.flag else panic("there's a worst"), worst)
   }
@@ -98,7 +102,7 @@ test "before the reveal, a lone puff's flag is clear wherever the puff is" {
 }
 
 fn expect_clear_flag(comparison: Comparison, side: Side) {
-  (layout, it) = (Layout.of(side, comparison, none), comparison.observations[0])
+  (layout, it) = (layout_of_all(side, comparison), comparison.observations[0])
   flag = layout.flag else panic("there's a worst")
   expect_readable_tags(layout, comparison, side)
   expect_pointing_flag(flag, it)
@@ -118,8 +122,8 @@ test "the flag leaves its usual side if an aurora is there" {
   var probes = Probes()
   _ = probes.place(:puff, at(4.2, 0.0))
   comparison = compare(Magnets.of([magnet(0, 2, :down)]), Magnets.of([magnet(0, 0, :up)]), probes)
-  expect Layout.of(:mystery, comparison, none).flag?.way == at(0.0, 1.0)
-  expect Layout.of(:yours, comparison, none).flag?.way == at(0.0, -1.0)
+  expect layout_of_all(:mystery, comparison).flag?.way == at(0.0, 1.0)
+  expect layout_of_all(:yours, comparison).flag?.way == at(0.0, -1.0)
 }
 
 test "with the storm and the opening probes, its flag spoils no cross, probe, tag or magnet" {
@@ -147,7 +151,7 @@ test "with the storm and the opening probes, its flag spoils no cross, probe, ta
 }
 
 fn is_storm_flag_clear(comparison: Comparison, side: Side) -> Bool {
-  (layout, all) = (Layout.of(side, comparison, none), comparison.observations)
+  (layout, all) = (layout_of_all(side, comparison), comparison.observations)
   flag = layout.flag else panic("there's a worst")
   expect_pointing_flag(flag, all[3])
   all
@@ -164,7 +168,39 @@ test "the storm's flag leaves the top of the curtain in view" {
   probes.switch_storm()
   comparison = compare(Magnets.of([magnet(0, 1, :down)]), Magnets.of([magnet(0, 0, :up)]), probes)
   for side in Side.all {
-    flag = Layout.of(side, comparison, none).flag else panic("there's a worst")
+    flag = layout_of_all(side, comparison).flag else panic("there's a worst")
     expect distance_to_box(at(0.0, 4.04), flag.middle, 0.85, 0.25) > 0.1
   }
+}
+
+test "with just one showing, only it has labels, and the flag still points at the worst" (
+  hidden: [Magnet; 2],
+  guess: [Magnet; 2],
+  places: [(Kind, u8, u8); 5],
+  has_storm: Bool,
+) {
+  var probes = probes_at(places)
+  if has_storm { probes.switch_storm() }
+  comparison = compare(Magnets.of(hidden), Magnets.of(guess), probes)
+  worst = comparison.worst() else panic("there are probes")
+  for probe in probes.all {
+    for side in Side.all {
+      layout = Layout.of(side, Sight.of(comparison, probe.name), none)
+      expect layout.tags.map(it => it.name) == [probe.name]
+      expect layout.captions.all(it => it.puff == probe.name)
+      expect_pointing_flag(layout.flag else panic("there's a worst"), worst)
+    }
+  }
+}
+
+// The puff's stream fades at (0, -4.95), and the compass's ring is where "too weak" would go.
+test "a caption makes way for the marker's ring, even round a probe that's left out" {
+  var probes = Probes()
+  compass = probes.place(:compass, at(0.0, -4.0))
+  puff = probes.place(:puff, at(0.0, -3.5))
+  comparison = compare(Magnets.of([magnet(0, 2, :down)]), Magnets.of([magnet(0, 0, :up)]), probes)
+  expect comparison.worst()?.probe()?.name == compass
+  captions = Layout.of(:mystery, Sight.of(comparison, puff), none).captions
+  expect captions.map(it => distance_to_box(at(0.0, -4.0), it.patch.middle, 0.7, 0.13) > 0.76)
+    == [true]
 }

@@ -1,9 +1,10 @@
 // Puts one planet's picture together, from the back to the front.
 import browser
-import ../comparison { Comparison, Observation }
+import ../comparison { Observation }
 import ../field_map { FieldMap }
 import ../round { Round }
 import ../session { Session }
+import ../sight { Sight }
 import ../timing { Pose, Timing }
 import ../trace { Trace, Way }
 import ../world { Side }
@@ -26,7 +27,7 @@ pub fn draw(
   edit backdrop: Backdrop,
   side: Side,
   session: Session,
-  comparison: Comparison,
+  sight: Sight,
   map: FieldMap?,
   layout: Layout,
   timing: Timing,
@@ -40,25 +41,25 @@ pub fn draw(
     for spot in session.round.hints { planet.hint(pen, spot.position(), timing.now) }
   }
 
-  curtain.draw(pen, side, comparison, layout.captions, timing.now)
-  observations(pen, side, comparison, timing)
+  curtain.draw(pen, side, sight, layout.captions, timing.now)
+  observations(pen, side, sight, timing)
   if session.round.is_solved() { fireworks.draw(pen, timing.reveal_progress(2.8)) }
   if side == :yours { your_magnets(pen, session, timing) }
   if session.selected_probe is some(name) and session.round.bench.probes.get(name) is some(it) {
     instruments.selection(pen, it)
   }
 
-  each_stream(comparison.observations, side, timing, (trace, way, age) => {
+  each_stream(sight.observations, side, timing, (trace, way, age) => {
     if trace.ending != :escaped { return }
     endings.exit_arrow(pen, trace, streams.color_of(way), streams.arrival(trace, age))
   })
 
-  labels(pen, comparison, layout, timing)
+  labels(pen, sight, layout, timing)
 
   // The crosses come last, so that nothing can hide one.
   for layer in Layer.all {
     if map is some(whole) { field_lines.crosses(pen, layer, whole, growth) }
-    crosses(pen, layer, side, comparison.observations, timing)
+    crosses(pen, layer, side, sight.observations, timing)
   }
 }
 
@@ -81,26 +82,26 @@ fn your_magnets(pen: Pen, session: Session, timing: Timing) {
 }
 
 // Each layer is finished before the next, so that no stream is drawn across a probe.
-fn observations(pen: Pen, side: Side, comparison: Comparison, timing: Timing) {
-  all = comparison.observations
+fn observations(pen: Pen, side: Side, sight: Sight, timing: Timing) {
+  all = sight.observations
   if side == :yours {
     for it in all { mismatch.target_streams(pen, it) }
-    if comparison.worst() is some(worst) { mismatch.gap(pen, worst) }
+    if sight.worst is some(worst) and sight.shows(worst) { mismatch.gap(pen, worst) }
   }
 
   each_stream(all, side, timing, (trace, way, age) => streams.stream(pen, trace, way, age))
   for it in all { probe(pen, it, side, timing) }
-  if comparison.worst() is some(worst) { mismatch.ring(pen, worst, timing.now) }
+  if sight.worst is some(worst) { mismatch.ring(pen, worst, timing.now) }
 }
 
 // These go over the rings, so that no ring cuts one.
-fn labels(pen: Pen, comparison: Comparison, layout: Layout, timing: Timing) {
+fn labels(pen: Pen, sight: Sight, layout: Layout, timing: Timing) {
   for it in layout.captions {
     endings.caption(pen, it.patch.middle, streams.arrival(it.stream, timing.age_of(it.puff)))
   }
 
   for tag in layout.tags { instruments.tag(pen, tag) }
-  if comparison.worst() is some(worst) and layout.flag is some(place) {
+  if sight.worst is some(worst) and layout.flag is some(place) {
     mismatch.flag(pen, worst, place)
   }
 }
