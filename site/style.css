@@ -53,7 +53,7 @@ main {
 .planets > section {
   overflow: clip;
   border-radius: 16px;
-  container-type: inline-size;
+  container: planet / inline-size;
   background: #0d0f28;
   box-shadow: 0 0 0 1px var(--line);
 }

@@ -42,3 +42,8 @@ pub fn is_second_half(at: Vector) -> Bool {
 pub fn is_second_click(click_count: Int) -> Bool {
   click_count > 1 or (click_count == 1 and @latest_click?.is_repeat == true)
 }
+
+// A held Enter would click a button again at every repeat.
+pub fn ignore_held_enter(event: KeyEvent) {
+  if event.key == "Enter" and event.repeat { event.prevent_default() }
+}

@@ -107,6 +107,7 @@ pub fn turn_magnet(eighths: Int) { @session.turn_magnet(eighths) }
 pub fn select_probe(name: Name) { @session.select_probe(name) }
 pub fn remove_probe() { @session.remove_probe() }
 pub fn switch_storm() { @session.switch_storm() }
+pub fn switch_just_one() { @session.switch_just_one() }
 pub fn hint() { @session.hint() }
 pub fn choose_tool(kind: Kind) { @tool = kind }
 

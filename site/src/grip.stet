@@ -23,7 +23,13 @@ pub type Grip =
   | sky
   | ground
 
-pub fn grip_at(bench: Bench, selected_magnet: Int, just_one: Name?, side: Side, point: Vector) -> Grip {
+pub fn grip_at(
+  bench: Bench,
+  selected_magnet: Int,
+  just_one: Name?,
+  side: Side,
+  point: Vector,
+) -> Grip {
   // A probe that can't be seen can't be picked up.
   claim if just_one is some(shown) and result is :probe(name, _) { name == shown }
 

@@ -9,6 +9,7 @@ pub type Action =
   | next_magnet
   | place(Kind)
   | switch_storm
+  | switch_just_one
   | remove
   | undo
   | redo
@@ -28,6 +29,7 @@ pub const commands: List<shortcuts.Command<Action>> = [
   command("p", "Release a puff", :place(:puff)),
   command("c", "Place a compass", :place(:compass)),
   command("s", "Turn the storm on or off", :switch_storm),
+  command("o", "Turn “Just one” on or off", :switch_just_one),
   command("backspace", "Remove a puff or compass", :remove),
   command("mod+z", "Undo", :undo),
   command("mod+shift+z", "Redo", :redo),
@@ -46,6 +48,7 @@ pub fn press(event: KeyEvent) {
     // A held key would soon pick up every probe that's out, and use it again.
     :place(kind) => if not event.repeat { exhibit.place_in_open(kind) }
     :switch_storm => if not event.repeat { exhibit.switch_storm() }
+    :switch_just_one => if not event.repeat { exhibit.switch_just_one() }
     :remove => exhibit.remove_probe()
     :undo => exhibit.undo()
     :redo => exhibit.redo()

@@ -1,7 +1,7 @@
 // The panel under the planets, which says how well the guess fits.
 import icons { Icon }
 import ./comparison { Observation }
-import ./double_press { is_second_click }
+import ./double_press { ignore_held_enter, is_second_click }
 import ./exhibit
 import ./words
 
@@ -58,13 +58,12 @@ view Actions() {
   </div>
 }
 
-// A held Enter would click it again at every repeat.
 view StormButton() {
   <button
     class="storm"
     aria-pressed={exhibit.round.bench.probes.has_storm()}
     on.click={if not is_second_click(event.click_count) { exhibit.switch_storm() }}
-    on.keydown={if event.key == "Enter" and event.repeat { event.prevent_default() }}
+    on.keydown={ignore_held_enter(event)}
   >
     <Icon name={icons.sun}/>"Storm"
   </button>

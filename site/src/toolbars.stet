@@ -1,13 +1,14 @@
 // The heading and the buttons above each planet.
 import icons { Icon }
 import ./description
+import ./double_press { ignore_held_enter, is_second_click }
 import ./exhibit
 import ./probes { Kind }
 
 pub view MysteryToolbar() {
   live selected = exhibit.session.selected_probe
 
-  <header>
+  <header class="mystery">
     <hgroup>
       <h2>"Mystery planet {exhibit.round.puzzle.number}"</h2>
       <p>
@@ -18,16 +19,19 @@ pub view MysteryToolbar() {
         }
       </p>
     </hgroup>
-    <div class="segmented" role="group" aria-label="What to put in the sky">
-      for kind in Kind.all { <ToolButton kind={kind}/> }
+    <div class="tools">
+      <div class="segmented" role="group" aria-label="What to put in the sky">
+        for kind in Kind.all { <ToolButton kind={kind}/> }
+      </div>
+      <JustOneButton/>
+      <IconButton
+        label="Remove {@selected?.title() else "a puff or compass"}"
+        disabled={@selected is none}
+        on.click={exhibit.remove_probe()}
+      >
+        <Icon name={icons.eraser}/>
+      </IconButton>
     </div>
-    <IconButton
-      label="Remove {@selected?.title() else "a puff or compass"}"
-      disabled={@selected is none}
-      on.click={exhibit.remove_probe()}
-    >
-      <Icon name={icons.eraser}/>
-    </IconButton>
   </header>
 }
 
@@ -43,6 +47,18 @@ view ToolButton(kind: Kind) {
     <Icon name={if kind == :puff { icons.sparkles } else { icons.compass }}/>
     <span class="tool-name">{kind.title}</span>
     <small class="left">"{@left}"</small>
+  </button>
+}
+
+view JustOneButton() {
+  <button
+    class="just-one"
+    aria-pressed={exhibit.just_one is not none}
+    disabled={not exhibit.session.can_switch_just_one()}
+    on.click={if not is_second_click(event.click_count) { exhibit.switch_just_one() }}
+    on.keydown={ignore_held_enter(event)}
+  >
+    "Just one"
   </button>
 }
 

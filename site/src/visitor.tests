@@ -97,9 +97,13 @@ pub fn hints(tab: BrowserTab) -> Int {
   tab.name_of(canvas(:mystery)).split('.').list().count(it => it.contains("is buried"))
 }
 
-// Selects a probe by its bar, as in `remove(tab, "Puff 1")`, and removes it.
-pub fn remove(tab: BrowserTab, title: Str) {
+// Selects a probe by its bar, as in `select(tab, "Puff 1")`.
+pub fn select(tab: BrowserTab, title: Str) {
   tab.click(css(".bars button[aria-label^='{title},']"))
+}
+
+pub fn remove(tab: BrowserTab, title: Str) {
+  select(tab, title)
   tab.click("Remove {title}")
 }
 

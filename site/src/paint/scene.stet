@@ -101,9 +101,7 @@ fn labels(pen: Pen, sight: Sight, layout: Layout, timing: Timing) {
   }
 
   for tag in layout.tags { instruments.tag(pen, tag) }
-  if sight.worst is some(worst) and layout.flag is some(place) {
-    mismatch.flag(pen, worst, place)
-  }
+  if sight.worst is some(worst) and layout.flag is some(place) { mismatch.flag(pen, worst, place) }
 }
 
 fn crosses(pen: Pen, layer: Layer, side: Side, all: [Observation], timing: Timing) {
