@@ -4,6 +4,7 @@ import ./helpers { at }
 import ./vector { Vector }
 import ./visitor {
   bars, canvas, color_at, drag_through, one_magnet, remove, select, status, tap, visit,
+  visit_by_touch,
 }
 import ./world { Side }
 
@@ -145,15 +146,6 @@ test "switching it changes no bar, message, description or word, before the reve
       expect is_on(tab) == state and all_the_words(tab) == before
     }
   }
-}
-
-// A touch screen has larger buttons.
-fn visit_by_touch(address: Str) -> BrowserTab {
-  tab = test_tabs.open_blank_tab(browser: "phone")
-  tab.add_touch_screen()
-  tab.set_frame_rate(4)
-  tab.visit(address)
-  tab
 }
 
 test "a double tap switches it once" {

@@ -18,6 +18,15 @@ pub fn visit(address: Str) -> BrowserTab {
   tab
 }
 
+// A touch screen has larger buttons.
+pub fn visit_by_touch(address: Str) -> BrowserTab {
+  tab = test_tabs.open_blank_tab(browser: "phone")
+  tab.add_touch_screen()
+  tab.set_frame_rate(4)
+  tab.visit(address)
+  tab
+}
+
 pub fn canvas(side: Side) -> Text { css("#sky-{side.name}") }
 
 pub fn pixel_of(tab: BrowserTab, side: Side, point: Vector) -> Vector {

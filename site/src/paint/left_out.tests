@@ -1,0 +1,151 @@
+// What "Just one" leaves out must show no more on the canvases than if it had been erased.
+import test_tabs { BrowserTab, TestColor, css, wait }
+import ../helpers { at }
+import ../puzzle { Puzzle }
+import ../round { Round }
+import ../vector { Vector }
+import ../visitor { bars, canvas, is_marked, one_magnet, remove, select, tap }
+import ../world { Side }
+
+with test_tabs
+
+// With less motion, every frame is the same.
+fn visit_still(address: Str) -> BrowserTab {
+  tab = visitor.visit(address)
+  tab.set_reduced_motion(true)
+  tab
+}
+
+fn circle(middle: Vector, radius: F64) -> List<Vector> {
+  List.filled_by(24, i => middle + Vector.polar(F64(i * 15).to_radians(), radius))
+}
+
+// These are on the opening probes, their streams, dashes and auroras, and the track underground.
+fn opening_marks() -> List<Vector> {
+  var points = circle(at(0.0, 0.0), 2.73)
+  for it in Round(Puzzle { level: 1, number: 1 }).compare().observations {
+    points += [it.marked_point()] + circle(it.marked_point(), 0.5)
+    for side in Side.all {
+      :streams(along, against) = it.reading_on(side) else continue
+      for stream in [along, against] {
+        points += stream.points.chunks(stream.points.size / 12 + 1).map(part => part[0])
+        points.push(stream.end())
+      }
+    }
+  }
+
+  points
+}
+
+fn colors(tab: BrowserTab, points: [Vector]) -> List<List<TestColor>> {
+  wait(500ms)
+  scale = tab.bounding_box(canvas(:yours)).width / 12.0
+  pixels = points.map(point => (point + at(6.0, 6.0)) * scale)
+  Side.all.map(side => pixels.map(it => tab.color_at(canvas(side), it.x, it.y)))
+}
+
+fn picture(tab: BrowserTab) -> List<List<TestColor>> { colors(tab, opening_marks()) }
+
+// How the planets look with "Just one" off, and the others erased. Then it brings those back.
+fn picture_alone(tab: BrowserTab, title: Str, others: [Str]) -> List<List<TestColor>> {
+  select(tab, title)
+  crowded = picture(tab)
+  for other in others { remove(tab, other) }
+  select(tab, title)
+  alone = picture(tab)
+  expect alone[0] != crowded[0] and alone[1] != crowded[1]
+  for _ in others { tab.click("Undo") }
+  alone
+}
+
+test "a lone compass has nothing of the puffs round it, before the reveal or after" {
+  set_time_limit(120s)
+
+  tab = visit_still(one_magnet)
+  tab.click("Hint")
+  before = picture_alone(tab, "Compass A", ["Puff 1", "Puff 2"])
+  tab.press("o")
+  expect picture(tab) == before
+  tab.click("Reveal")
+  tab.click("Reveal them")
+  after = picture(tab)
+  tab.press("o")
+  expect after != before and after == picture_alone(tab, "Compass A", ["Puff 1", "Puff 2"])
+}
+
+test "each puff in turn shows with the curtains, and turning it off puts everything back" {
+  set_time_limit(120s)
+
+  tab = visit_still(one_magnet)
+  remove(tab, "Compass A")
+  tab.click("Storm")
+  first = picture_alone(tab, "Puff 1", ["Puff 2"])
+  second = picture_alone(tab, "Puff 2", ["Puff 1"])
+  both = picture(tab)
+
+  select(tab, "Puff 1")
+  tab.press("o")
+  expect picture(tab) == first and bars(tab) == ["129° 1", "129° 2", "144°"]
+  select(tab, "Puff 2")
+  expect picture(tab) == second and bars(tab) == ["129° 1", "129° 2", "144°"]
+  tab.press("o")
+  expect picture(tab) == both
+}
+
+test "a puff that's left out takes its crosses and its caption with it" {
+  tab = visit_still(one_magnet)
+  select(tab, "Compass A")
+  near_cross = [0.07, 0.42].flat_map(radius => circle(at(0.0, -4.95), radius))
+  empty = colors(tab, near_cross)
+  tap(tab, :mystery, at(0.0, -4.05))
+  expect colors(tab, near_cross) != empty
+  select(tab, "Compass A")
+  tab.press("o")
+  expect colors(tab, near_cross) == empty
+}
+
+fn has_gap_arc(tab: BrowserTab) -> Bool {
+  colors(tab, circle(at(0.0, 0.0), 2.73))[1].any(it => it.r > 200 and it.g > 150 and it.b < 110)
+}
+
+test "the marker stays on a worst fit that's left out, but the arc between its auroras goes" {
+  tab = visit_still(one_magnet)
+  select(tab, "Puff 2")
+  tab.press("o")
+  for side in Side.all {
+    expect is_marked(tab, side, at(0.0, 4.2)) and not is_marked(tab, side, at(-4.2, 0.0))
+  }
+
+  remove(tab, "Compass A")
+  select(tab, "Puff 1")
+  tab.press("o")
+  expect has_gap_arc(tab)
+  select(tab, "Puff 2")
+  expect not has_gap_arc(tab)
+  for side in Side.all {
+    expect is_marked(tab, side, at(4.2, 0.0)) and not is_marked(tab, side, at(-4.2, 0.0))
+  }
+}
+
+test "on a phone with every probe out, one compass shows with the storm, and all 14 bars stay" {
+  set_time_limit(120s)
+
+  tab = visitor.visit_by_touch("/?magnets=4&planet=77")
+  tab.resize(390, 800)
+  tab.set_reduced_motion(true)
+  for key in "s p p p p p p c c c c".split(' ') { tab.press(key) }
+  select(tab, "Compass D")
+  sky = [2.8, 3.2, 4.2, 5.0].flat_map(radius => circle(at(0.0, 0.0), radius))
+  crowded = colors(tab, sky)
+  tab.tap("Just one")
+  alone = colors(tab, sky)
+  expect alone != crowded and bars(tab).size == 14 and bars(tab).has("180° D")
+  boxes = tab.bounding_boxes(css("button, h1, h2"))
+  for i, box in boxes { expect not boxes[..i].any(it => it.overlaps(box)) }
+  expect not tab.overflows_horizontally(css("html"))
+
+  for number in 1..=8 { remove(tab, "Puff {number}") }
+  for letter in ["A", "B", "C", "E"] { remove(tab, "Compass {letter}") }
+  select(tab, "Compass D")
+  expect colors(tab, sky) == alone
+}
