@@ -79,6 +79,11 @@ pub view Help(on.close) {
         "Streams are compared by where they end, and never fit if they end in different ways. "
         "A compass that feels a field on only one planet counts as 180° off."
       </li>
+      <li>
+        "Too crowded? Select a puff or compass, and press "
+        <b>"Just one"</b>
+        " to hide the others. The marker stays on the worst fit, even if that one is hidden."
+      </li>
     </ul>
     <p class="muted">
       "Earth's auroras are made in much the same way. "

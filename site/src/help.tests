@@ -20,3 +20,11 @@ test "the help teaches the storm with two pictures, which fit a phone" {
     expect [close, deep][i].y < pole.y < tab.bounding_boxes(css(".south rect"))[i].y
   }
 }
+
+test "the help mentions Just one, and lists its key" {
+  tab = visit(one_magnet)
+  tab.click("How it works")
+  expect tab.has_text(role(:dialog), "press Just one to hide the others")
+  tab.click("Keyboard")
+  expect tab.texts(css("details"))[0].contains("Turn “Just one” on or off O ")
+}
