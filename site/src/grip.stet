@@ -32,6 +32,7 @@ pub fn grip_at(
 ) -> Grip {
   // A probe that can't be seen can't be picked up.
   claim if just_one is some(shown) and result is :probe(name, _) { name == shown }
+  claim if result is :probe(name, _) { bench.probes.get(name) is not none }
 
   var near = List<(F64, Grip)>()
   for probe in bench.probes.all {

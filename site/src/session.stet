@@ -39,7 +39,17 @@ pub type Session {
   claim if @selected_probe is some(name) { @round.bench.probes.get(name) is not none }
   // The eraser and the arrow keys never act on a probe that can't be seen.
   claim @just_one is none or @selected_probe is none or @selected_probe == @just_one
-  claim every method except [switch_just_one] { old @just_one is not none or @just_one is none }
+  // Another probe takes its place only by being selected.
+  claim every method {
+    @just_one is none or @just_one == old @just_one or @just_one == @selected_probe
+  }
+  // Only its switch turns it on, or turns it off while the one that's showing is still there.
+  claim every method except [switch_just_one] {
+    match old @just_one {
+      some(name) => @just_one is not none or @round.bench.probes.get(name) is none
+      none => @just_one is none
+    }
+  }
 
 pub fn Session.new(take round: Round) -> Session { Session { round } }
 
@@ -79,6 +89,7 @@ pub fn Session.press(edit self, side: Side, point: Vector, tool: Kind) -> Name? 
 fn Session.play(edit self, take bench: Bench) {
   proved require bench.guess.all.size == @round.hidden.all.size
   proved require bench.probes.has_storm() == @round.bench.probes.has_storm()
+  proved require every it in @round.bench.probes.all { bench.probes.get(it.name) is not none }
   claim if old bench.guess == old @round.bench.guess { @trend == old @trend }
 
   if bench.probes.has_storm() and bench.guess != @round.bench.guess {
@@ -90,11 +101,15 @@ fn Session.play(edit self, take bench: Bench) {
 }
 
 fn Session.select(edit self, grip: Grip) {
+  proved require if grip is :probe(name, _) { @round.bench.probes.get(name) is not none }
+
   if grip is :probe(name, _) { @select_and_show(name) } else { @selected_probe = none }
   if grip is :magnet(index, _) { @selected_magnet = index }
 }
 
 fn Session.select_and_show(edit self, name: Name) {
+  proved require @round.bench.probes.get(name) is not none
+
   @selected_probe = name
   if @just_one is not none { @just_one = name }
 }
@@ -133,21 +148,16 @@ fn Session.restore(edit self, take bench: Bench) {
 
   @trend = none
   @round.set_bench(bench)
-  @forget_missing_probe()
+  if @just_one is some(name) and @round.bench.probes.get(name) is none { @just_one = none }
+  if @selected_probe is some(name) and @round.bench.probes.get(name) is none {
+    @selected_probe = none
+  }
 }
 
 // Leaves the held piece where it is. Any other move that's made during a drag does this first.
 fn Session.let_go(edit self) {
   hold = @hold.take() else return
   if hold.before != @round.bench { @history.record(hold.before) }
-}
-
-fn Session.forget_missing_probe(edit self) {
-  if @selected_probe is some(name) and @round.bench.probes.get(name) is none {
-    @selected_probe = none
-  }
-
-  if @just_one is some(name) and @round.bench.probes.get(name) is none { @just_one = none }
 }
 
 pub fn Session.can_undo(self) -> Bool { @history.can_undo() }
@@ -212,8 +222,7 @@ pub fn Session.place_in_open(edit self, kind: Kind) -> Name {
 
 pub fn Session.select_probe(edit self, name: Name) {
   @let_go()
-  @select_and_show(name)
-  @forget_missing_probe()
+  if @round.bench.probes.get(name) is not none { @select_and_show(name) }
 }
 
 pub fn Session.remove_probe(edit self) {
