@@ -52,3 +52,56 @@ README.md allows the first three. I saw each of these.
   without asking.
 - **The words after a loss can be out of date.** Copy the magnets after the reveal, and the page still says
   "Outlines in your planet show what's still missing", though there are none.
+
+## 2027-01-09, a second look, at b198140
+
+The code is the same as above, so those two bugs are still there.
+
+**What I tried.** I drove the built site in Chromium, where the first review hadn't: one planet twice in a tab's
+history, large fonts, high contrast, low and sideways windows up to 3,840 pixels wide, a pen, Caps Lock, keys
+and double taps in each dialog, and a drag that leaves the canvas or meets a reload, a second mouse button or a
+turn of the screen. Memory barely grew over 18,000 frames or 100 rounds, and with 14 observations no move after the
+reveal held the page for more than 60 ms. No planet of three or four magnets opens with everything fitting,
+which finishes the first review's check. I had no real phone or screen reader either.
+
+### Bugs
+
+**3. Back can show an old copy of a round, and the next move then wipes out the newer work.**
+- *Input:* In one tab, open `?magnets=1&planet=1`, then `?magnets=2&planet=2`, then `?magnets=1&planet=1` again,
+  as when a friend's link is followed twice. Press Down twice, R four times and P twice, and click Reveal. The
+  page says "You found the magnet!", with five bars. Go Back twice, press R, and reload.
+- *Right answer:* After Back and after the reload, planet 1 is won, with five bars and the magnet at (0, 2).
+  README.md says that "after a reload or Back you carry on where you were", and that work isn't lost by accident.
+- *What it did:* Back showed planet 1 untouched: covered, with three bars and the magnet at (0, 0). After R and
+  the reload, the guess, both new puffs and the win were gone for good, with no warning. Undo before the reload
+  didn't save them. Going Forward twice still showed the win, but a reload there lost it too.
+- It also happens when the page in between isn't a planet. With Chromium's back/forward cache turned off, which
+  isn't the default, the answer is right.
+
+**4. With large text, the planets' headings and instructions are cut off.**
+- *Input:* Set the browser's default font size to 24 pixels, which is Chromium's "Very large", and open
+  `?magnets=4&planet=77` at 1366 by 657, or on a touch screen 390 by 844.
+- *Right answer:* "Mystery planet 77", "Your planet" and the line under each can be read. They alone say which
+  planet is which, and this is the setting for people who can't read small text.
+- *What it did:* At 1366, "Mystery planet 77" couldn't be seen at all, the top of "Your planet" was cut off, and
+  both instructions lost half of their last line behind the sky. At 390, both headings were gone, and the second
+  instruction stopped at "Drag and turn magnets to match the". At 20 pixels ("Large"), "Your planet" loses 10
+  of its 25 pixels on the phone. The game can still be played.
+
+### For the owner to decide
+
+README.md allows the first. I saw each of these.
+
+- **With four magnets, a visitor can do as the help says, and lose.** On 4 magnets, planet 3, put magnets at
+  (2, 1) and (-1, 2) facing up and right, (-2, -1) facing up and left, and (0, -2) facing right. The page says
+  "All 3 observations fit", Reveal doesn't ask, and the verdict is 3 of 4. It does say "Test somewhere new to be
+  sure". Of the first 300 planets of each level, the opening probes fit a guess with just one wrong magnet on
+  30 with four magnets, on one with three, and on none with fewer. The storm fitted none of those guesses.
+- **Part of the knob can belong to the next magnet.** On 3 magnets, planet 1, press R twice. The knob is drawn
+  on top of the magnet at (1, 0). A drag from (0.93, 0), which is on the white knob, moves that magnet in place
+  of turning the selected one. From the knob's middle it works.
+- **The worst bar can be out of view.** On a touch screen 1280 by 720, or with a mouse at 1280 by 585, open 4
+  magnets, planet 77, and press S, P six times and C four times. The list has to be scrolled to reach Compass D's
+  bar, so no bar in view is marked. The marker on the planets and the message are right.
+- **In high contrast, most bars are empty.** With forced colors, only the selected bar shows its length. All the
+  numbers can still be read.
