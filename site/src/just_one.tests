@@ -3,7 +3,7 @@ import test_tabs { BrowserTab, TestColor, css, role, wait }
 import ./helpers { at }
 import ./vector { Vector }
 import ./visitor {
-  bars, canvas, color_at, drag_through, one_magnet, remove, select, status, tap, visit,
+  bars, canvas, color_at, drag_through, is_marked, one_magnet, remove, select, status, tap, visit,
   visit_by_touch,
 }
 import ./world { Side }
@@ -46,6 +46,39 @@ test "it needs a selected probe, and then shows only that one until it's pressed
   expect bars(tab) == ["129° 1", "129° 2", "180° A"] and tab.texts(css(".left")) == ["6", "4"]
   tab.click("Just one")
   expect not is_on(tab) and showing(tab) == "right left below"
+}
+
+test "a worst fit that's a compass shows in its ring, and a tap there picks it up" {
+  for side in Side.all {
+    tab = visit(one_magnet)
+    select(tab, "Puff 1")
+    tab.press("o")
+    expect showing(tab) == "right below" and is_marked(tab, side, at(0.0, 4.2))
+    tap(tab, side, at(0.0, 4.2))
+    expect bars(tab) == ["129° 1", "129° 2", "180° A"] and tab.texts(css(".left")) == ["6", "4"]
+    expect is_on(tab) and tab.is_enabled("Remove Compass A") and showing(tab) == "below"
+    tab.close()
+  }
+}
+
+test "a worst fit that's a puff shows in its ring, even a blue one, until the marker moves on" {
+  tab = visit(one_magnet)
+  for key in ["down", "down", "r", "r", "r"] { tab.press(key) }
+  select(tab, "Compass A")
+  tab.press("o")
+  expect bars(tab) == ["35° 1", "101° 2", "47° A"] and showing(tab) == "left below"
+  expect Side.all.all(side => is_marked(tab, side, at(-4.2, 0.0)))
+  tab.click("Turn right")
+  expect tab.texts(css(".worst.fits .tag")) == ["1"] and showing(tab) == "right below"
+}
+
+test "a puff that's left out and isn't marked can't be pressed, though the worst fit shows" {
+  tab = visit(one_magnet)
+  select(tab, "Puff 1")
+  tab.press("o")
+  tap(tab, :mystery, at(-4.2, 0.0))
+  expect bars(tab) == ["129° 1", "129° 2", "180° A", "129° 3"] and showing(tab) == "left below"
+  expect Side.all.all(side => is_marked(tab, side, at(0.0, 4.2)))
 }
 
 test "the same one shows while a magnet is moved, and switching is no step for Undo" {
