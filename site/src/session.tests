@@ -276,3 +276,12 @@ test "whatever is done, Just one shows the latest probe to be selected, until th
     if is_on and session.held() is some(:probe(held, _)) { expect held == latest }
   }
 }
+
+test "whatever is done, a press in the marker's ring finds a probe there" (steps: List<Step>) {
+  var session = just_puff_1()
+  for step in steps {
+    take_step(edit session, step)
+    marked = session.round.compare().worst()?.probe() else continue
+    for side in Side.all { expect session.grip_at(side, marked.at) is :probe(_, _) }
+  }
+}

@@ -10,6 +10,8 @@ pub type Sight {
   // The marker is on this one, which may have been left out of those.
   pub readonly worst: Observation?,
 }
+  // A visitor can always see what the marker points to.
+  claim if @worst is some(marked) { any it in @observations { identical(it, marked) } }
 
 pub fn Sight.of(comparison: Comparison, just_one: Name?) -> Sight {
   claim if just_one is none { identical(result.observations, comparison.observations) }
