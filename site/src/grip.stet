@@ -27,22 +27,25 @@ pub fn grip_at(
   bench: Bench,
   selected_magnet: Int,
   just_one: Name?,
+  marked: Name?,
   side: Side,
   point: Vector,
 ) -> Grip {
   // A probe that can't be seen can't be picked up.
-  claim if just_one is some(shown) and result is :probe(name, _) { name == shown }
+  claim if just_one is some(shown) and result is :probe(name, _) { name == shown or name == marked }
   claim if result is :probe(name, _) { bench.probes.get(name) is not none }
 
   var near = List<(F64, Grip)>()
   for probe in bench.probes.all {
-    if not probe.name.is_showing(just_one) { continue }
+    invariant every it in near { is_within_sight(it.1, bench, just_one, marked) }
+    if not probe.name.is_showing(just_one, marked) { continue }
     distance = probe.at.distance_to(point)
     if distance < probe_reach { near.push((distance, :probe(probe.name, probe.at - point))) }
   }
 
   if side == :yours {
     for index, magnet in bench.guess.all {
+      invariant every it in near { is_within_sight(it.1, bench, just_one, marked) }
       offset = magnet.spot.position() - point
       if offset.length() < magnet_reach { near.push((offset.length(), :magnet(index, offset))) }
     }
@@ -53,6 +56,11 @@ pub fn grip_at(
 
   if near.min_by(it => it.0) is some((_, nearest)) { return nearest }
   if world.is_underground(point) { :ground } else { :sky }
+}
+
+spec fn is_within_sight(grip: Grip, bench: Bench, just_one: Name?, marked: Name?) -> Bool {
+  :probe(name, _) = grip else return true
+  bench.probes.get(name) is not none and name.is_showing(just_one, marked)
 }
 
 fn knob_of(magnet: Magnet) -> Vector {

@@ -82,7 +82,8 @@ pub view Help(on.close) {
       <li>
         "Too crowded? Select a puff or compass, and press "
         <b>"Just one"</b>
-        " to hide the others. The marker stays on the worst fit, even if that one is hidden."
+        " to hide the others. The worst fit still shows in the marker's ring. "
+        "If that's another puff, only its numbered dot shows, until you tap it."
       </li>
     </ul>
     <p class="muted">

@@ -25,6 +25,7 @@ test "the help mentions Just one, and lists its key" {
   tab = visit(one_magnet)
   tab.click("How it works")
   expect tab.has_text(role(:dialog), "press Just one to hide the others")
+  expect tab.has_text(role(:dialog), "The worst fit still shows in the marker's ring.")
   tab.click("Keyboard")
   expect tab.texts(css("details"))[0].contains("Turn “Just one” on or off O ")
 }

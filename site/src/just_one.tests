@@ -98,7 +98,7 @@ test "the same one shows while a magnet is moved, and switching is no step for U
 test "the button turns it off with a magnet selected, and the keys still work afterward" {
   tab = visit(one_magnet)
   for key in ["p", "o", "m", "r"] { tab.press(key) }
-  expect is_on(tab) and showing(tab) == ""
+  expect is_on(tab) and showing(tab) == "left" and tab.texts(css(".worst .tag")) == ["2"]
   tab.click("Just one")
   expect tab.is_disabled("Just one") and showing(tab) == "right left below"
   tab.press("p")

@@ -21,8 +21,11 @@ pub fn Name.tag(self) -> Text {
 
 pub fn Name.title(self) -> Text { "{@kind.title} {@tag()}" }
 
-// `just_one` is the probe that's being looked at alone, if there is one.
-pub fn Name.is_showing(self, just_one: Name?) -> Bool { just_one is none or just_one == self }
+// `just_one` is the probe that's being looked at alone, if there is one. The marker's probe shows
+// beside it.
+pub fn Name.is_showing(self, just_one: Name?, marked: Name?) -> Bool {
+  just_one is none or just_one == self or marked == self
+}
 
 pub data Probe { name: Name, at: Vector }
 

@@ -19,7 +19,7 @@ pub type Session {
   pub readonly round: Round,
   pub readonly selected_magnet: Int = 0,
   pub readonly selected_probe: Name? = none,
-  // While "Just one" is on, this is the only puff or compass that the planets show.
+  // While "Just one" is on, the planets show no puff or compass but this and the marker's.
   pub readonly just_one: Name? = none,
   // What the latest move or turn did to the storm's bar.
   pub readonly trend: Trend? = none,
@@ -54,7 +54,9 @@ pub type Session {
 pub fn Session.new(take round: Round) -> Session { Session { round } }
 
 pub fn Session.grip_at(self, side: Side, point: Vector) -> Grip {
-  grip.grip_at(@round.bench, @selected_magnet, @just_one, side, point)
+  // Finding the marker takes every reading, and only matters while some probes are left out.
+  marked = if @just_one is none { none } else { @round.compare().marked_probe() }
+  grip.grip_at(@round.bench, @selected_magnet, @just_one, marked, side, point)
 }
 
 pub fn Session.held(self) -> Grip? { @hold?.grip }

@@ -17,13 +17,13 @@ fn color_of(fold: Fold) -> Color {
 // All of this goes under the probes' marks, and is dimmed where they'd be lost in it.
 pub fn draw(pen: Pen, side: Side, sight: Sight, captions: [Caption], seconds: F64) {
   light(pen, sight.curtain_on(side) else return, seconds)
-  for it in sight.observations {
+  for it in sight.in_full {
     shade_streams(pen, it.reading_on(side), 0.34)
     if side == :yours { shade_streams(pen, it.real, 0.15) }
   }
 
   if side == :yours and sight.curtain_on(:mystery) is some(real) { outline(pen, real) }
-  shade_marks(pen, side, sight.observations, captions)
+  shade_marks(pen, side, sight.in_full, captions)
 }
 
 // Its top edge keeps still, so that it can be compared, and only the light inside it moves. It's

@@ -32,16 +32,18 @@ pub data Layout { captions: List<Caption>, tags: List<Tag>, flag: Flag? }
 
 // Each kind of label makes way for those that are placed before it.
 pub fn Layout.of(side: Side, sight: Sight, map: FieldMap?) -> Layout {
-  all = sight.observations
+  all = sight.in_full
   crosses = all.flat_map(it => crosses_of(it, side)) + (map.map(field_crosses) else [])
   arrows = all.flat_map(it => arrows_of(it, side))
   captions = place_captions(sight, side, crosses)
   too_weak = captions.map(it => it.patch)
-  tags = place_tags(all, side, crosses + arrows + too_weak)
+  tags = place_tags(sight, side, crosses + arrows + too_weak)
 
   worst = sight.worst else return Layout { captions, tags, flag: none }
   ground = Patch { middle: Vector {}, padding: planet_radius }
-  bodies = all.filter_map(it => it.probe()).map(it => Patch { middle: it.at, padding: 0.42 })
+  bodies = sight.observations
+    .filter_map(it => it.probe())
+    .map(it => Patch { middle: it.at, padding: 0.42 })
 
   // The storm's flag has no probe of its own to spare, and spares all of theirs.
   spared = match worst.source {
@@ -113,10 +115,8 @@ fn marked_tops(worst: Observation, side: Side) -> List<Patch> {
 }
 
 fn place_captions(sight: Sight, side: Side, crosses: [Patch]) -> List<Caption> {
-  var rings = sight.observations.map(ring_of)
-  if sight.worst is some(worst) and not sight.shows(worst) { rings.push(ring_of(worst)) }
-  obstacles = rings + crosses
-  with_probes(sight.observations)
+  obstacles = sight.observations.map(ring_of) + crosses
+  with_probes(sight.in_full)
     .flat_map(((puff, it)) => streams_that(:faded, it.reading_on(side)).map(stream => {
       Caption { puff: puff.name, stream, patch: place_caption(stream.end(), obstacles) }
     }))
@@ -154,14 +154,19 @@ fn tag_places(probe: Probe) -> List<Patch> {
   middles.map(middle => Patch { middle, padding: tag_radius })
 }
 
-fn place_tags(all: [Observation], side: Side, marks: [Patch]) -> List<Tag> {
-  tagged = with_probes(all)
+fn place_tags(sight: Sight, side: Side, marks: [Patch]) -> List<Tag> {
+  tagged = with_probes(sight.observations)
 
   // A tag that's still to be placed is taken to be where it would like to be.
   var patches = tagged.map(((probe, _)) => tag_places(probe)[0])
   for i, (probe, it) in tagged {
     _ = patches.remove(i)
-    own_marks = crosses_of(it, side) + arrows_of(it, side)
+    own_marks = if sight.shows_in_full(it) {
+      crosses_of(it, side) + arrows_of(it, side)
+    } else {
+      []
+    }
+
     patches.insert(i, place_tag(probe, own_marks, marks, patches))
   }
 

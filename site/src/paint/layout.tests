@@ -173,7 +173,7 @@ test "the storm's flag leaves the top of the curtain in view" {
   }
 }
 
-test "with just one showing, only it has labels, and the flag still points at the worst" (
+test "with just one showing, only it and the worst have labels, and the flag points at the worst" (
   hidden: [Magnet; 2],
   guess: [Magnet; 2],
   places: [(Kind, u8, u8); 5],
@@ -186,7 +186,8 @@ test "with just one showing, only it has labels, and the flag still points at th
   for probe in probes.all {
     for side in Side.all {
       layout = Layout.of(side, Sight.of(comparison, probe.name), none)
-      expect layout.tags.map(it => it.name) == [probe.name]
+      expect layout.tags.map(it => it.name)
+        == probes.all.map(it => it.name).filter(it => it == probe.name or it == worst.probe()?.name)
       expect layout.captions.all(it => it.puff == probe.name)
       expect_pointing_flag(layout.flag else panic("there's a worst"), worst)
     }
@@ -194,7 +195,7 @@ test "with just one showing, only it has labels, and the flag still points at th
 }
 
 // The puff's stream fades at (0, -4.95), and the compass's ring is where "too weak" would go.
-test "a caption makes way for the marker's ring, even round a probe that's left out" {
+test "a caption makes way for the marker's ring, even round a probe that shows only for the marker" {
   var probes = Probes()
   compass = probes.place(:compass, at(0.0, -4.0))
   puff = probes.place(:puff, at(0.0, -3.5))

@@ -104,11 +104,49 @@ test "a puff that's left out takes its crosses and its caption with it" {
   expect colors(tab, near_cross) == empty
 }
 
+test "a puff that shows only for the marker has no stream, aurora, dash or shadow in the storm" {
+  set_time_limit(120s)
+
+  tab = visit_still(one_magnet)
+  for key in ["down", "down", "r", "r", "r", "s"] { tab.press(key) }
+  select(tab, "Compass A")
+
+  // These are all round Puff 2, but clear of the marker, which goes to the storm once it's erased.
+  left = List
+    .filled_by(9, i => 2.6 + F64(i) * 0.2)
+    .flat_map(
+      radius => List.filled_by(41, i => Vector.polar(F64(120 + i * 3).to_radians(), radius))
+    )
+    .filter(it => it.y < 2.6 and (it.y.abs() > 1.3 or it.x > -3.3))
+  crowded = colors(tab, left)
+  tab.press("o")
+  expect Side.all.all(side => is_marked(tab, side, at(-4.2, 0.0)))
+  marked = colors(tab, left)
+  remove(tab, "Puff 2")
+  select(tab, "Compass A")
+  tab.press("o")
+  expect marked == colors(tab, left) and marked[0] != crowded[0] and marked[1] != crowded[1]
+}
+
+// The puff's pink stream fades at (0, -4.95) on the mystery planet, and flies off on yours.
+test "a puff that shows only for the marker has no cross or arrow" {
+  tab = visit_still(one_magnet)
+  for _ in 0..4 { tab.press("r") }
+  for title in ["Puff 1", "Puff 2"] { remove(tab, title) }
+  ends = [at(0.0, -4.95), at(0.0, -5.75)].flat_map(end => circle(end, 0.07))
+  empty = colors(tab, ends)
+  tap(tab, :mystery, at(0.0, -3.55))
+  expect colors(tab, ends) != empty
+  select(tab, "Compass A")
+  tab.press("o")
+  expect is_marked(tab, :yours, at(0.0, -3.55)) and colors(tab, ends) == empty
+}
+
 fn has_gap_arc(tab: BrowserTab) -> Bool {
   colors(tab, circle(at(0.0, 0.0), 2.73))[1].any(it => it.r > 200 and it.g > 150 and it.b < 110)
 }
 
-test "the marker stays on a worst fit that's left out, but the arc between its auroras goes" {
+test "the marker stays on the worst fit, but only a puff that's in full has the arc between auroras" {
   tab = visit_still(one_magnet)
   select(tab, "Puff 2")
   tab.press("o")

@@ -49,7 +49,7 @@ pub fn draw(
     instruments.selection(pen, it)
   }
 
-  each_stream(sight.observations, side, timing, (trace, way, age) => {
+  each_stream(sight.in_full, side, timing, (trace, way, age) => {
     if trace.ending != :escaped { return }
     endings.exit_arrow(pen, trace, streams.color_of(way), streams.arrival(trace, age))
   })
@@ -59,7 +59,7 @@ pub fn draw(
   // The crosses come last, so that nothing can hide one.
   for layer in Layer.all {
     if map is some(whole) { field_lines.crosses(pen, layer, whole, growth) }
-    crosses(pen, layer, side, sight.observations, timing)
+    crosses(pen, layer, side, sight.in_full, timing)
   }
 }
 
@@ -83,14 +83,14 @@ fn your_magnets(pen: Pen, session: Session, timing: Timing) {
 
 // Each layer is finished before the next, so that no stream is drawn across a probe.
 fn observations(pen: Pen, side: Side, sight: Sight, timing: Timing) {
-  all = sight.observations
+  all = sight.in_full
   if side == :yours {
     for it in all { mismatch.target_streams(pen, it) }
-    if sight.worst is some(worst) and sight.shows(worst) { mismatch.gap(pen, worst) }
+    if sight.worst is some(worst) and sight.shows_in_full(worst) { mismatch.gap(pen, worst) }
   }
 
   each_stream(all, side, timing, (trace, way, age) => streams.stream(pen, trace, way, age))
-  for it in all { probe(pen, it, side, timing) }
+  for it in sight.observations { probe(pen, it, side, timing) }
   if sight.worst is some(worst) { mismatch.ring(pen, worst, timing.now) }
 }
 
