@@ -141,3 +141,12 @@ fn has_letters(tab: BrowserTab, from: F64) -> Bool {
   stretch = List.filled_by(10, i => at(4.2 + from + F64(i) * 0.02, 1.01))
   stretch.any(point => color_at(tab, :mystery, point).g < 120)
 }
+
+test "a newer compass that's dragged over the marked one doesn't hide its needle" {
+  tab = visit(one_magnet)
+  tab.click("Compass")
+  drag_through(tab, :mystery, [at(3.0, 5.0), at(0.0, 4.5)])
+  wait(2s)
+  expect tab.texts(css(".worst .tag")) == ["A"]
+  expect visitor.shows_needle(tab, :mystery, at(0.0, 4.2), 90.0)
+}
