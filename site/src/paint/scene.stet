@@ -90,8 +90,15 @@ fn observations(pen: Pen, side: Side, sight: Sight, timing: Timing) {
   }
 
   each_stream(all, side, timing, (trace, way, age) => streams.stream(pen, trace, way, age))
-  for it in sight.observations { probe(pen, it, side, timing) }
-  if sight.worst is some(worst) { mismatch.ring(pen, worst, timing.now) }
+  worst = sight.worst else return
+
+  // The marked probe comes last, so that no other lies over it.
+  for it in sight.observations {
+    if it.source != worst.source { probe(pen, it, side, timing) }
+  }
+
+  probe(pen, worst, side, timing)
+  mismatch.ring(pen, worst, timing.now)
 }
 
 // These go over the rings, so that no ring cuts one.
