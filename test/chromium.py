@@ -79,3 +79,29 @@ class Tab:
         button = f"[...document.querySelectorAll('button')].find(it => it.innerText.trim() == '{label}')"
         wait_until(f"There's no {label} button", lambda: self.run(f"!!{button}"))
         self.run(f"{button}.click()")
+
+    def settle(self):
+        """Waits until the page has been drawn a couple of times."""
+        self.run("(async () => { for (const _ of [1, 2]) await new Promise(requestAnimationFrame) })()")
+
+    def navigate(self, method, **params):
+        """Goes to another page, and waits for it, whether it's loaded or comes from the cache."""
+        self.run("window.isLeft = true; onpageshow = event => isLeft = !event.persisted")
+        self.call(method, **params)
+        wait_until("The page didn't open", lambda: self.run(
+            "!window.isLeft && document.readyState == 'complete'"
+            " && (!location.search || !!document.querySelector('canvas'))"
+        ))
+        self.settle()
+
+    def visit(self, address):
+        self.navigate("Page.navigate", url=address)
+
+    def press(self, *keys):
+        for key in keys:
+            for kind in ["keyDown", "keyUp"]:
+                self.call("Input.dispatchKeyEvent", type=kind, key=key)
+        self.settle()
+
+    def texts(self, selector):
+        return self.run(f"[...document.querySelectorAll('{selector}')].map(it => it.innerText)")
