@@ -10,8 +10,18 @@ from chromium import Tab, serve_site
 
 
 class HistoryTab(Tab):
+    def __init__(self, keeps_pages):
+        """Chromium drops a cached page that's sent a message, but another browser may keep it."""
+        super().__init__()
+        self.keeps_pages = keeps_pages
+        if keeps_pages:
+            self.call("Page.enable")
+            silence = "BroadcastChannel.prototype.postMessage = () => {}"
+            self.call("Page.addScriptToEvaluateOnNewDocument", source=silence)
+
     def open(self, magnets, planet):
-        self.visit(f"{site}/?magnets={magnets}&planet={planet}")
+        """The page puts the address in another order, so this always adds to the history."""
+        self.visit(f"{site}/?planet={planet}&magnets={magnets}")
 
     def reload(self):
         self.navigate("Page.reload")
@@ -60,7 +70,7 @@ def back_keeps_a_win(tab):
     tab.press("ArrowDown", "ArrowDown", *"rrrrpp")
     tab.click("Reveal")
     tab.go(-1, -1)
-    assert tab.is_from_cache()
+    assert tab.is_from_cache() or not tab.keeps_pages
     won = ("You found the magnet!", 5)
     expect(tab.outcome(), (*won, "A magnet is in column 3, row 5, facing down"))
     tab.press("r")
@@ -73,7 +83,7 @@ def forward_keeps_a_move(tab):
     tab.go(-1, -1)
     tab.press("ArrowDown", "ArrowDown")
     tab.go(1, 1)
-    assert tab.is_from_cache()
+    assert tab.is_from_cache() or not tab.keeps_pages
     expect(tab.guess(), "A magnet is in column 3, row 5, facing up")
     expect(tab.texts(".degrees"), ["96°", "96°", "180°"])
 
@@ -82,39 +92,45 @@ def any_walk_shows_the_latest(tab):
     """Wanders through the history, playing as it goes, beside a plain record of each round."""
     dice, latest, out_of_date = random.Random(1), {}, 0
     left_showing = {}  # This goes by a page's place in the history.
-    for _ in range(70):
-        step = dice.choice(["open", "reload", -1, -1, 1, 1])
+    for _ in range(40):
         here, last = tab.place_in_history()
-        if step == "open" or not latest:
+        ways = [step for step in [-1, 1] if 1 <= here + step <= last]
+        step = dice.choice(["open", "reload"] + 3 * ways) if last else "open"
+        if step == "open":
             tab.open(*dice.choice([(1, 1), (1, 1), (2, 1)]))
         elif step == "reload":
             tab.reload()
-        elif 1 <= here + step <= last:
+        else:
             tab.go(step)
 
         here, _ = tab.place_in_history()
         wanted = latest.setdefault(tab.address(), tab.round())
         expect(tab.round(), wanted)
-        if tab.is_from_cache() and left_showing[here] != wanted:
+        if step in ways and left_showing[here] != wanted:
             out_of_date += 1
             tab.click("Undo")
             tab.settle()
             expect(tab.round(), wanted)
 
-        tab.press(*dice.choices(["r", "p", "c", "s", "ArrowLeft", "ArrowDown"], k=dice.randrange(3)))
+        tab.press(*dice.choices(["r", "p", "c", "s", "ArrowLeft", "ArrowDown"], k=2))
         left_showing[here] = latest[tab.address()] = tab.round()
 
     assert out_of_date >= 10, "The walk met too few old copies to tell"
 
 
 def another_site_in_between(tab):
-    tab.open(1, 1)
-    tab.visit(site.replace("127.0.0.1", "localhost") + "/missing")
-    tab.open(1, 1)
-    tab.press("r")
-    latest = tab.round()
-    tab.go(-1, -1)
-    expect(tab.round(), latest)
+    """The later work is safe whether it's on the same planet or another."""
+    for number in [1, 2]:
+        tab.open(1, 1)
+        tab.visit(site.replace("127.0.0.1", "localhost") + "/missing")
+        tab.open(number, number)
+        tab.press("r")
+        latest = tab.round()
+        tab.go(-1, -1)
+        if number == 2:
+            tab.press("r")
+            tab.open(2, 2)
+        expect(tab.round(), latest)
 
 
 def see_new_planets(tab, count):
@@ -133,7 +149,7 @@ def ten_rounds_are_remembered(tab):
     for count, wanted in [(9, played), (9, played), (10, untouched)]:
         see_new_planets(tab, count)
         tab.go(-1)
-        assert tab.is_from_cache()
+        assert tab.is_from_cache() or not tab.keeps_pages
         expect(tab.round(), wanted)
 
 
@@ -155,18 +171,19 @@ def no_question_about_an_old_copy_stays(tab):
         tab.click(label)
         tab.settle()
         expect(len(tab.texts("dialog[open]")), 1)
-        tab.visit(f"{site}/?planet=1&magnets=1")
+        tab.open(1, 1)
         tab.press("p")
         tab.go(-1)
         expect(tab.texts("dialog[open]"), [])
 
 
 CHECKS = [
-    any_walk_shows_the_latest, back_keeps_a_win, forward_keeps_a_move, another_site_in_between,
-    ten_rounds_are_remembered, work_that_was_not_stored_stays, no_question_about_an_old_copy_stays,
+    any_walk_shows_the_latest, back_keeps_a_win, forward_keeps_a_move, ten_rounds_are_remembered,
+    work_that_was_not_stored_stays, no_question_about_an_old_copy_stays,
 ]
 
 with serve_site() as site:
-    for check in CHECKS:
-        with HistoryTab() as tab:
-            check(tab)
+    for keeps_pages, checks in [(True, CHECKS), (False, CHECKS + [another_site_in_between])]:
+        for check in checks:
+            with HistoryTab(keeps_pages) as tab:
+                check(tab)

@@ -1,4 +1,5 @@
 // The page's state, and the changes that its controls can make.
+import browser
 import router
 import storage
 import widgets/dialog
@@ -57,8 +58,44 @@ task keep_address {
 task keep_round {
   restart on @round
 
+  remember_round()
+}
+
+fn remember_round() {
   latest = @round
   @memory.change(it => it.keep(latest))
+}
+
+// Back or Forward can wake this page just as it was left, though its round has since been played on
+// another page of the tab.
+task catch_up {
+  loop {
+    await Window.wait_for(["pageshow"])
+    @memory.read_again()
+    latest = @memory.value.recall(@round.puzzle)
+    if latest != @round {
+      change_planet.stop()
+      reveal_magnets.stop()
+      take_up(latest)
+    }
+
+    // As after a reload, it's now the newest of the tab's rounds.
+    remember_round()
+  }
+}
+
+// If another site came in between, Chromium wakes a page with an old copy of the storage too, so it
+// can't catch up. But a sleeping page that's sent a message is dropped, and is then loaded afresh.
+task drop_sleeping_pages {
+  loop {
+    channel = BroadcastChannel("rounds")
+    channel.post_message(none)
+
+    // While this page has the only copy of some work, it mustn't be dropped.
+    await until @memory.has_failed
+    channel.close()
+    await until not @memory.has_failed
+  }
 }
 
 pub action change_planet(level: Level) {
@@ -77,9 +114,11 @@ pub action change_planet(level: Level) {
   start(level)
 }
 
-pub fn start(level: Level) {
-  @session = Session(Round(Puzzle { level, number: random_number() }))
-  @timing = Timing(false)
+pub fn start(level: Level) { take_up(Round(Puzzle { level, number: random_number() })) }
+
+fn take_up(take next: Round) {
+  @timing = Timing(next.is_revealed())
+  @session = Session(next)
 }
 
 pub fn press(side: Side, point: Vector) {

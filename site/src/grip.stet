@@ -38,6 +38,7 @@ pub fn grip_at(
   var near = List<(F64, Grip)>()
   for probe in bench.probes.all {
     invariant every it in near { is_within_sight(it.1, bench, just_one, marked) }
+
     if not probe.name.is_showing(just_one, marked) { continue }
     distance = probe.at.distance_to(point)
     if distance < probe_reach { near.push((distance, :probe(probe.name, probe.at - point))) }
@@ -46,6 +47,7 @@ pub fn grip_at(
   if side == :yours {
     for index, magnet in bench.guess.all {
       invariant every it in near { is_within_sight(it.1, bench, just_one, marked) }
+
       offset = magnet.spot.position() - point
       if offset.length() < magnet_reach { near.push((offset.length(), :magnet(index, offset))) }
     }
