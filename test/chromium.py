@@ -105,3 +105,14 @@ class Tab:
 
     def texts(self, selector):
         return self.run(f"[...document.querySelectorAll('{selector}')].map(it => it.innerText)")
+
+    def set_screen(self, width, height, font_size=16, is_touch=False):
+        """The font size is the browser's own setting."""
+        self.call("Page.enable")
+        self.call("Page.setFontSizes", fontSizes={"standard": font_size})
+        self.call("Emulation.setTouchEmulationEnabled", enabled=is_touch)
+        self.call(
+            "Emulation.setDeviceMetricsOverride",
+            width=width, height=height, deviceScaleFactor=1, mobile=is_touch,
+        )
+        self.settle()
