@@ -48,9 +48,12 @@ main {
   display: grid;
   grid-template-columns: repeat(auto-fit, var(--sky));
   gap: 12px 20px;
+  align-content: start;
 }
 
 .planets > section {
+  display: flex;
+  flex-direction: column;
   overflow: clip;
   border-radius: 16px;
   container: planet / inline-size;

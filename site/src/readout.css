@@ -2,7 +2,7 @@
   display: flex;
   gap: 8px 20px;
   align-items: center;
-  height: 116px;
+  min-height: 116px;
   padding: 8px 16px;
   border-radius: 16px;
   background: #0d0f28;
@@ -84,9 +84,9 @@
 }
 
 @media (min-aspect-ratio: 7 / 4) and (min-width: 1100px) {
-  .readout { flex-direction: column; align-items: stretch; height: auto; padding: 16px }
+  .readout { flex-direction: column; align-items: stretch; padding: 16px }
   .message { flex: 0 0 7rem }
-  .bars { flex: 1 1 0; flex-direction: column; max-width: none; min-height: 0; overflow-y: auto }
+  .bars { flex: 1 1 0; flex-direction: column; max-width: none; min-height: 66px; overflow-y: auto }
   .bars li { flex: 0 1 36px; width: auto; min-height: 22px }
   .bars .bar { display: flex; flex-direction: row-reverse; gap: 10px; align-items: center; height: 100%; padding: 0 8px }
   .degrees { width: 2.2rem; font-size: 0.85rem; text-align: right }
@@ -94,7 +94,7 @@
 }
 
 @media (max-width: 940px) {
-  .readout { flex-wrap: wrap; height: auto; padding-block: 12px }
+  .readout { flex-wrap: wrap; padding-block: 12px }
   .message { flex-basis: 100%; min-height: 4.3rem }
   .bars { flex: 1; min-width: 0; max-width: none; min-height: 96px }
 }
@@ -106,5 +106,13 @@
 
   /* The storm changes the message's height, so with Reveal under it, a double tap could reveal. */
   .actions { grid-template-columns: 1fr 1fr 1.4fr; width: 100% }
-  .actions button:last-child { grid-column: auto }
+  .actions button:last-child { grid-column: auto; height: auto; white-space: normal }
+
+  /* With large text, they stay in one row by giving up their icons. */
+  .actions { container: actions / inline-size }
+
+  @container actions (max-width: 16.5rem) {
+    .actions button { padding-inline: 2px }
+    .actions :global(svg) { display: none }
+  }
 }

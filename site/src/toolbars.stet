@@ -65,7 +65,7 @@ view JustOneButton() {
 pub view YourToolbar() {
   live selected = exhibit.round.bench.guess.all[exhibit.session.selected_magnet]
 
-  <header>
+  <header class="yours">
     <hgroup>
       <h2>"Your planet"</h2>
       <p class.covered={exhibit.session.trend is not none}>
@@ -75,16 +75,18 @@ pub view YourToolbar() {
     <p class="selection sr-only" aria-live="polite">
       "The selected magnet is in {description.magnet(@selected)}."
     </p>
-    <span class="muted tool-name" aria-hidden="true">"Turn"</span>
-    <IconButton label="Turn left" on.click={exhibit.turn_magnet(-1)}>
-      <Icon name={icons.rotate_ccw}/>
-    </IconButton>
-    <IconButton label="Turn right" on.click={exhibit.turn_magnet(1)}>
-      <Icon name={icons.rotate_cw}/>
-    </IconButton>
-    <button class="ghost" disabled={not exhibit.session.can_undo()} on.click={exhibit.undo()}>
-      "Undo"
-    </button>
+    <div class="tools">
+      <span class="muted tool-name" aria-hidden="true">"Turn"</span>
+      <IconButton label="Turn left" on.click={exhibit.turn_magnet(-1)}>
+        <Icon name={icons.rotate_ccw}/>
+      </IconButton>
+      <IconButton label="Turn right" on.click={exhibit.turn_magnet(1)}>
+        <Icon name={icons.rotate_cw}/>
+      </IconButton>
+      <button class="ghost" disabled={not exhibit.session.can_undo()} on.click={exhibit.undo()}>
+        "Undo"
+      </button>
+    </div>
   </header>
 }
 
