@@ -42,6 +42,9 @@ main {
   padding-block: 12px;
   align-content: center;
   background: none;
+
+  /* A readout that outgrows its room during a drag mustn't lengthen the page. */
+  overflow-y: clip;
 }
 
 .planets {
@@ -83,7 +86,7 @@ canvas {
   main > header { grid-column: 1 / -1 }
 }
 
-/* Here the readout's height varies, and centering would shift a planet in the middle of a drag. */
+/* Here the readout's height often varies, and centering would shift the planets from move to move. */
 @media (max-width: 940px) {
   main { align-content: start }
 }

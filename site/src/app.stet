@@ -8,6 +8,7 @@ import ./masthead { Masthead }
 import ./pointing
 import ./readout { Readout }
 import ./stage { Stage }
+import ./steady { ReadoutRoom }
 import ./toolbars { MysteryToolbar, TrendBadge, YourToolbar }
 
 view Page() {
@@ -24,7 +25,7 @@ view Page() {
         <Stage side={:yours}/>
       </section>
     </div>
-    <Readout/>
+    <ReadoutRoom is_held={pointing.is_holding_piece}><Readout/></ReadoutRoom>
     <dialog.ConfirmDialog/>
     <toasts.ToastList/>
     <tooltips.Tooltips/>

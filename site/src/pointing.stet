@@ -2,6 +2,7 @@
 import browser
 import ./double_press
 import ./exhibit
+import ./steady
 import ./vector { Vector }
 import ./world { Side, sky_reach }
 
@@ -15,7 +16,7 @@ var contact: Contact? = none
 
 var hover: (Side, Vector)? = none
 
-live is_holding_piece = exhibit.session.held()?.is_on_piece() else false
+pub live is_holding_piece = exhibit.session.held()?.is_on_piece() else false
 
 pub fn cursor_on(side: Side) -> Literal {
   if @is_holding_piece { return "grabbing" }
@@ -36,6 +37,7 @@ pub fn down(side: Side, event: PointerEvent) {
   if event.button != 0 or (@is_holding_piece and @contact?.id != event.id) { return }
   if double_press.is_second_half(Vector { x: event.client_x, y: event.client_y }) { return }
 
+  steady.measure()
   point = point_of(event)
   if (event.touch or event.pen) and not exhibit.session.grip_at(side, point).is_on_piece() {
     @contact = Contact { id: event.id, waiting_at: point }
