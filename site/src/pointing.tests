@@ -84,6 +84,20 @@ test "poking the cover explains it once, and changes nothing" {
   expect tags(tab) == "12A" and tab.is_disabled("Undo")
 }
 
+fn notices(tab: BrowserTab) -> Int { tab.count(css(".toast")) }
+
+test "after a win, a press on the magnet in the mystery planet doesn't say that it's hidden" {
+  tab = visit(one_magnet)
+  tap(tab, :mystery, at(0.0, 2.0))
+  expect notices(tab) == 1
+  wait(6s)
+  for key in ["down", "down", "r", "r", "r", "r"] { tab.press(key) }
+  tab.click("Reveal")
+  tap(tab, :mystery, at(0.0, 2.0))
+  expect status(tab).starts_with("You found the magnet!")
+  expect notices(tab) == 0 and tags(tab) == "12A"
+}
+
 test "the other mouse button places nothing" {
   tab = visit(one_magnet)
   visitor.point_at(tab, :mystery, at(0.0, -5.0))
