@@ -129,6 +129,7 @@ pub fn press(side: Side, point: Vector) {
 // One notice is enough, however many times the cover is poked.
 action explain_cover() {
   skip if running
+  proved require not @session.round.is_revealed()
 
   toasts.show("The magnets in there are hidden. Tap the sky around the planet to look for them.")
   await sleep(5s)

@@ -98,6 +98,36 @@ test "after a win, a press on the magnet in the mystery planet doesn't say that 
   expect notices(tab) == 0 and tags(tab) == "12A"
 }
 
+test "the mystery planet brings a notice just while it's covered, however the round has gone" {
+  set_time_limit(120s)
+
+  for wins in [false, true] {
+    for is_reloaded in [false, true] {
+      tab = visit(one_magnet)
+      if wins { visitor.solve_one_magnet(tab) }
+      tab.click("Reveal")
+      if not wins { tab.click("Reveal them") }
+      if is_reloaded { tab.reload() }
+      wait(1s)
+      for point in [at(0.0, 2.0), at(0.0, 0.0), at(-2.1, -2.1)] {
+        tap(tab, :mystery, point)
+        finger_down(tab, point, side: :mystery)
+        tab.finger_up()
+        expect notices(tab) == 0 and tags(tab) == "12A" and not offers_help(tab)
+      }
+
+      tab.click(if wins { "Try 2 magnets" } else { "Try another" })
+      tap(tab, :mystery, at(0.0, 0.0))
+      expect notices(tab) == 1 and offers_help(tab)
+      tab.close()
+    }
+  }
+}
+
+fn offers_help(tab: BrowserTab) -> Bool {
+  tab.attribute(canvas(:mystery), "style")?.contains("cursor: help") else false
+}
+
 test "the other mouse button places nothing" {
   tab = visit(one_magnet)
   visitor.point_at(tab, :mystery, at(0.0, -5.0))
