@@ -123,15 +123,16 @@ fn take_up(take next: Round) {
 
 pub fn press(side: Side, point: Vector) {
   if @session.press(side, point, @tool) is some(name) { @timing.note_release(name) }
-  if @session.held() == :ground { explain_cover() }
+  if @session.held() == :ground and words.cover_notice(@round) is some(notice) {
+    explain_cover(notice)
+  }
 }
 
 // One notice is enough, however many times the cover is poked.
-action explain_cover() {
+action explain_cover(notice: Text) {
   skip if running
-  proved require not @session.round.is_revealed()
 
-  toasts.show("The magnets in there are hidden. Tap the sky around the planet to look for them.")
+  toasts.show(notice)
   await sleep(5s)
 }
 

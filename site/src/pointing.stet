@@ -24,7 +24,8 @@ pub fn cursor_on(side: Side) -> Literal {
   if hovered != side { return "default" }
   match exhibit.session.grip_at(side, point) {
     :sky => "crosshair"
-    :ground => if side == :yours { "pointer" } else { "help" }
+    :ground if side == :yours => "pointer"
+    :ground => if exhibit.round.is_revealed() { "default" } else { "help" }
     else => "grab"
   }
 }

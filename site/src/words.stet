@@ -32,6 +32,15 @@ pub fn reveal_warning(comparison: Comparison) -> Text? {
   if comparison.all_fit() { none } else { unmatched }
 }
 
+// What a visitor is told on pressing inside the mystery planet.
+pub fn cover_notice(round: Round) -> Text? {
+  // Nobody is told that the magnets are hidden once there's a verdict, whether they won or lost.
+  claim (result is none) == (round.verdict is not none)
+
+  if round.is_revealed() { return none }
+  "The magnets in there are hidden. Tap the sky around the planet to look for them."
+}
+
 fn success(total: Int, hints: Int) -> Message {
   magnets = match total {
     1 => "the magnet"
