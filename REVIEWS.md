@@ -1,5 +1,7 @@
 # Reviews
 
+Bugs 1 to 4 below have been fixed, and so has "Worst fit" pointing at empty sky. The other points stand.
+
 ## 2027-01-09, at cec51e8
 
 Points are in grid steps from the planet's center, with y downward.
