@@ -41,9 +41,6 @@ class HistoryTab(Tab):
     def is_from_cache(self):
         return self.run("window.isLeft === false")
 
-    def guess(self):
-        return self.run("document.querySelector('#sky-yours').ariaLabel").split(". ")[1]
-
     def round(self):
         """Every magnet, reading and hint on both planets, and all that's said about them."""
         planets = self.run("[...document.querySelectorAll('canvas')].map(it => it.ariaLabel)")

@@ -106,6 +106,10 @@ class Tab:
     def texts(self, selector):
         return self.run(f"[...document.querySelectorAll('{selector}')].map(it => it.innerText)")
 
+    def guess(self):
+        """What a screen reader hears of the first magnet in your planet."""
+        return self.run("document.querySelector('#sky-yours').ariaLabel").split(". ")[1]
+
     def set_screen(self, width, height, font_size=16, is_touch=False):
         """The font size is the browser's own setting."""
         self.call("Page.enable")

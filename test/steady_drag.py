@@ -58,9 +58,6 @@ class DragTab(Tab):
         stored = json.loads(self.run("Object.values(sessionStorage)[0]"))
         return [(it["at"]["x"], it["at"]["y"]) for it in stored["rounds"][0]["bench"]["probes"]["all"]]
 
-    def guess(self):
-        return self.run("document.querySelector('#sky-yours').ariaLabel").split(". ")[1]
-
 
 def drag_home(tab, width, font_size, moves):
     tab.open(width, 740, font_size, is_touch=True)

@@ -1,12 +1,6 @@
-import ./helpers { at, magnet }
+import ./helpers { at, magnet, probes_at }
 import ./magnets { Magnet }
 import ./probes { Kind }
-
-fn probes_at(places: [(Kind, F64, F64)]) -> Probes {
-  var probes = Probes()
-  for (kind, x, y) in places { _ = probes.place(kind, at(x, y)) }
-  probes
-}
 
 test "turning a central magnet by 45° turns every needle by about 45°" {
   probes = probes_at([(:compass, 4.0, 0.0), (:compass, -3.0, 3.0)])

@@ -1,5 +1,5 @@
 import test_tabs { BrowserTab, css, wait }
-import ./visitor { canvas, status, three_magnets, visit }
+import ./visitor { canvas, press_all, status, three_magnets, visit }
 
 with test_tabs
 
@@ -29,7 +29,7 @@ fn what_is_known(tab: BrowserTab) -> List<Text> {
 fn solved_planet() -> BrowserTab {
   tab = visit(three_magnets)
   keys = "down down left shift+r shift+r shift+r m left r m right shift+r shift+r"
-  for key in keys.split(' ') { tab.press(key) }
+  press_all(tab, keys)
   expect status(tab).starts_with("All 3 observations fit.")
   tab
 }

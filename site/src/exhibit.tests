@@ -2,8 +2,8 @@ import test_tabs { BrowserTab, role, wait }
 import ./helpers { at }
 import ./vector { Vector }
 import ./visitor {
-  color_at, drag_through, one_magnet, shows_magnet, solve_one_magnet, status, tap, two_magnets,
-  visit,
+  color_at, drag_through, one_magnet, press_all, round_on_show, shows_magnet, solve_one_magnet,
+  status, tap, two_magnets, visit,
 }
 
 with test_tabs
@@ -122,15 +122,10 @@ const moves: List<Move> = [
 
 fn make_move(tab: BrowserTab, move: Move) {
   match move {
-    :keys(keys) => for key in keys.split(' ') { tab.press(key) }
+    :keys(keys) => press_all(tab, keys)
     :drag(from, to) => drag_through(tab, :yours, [from, to])
     :clicks(labels) => for label in labels { tab.click(label) }
   }
-}
-
-// Every magnet, reading and hint on both planets, and all that's said about them.
-fn round_on_show(tab: BrowserTab) -> List<Text> {
-  Side.all.map(side => tab.name_of(visitor.canvas(side))) + visitor.bars(tab) + [status(tab)]
 }
 
 test "whatever was done in a round is there on coming back to it" {

@@ -3,8 +3,8 @@ import test_tabs { BrowserTab, TestColor, css, role, wait }
 import ./helpers { at }
 import ./vector { Vector }
 import ./visitor {
-  bars, canvas, color_at, drag_through, is_marked, one_magnet, remove, select, status, tap, visit,
-  visit_by_touch,
+  bars, canvas, color_at, drag_through, is_marked, one_magnet, press_all, remove, round_on_show,
+  select, tap, trend, visit, visit_by_touch, worst_bar,
 }
 import ./world { Side }
 
@@ -63,7 +63,7 @@ test "a worst fit that's a compass shows in its ring, and a tap there picks it u
 
 test "a worst fit that's a puff shows in its ring, even a blue one, until the marker moves on" {
   tab = visit(one_magnet)
-  for key in ["down", "down", "r", "r", "r"] { tab.press(key) }
+  press_all(tab, "down down r r r")
   select(tab, "Compass A")
   tab.press("o")
   expect bars(tab) == ["35° 1", "101° 2", "47° A"] and showing(tab) == "left below"
@@ -97,7 +97,7 @@ test "the same one shows while a magnet is moved, and switching is no step for U
 
 test "the button turns it off with a magnet selected, and the keys still work afterward" {
   tab = visit(one_magnet)
-  for key in ["p", "o", "m", "r"] { tab.press(key) }
+  press_all(tab, "p o m r")
   expect is_on(tab) and showing(tab) == "left" and tab.texts(css(".worst .tag")) == ["2"]
   tab.click("Just one")
   expect tab.is_disabled("Just one") and showing(tab) == "right left below"
@@ -155,16 +155,9 @@ test "a key that's held switches it once, whether it's O or on the button" {
   }
 }
 
-fn all_the_words(tab: BrowserTab) -> List<Text> {
-  bars(tab)
-    + Side.all.map(side => tab.name_of(canvas(side)))
-    + [status(tab), tab.name_of(css(".worst .bar"))]
-    + tab.texts(css(".trend strong"))
-}
-
 test "switching it changes no bar, message, description or word, before the reveal or after" {
   tab = visit(one_magnet)
-  for key in ["s", "r"] { tab.press(key) }
+  press_all(tab, "s r")
   select(tab, "Puff 1")
   for is_revealed in [false, true] {
     if is_revealed {
@@ -172,11 +165,12 @@ test "switching it changes no bar, message, description or word, before the reve
       tab.click("Reveal them")
     }
 
-    before = all_the_words(tab)
-    expect before.has("Warmer")
+    before = (round_on_show(tab), worst_bar(tab))
+    expect trend(tab) == "Warmer"
     for state in [true, false] {
       tab.press("o")
-      expect is_on(tab) == state and all_the_words(tab) == before
+      expect is_on(tab) == state and trend(tab) == "Warmer"
+      expect (round_on_show(tab), worst_bar(tab)) == before
     }
   }
 }

@@ -1,11 +1,7 @@
 import test_tabs { BrowserTab, css, role }
-import ./visitor { bars, canvas, one_magnet, status, tags, two_magnets, visit }
+import ./visitor { bars, canvas, one_magnet, press_all, status, tags, two_magnets, visit }
 
 with test_tabs
-
-fn press_all(tab: BrowserTab, keys: Str) {
-  for key in keys.split(' ') { tab.press(key) }
-}
 
 test "two magnets can be found with the keyboard alone" {
   tab = visit(two_magnets)

@@ -1,8 +1,8 @@
 import test_tabs { BrowserTab, css, wait }
 import ./helpers { at }
 import ./visitor {
-  bars, canvas, drag_through, hold, is_marked, one_magnet, pixel_of, shows_magnet, status, tags,
-  tap, two_magnets, visit,
+  bars, canvas, descriptions, drag_through, hold, is_marked, one_magnet, pixel_of, press_all,
+  round_on_show, shows_magnet, status, tags, tap, two_magnets, visit,
 }
 
 with test_tabs
@@ -91,7 +91,7 @@ test "after a win, a press on the magnet in the mystery planet doesn't say that 
   tap(tab, :mystery, at(0.0, 2.0))
   expect notices(tab) == 1
   wait(6s)
-  for key in ["down", "down", "r", "r", "r", "r"] { tab.press(key) }
+  press_all(tab, "down down r r r r")
   tab.click("Reveal")
   tap(tab, :mystery, at(0.0, 2.0))
   expect status(tab).starts_with("You found the magnet!")
@@ -199,7 +199,7 @@ fn play(tab: BrowserTab, how: Play, meanwhile: fn()) {
 
 // Says what's on both planets, and then undoes it all.
 fn outcome(tab: BrowserTab) -> List<Text> {
-  shown = planets(tab) + bars(tab)
+  shown = descriptions(tab) + bars(tab)
   while tab.is_enabled("Undo") { tab.press("ctrl+z") }
   shown
 }
@@ -367,17 +367,13 @@ const ways_out = [
   ("How it works", "Got it"),
 ]
 
-fn planets(tab: BrowserTab) -> List<Text> {
-  [tab.name_of(canvas(:mystery)), tab.name_of(canvas(:yours))]
-}
-
 // Presses the middle of a button, and then whatever is at that place a moment later.
 fn press_twice(tab: BrowserTab, label: Str, gap: Duration, is_finger: Bool) -> List<Text> {
   (button, page) = (tab.bounding_box(label), tab.bounding_box(css("body")))
   (x, y) = (button.x + button.width / 2.0 - page.x, button.y + button.height / 2.0 - page.y)
   if is_finger { tab.tap(label) } else { tab.click(label) }
   wait(gap)
-  between = planets(tab)
+  between = round_on_show(tab)
   if is_finger {
     tab.finger_down(css("body"), x + 6.0, y - 6.0)
     tab.finger_up()
@@ -401,7 +397,7 @@ test "the second half of a double press on any dialog changes neither planet" {
       tab.press("r")
       tab.click(opener)
       wait(1s)
-      if press_twice(tab, label, 250ms, is_finger) != planets(tab) {
+      if press_twice(tab, label, 250ms, is_finger) != round_on_show(tab) {
         changed.push("{opener}, {label} at {width}")
       }
 

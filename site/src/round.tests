@@ -1,7 +1,7 @@
 import ./helpers { magnet }
 
 // It hides (-2, 0) facing up and right, (2, 0) facing left, and (-1, 2) facing down and left.
-fn three_magnets() -> Round { Round(Puzzle { level: 3, number: 1 }) }
+fn three_magnet_round() -> Round { Round(Puzzle { level: 3, number: 1 }) }
 
 fn guess(edit round: Round, magnets: [Magnet]) {
   round.set_bench(Bench { ..round.bench, guess: Magnets.of(magnets) })
@@ -18,7 +18,7 @@ test "a round opens with auroras to look at, and with something to fix" (puzzle:
 }
 
 test "the verdict counts magnets that are found, and those that are only turned wrong" {
-  var round = three_magnets()
+  var round = three_magnet_round()
   guess(edit round, [magnet(2, 0, :left), magnet(-1, 2, :up), magnet(0, 0, :up_right)])
   round.reveal_magnets()
   expect round.verdict == Verdict { found: 1, misturned: 1, all_fitted: false }
@@ -26,7 +26,7 @@ test "the verdict counts magnets that are found, and those that are only turned 
 }
 
 test "the right magnets win in any order" {
-  var round = three_magnets()
+  var round = three_magnet_round()
   guess(edit round, round.hidden.all.reversed())
   expect not round.is_solved()
   round.reveal_magnets()
@@ -34,7 +34,7 @@ test "the right magnets win in any order" {
 }
 
 test "hints mark each magnet once, beginning with those that have been missed" {
-  var round = three_magnets()
+  var round = three_magnet_round()
   guess(edit round, [magnet(-2, 0, :up), magnet(0, 0, :up), magnet(1, 0, :up)])
   for _ in 0..4 { round.hint() }
   expect round.hints.map(spot => (spot.x, spot.y)) == [(2, 0), (-1, 2), (-2, 0)]
@@ -42,7 +42,7 @@ test "hints mark each magnet once, beginning with those that have been missed" {
 }
 
 test "copying the magnets after a loss, and revealing again, doesn't win" {
-  var round = three_magnets()
+  var round = three_magnet_round()
   round.reveal_magnets()
   guess(edit round, copy round.hidden.all)
   round.reveal_magnets()

@@ -3,7 +3,7 @@ import ./magnets { Magnet }
 import ./puzzle { Puzzle }
 
 // The guess starts as (0, 0) and (-1, 0), both facing up, and the first is selected.
-fn two_magnets() -> Session { Session(Round(Puzzle { level: 2, number: 1 })) }
+fn two_magnet_session() -> Session { Session(Round(Puzzle { level: 2, number: 1 })) }
 
 fn guess(session: Session) -> List<Magnet> { session.round.bench.guess.all }
 
@@ -14,7 +14,7 @@ fn swipe(edit session: Session, side: Side, points: [Vector]) {
 }
 
 test "a tap selects a magnet, and another turns it, even if the hand shakes" {
-  var session = two_magnets()
+  var session = two_magnet_session()
   swipe(edit session, :yours, [at(-1.0, 0.0)])
   expect session.selected_magnet == 1 and not session.can_undo()
   swipe(edit session, :yours, [at(-1.0, 0.0), at(-1.1, 0.1)])
@@ -22,59 +22,59 @@ test "a tap selects a magnet, and another turns it, even if the hand shakes" {
 }
 
 test "a magnet that's dragged away and back isn't turned, and leaves nothing to undo" {
-  var session = two_magnets()
+  var session = two_magnet_session()
   swipe(edit session, :yours, [at(0.0, 0.0), at(2.0, 0.0), at(0.0, 0.0)])
-  expect guess(session) == guess(two_magnets()) and not session.can_undo()
+  expect guess(session) == guess(two_magnet_session()) and not session.can_undo()
 }
 
 test "a magnet that's held by its end goes where its middle is" {
-  var session = two_magnets()
+  var session = two_magnet_session()
   swipe(edit session, :yours, [at(0.0, 0.4), at(1.0, 1.7)])
   expect guess(session)[0] == magnet(1, 1, :up)
 }
 
 test "the knob turns a magnet toward the pointer" {
-  var session = two_magnets()
+  var session = two_magnet_session()
   swipe(edit session, :yours, [at(0.0, -0.8), at(3.0, 0.0), at(-4.0, 4.2)])
   expect guess(session)[0] == magnet(0, 0, :down_left)
 }
 
 test "pressing bare ground brings the selected magnet, but only in your planet" {
-  var session = two_magnets()
+  var session = two_magnet_session()
   swipe(edit session, :mystery, [at(0.0, 0.0), at(2.0, 1.0)])
-  expect guess(session) == guess(two_magnets())
+  expect guess(session) == guess(two_magnet_session())
   swipe(edit session, :yours, [at(2.0, 1.0)])
   expect guess(session)[0] == magnet(2, 1, :up)
 }
 
 test "pressing the far edge of a compass's tag takes the compass, and releases nothing" {
-  var session = two_magnets()
+  var session = two_magnet_session()
   name = session.press(:mystery, at(5.0, -5.0), :compass)
   session.lift()
   expect session.press(:mystery, at(4.5, -4.5), :puff) is none and session.selected_probe == name
 }
 
 test "a puff that's released and dragged is one step to undo" {
-  var session = two_magnets()
+  var session = two_magnet_session()
   swipe(edit session, :mystery, [at(5.0, 0.0), at(5.0, 1.0), at(5.0, 2.0)])
   expect session.round.bench.probes.all.last()?.at == at(5.0, 2.0)
   session.undo()
-  expect session.round.bench == two_magnets().round.bench
+  expect session.round.bench == two_magnet_session().round.bench
   expect session.selected_probe is none and not session.can_undo()
 }
 
 test "undoing in the middle of a drag takes the drag back, and ends it" {
-  var session = two_magnets()
+  var session = two_magnet_session()
   _ = session.press(:yours, at(0.0, 0.0), :puff)
   session.drag(at(2.0, 0.0))
   session.undo()
   session.drag(at(2.0, 1.0))
   session.lift()
-  expect guess(session) == guess(two_magnets())
+  expect guess(session) == guess(two_magnet_session())
 }
 
 test "switching the storm is one step to undo, and counts as work" {
-  var session = two_magnets()
+  var session = two_magnet_session()
   session.switch_storm()
   expect session.has_work_to_lose() and Session(session.round).has_work_to_lose()
   session.undo()
@@ -122,7 +122,7 @@ fn take_step(edit session: Session, step: Step) {
 }
 
 test "whatever is done, no magnet is lost, and Undo leads back to the start" (steps: List<Step>) {
-  var session = two_magnets()
+  var session = two_magnet_session()
   start = copy session.round.bench
   for step in steps {
     take_step(edit session, step)

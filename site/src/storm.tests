@@ -1,8 +1,6 @@
-import ./helpers { at, field_of, magnet }
+import ./helpers { at, curtain_of, field_of, magnet }
 import ./magnets { Magnet }
 import ./trace { Way }
-
-fn curtain_of(magnets: [Magnet]) -> Curtain { Curtain.of(field_of(magnets)) }
 
 fn bearings_where(curtain: Curtain, is_wanted: fn(Glow?) -> Bool) -> List<Int> {
   var bearings = List<Int>()

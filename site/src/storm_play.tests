@@ -2,25 +2,23 @@
 import test_tabs { BrowserTab, css, role, wait }
 import ./helpers { at }
 import ./visitor {
-  bars, canvas, drag_through, is_marked, one_magnet, remove, status, storm_reading, tags, tap,
-  three_magnets, two_magnets, visit, visit_storm,
+  bars, canvas, drag_through, is_marked, one_magnet, press_all, remove, status, storm_reading, tags,
+  tap, three_magnets, trend, two_magnets, visit, visit_storm, worst_bar,
 }
 import ./world { Side }
 
 with test_tabs
 
-fn worst(tab: BrowserTab) -> Text { tab.name_of(css(".worst .bar")) }
-
 test "the storm has a bar, and when it fits worst the marker rings the ground" {
   tab = visit(one_magnet)
   tab.click("Storm")
   expect bars(tab) == ["129° 1", "129° 2", "180° A", "144°"]
-  expect worst(tab) == "Compass A, 180° off, the worst fit"
+  expect worst_bar(tab) == "Compass A, 180° off, the worst fit"
   expect tab.texts(css(".left")) == ["6", "4"] and tab.attribute("Storm", "aria-pressed") == "true"
   expect Side.all.all(side => is_marked(tab, side, at(0.0, 4.2)))
 
   remove(tab, "Compass A")
-  expect worst(tab) == "Storm, 144° off, the worst fit"
+  expect worst_bar(tab) == "Storm, 144° off, the worst fit"
   expect Side.all.all(side => is_marked(tab, side, at(0.0, 3.1)))
   expect not is_marked(tab, :yours, at(0.0, -3.1))
   expect status(tab)
@@ -32,15 +30,15 @@ test "the storm's age counts from when it was last turned on, and Undo brings ba
   drag_through(tab, :yours, [at(0.0, 0.0), at(0.0, 2.0)])
   tab.click("Compass")
   tap(tab, :mystery, at(0.0, 4.2))
-  expect bars(tab) == ["180°", "180° A"] and worst(tab).starts_with("Storm")
+  expect bars(tab) == ["180°", "180° A"] and worst_bar(tab).starts_with("Storm")
   for _ in 0..2 {
     wait(1s)
     tab.click("Storm")
   }
 
-  expect bars(tab) == ["180° A", "180°"] and worst(tab).starts_with("Compass A")
+  expect bars(tab) == ["180° A", "180°"] and worst_bar(tab).starts_with("Compass A")
   for _ in 0..2 { tab.click("Undo") }
-  expect bars(tab) == ["180°", "180° A"] and worst(tab).starts_with("Storm")
+  expect bars(tab) == ["180°", "180° A"] and worst_bar(tab).starts_with("Storm")
 }
 
 test "a screen reader hears each planet's strongest pink, its strongest green and its crosses" {
@@ -116,7 +114,6 @@ test "on a phone, all 14 bars can be read, and a ninth puff doesn't pick up the 
   expect tags(tab) == "2A345678BCDE1" and bars(tab).size == 14 and storm_reading(tab) != ""
 }
 
-fn trend(tab: BrowserTab) -> Text { tab.texts(css(".trend strong")).join("") }
 fn storm_and_trend(tab: BrowserTab) -> Text { "{storm_reading(tab)} {trend(tab)}".trim() }
 
 test "each move or turn is warmer or colder, until everything fits" {
@@ -126,7 +123,7 @@ test "each move or turn is warmer or colder, until everything fits" {
   expect trend(tab) == "Warmer"
   visitor.point_at(tab, :yours, at(0.0, 2.0))
   tab.pointer_up()
-  expect storm_and_trend(tab) == "180° Colder" and worst(tab).starts_with("Compass A")
+  expect storm_and_trend(tab) == "180° Colder" and worst_bar(tab).starts_with("Compass A")
 
   for degrees in [167, 131, 74, 0] {
     tab.click("Turn right")
@@ -159,10 +156,10 @@ test "Redo, a canceled drag, a reload and the switch each clear the word" {
     tab = visit(one_magnet)
     tab.press("r")
     expect trend(tab) == ""
-    for key in ["s", "r"] { tab.press(key) }
+    press_all(tab, "s r")
     expect trend(tab) == "Warmer"
     match how {
-      :redo => for key in ["ctrl+z", "ctrl+shift+z"] { tab.press(key) }
+      :redo => press_all(tab, "ctrl+z ctrl+shift+z")
       :cancel => {
         visitor.hold(tab, :yours, [at(0.0, 0.0), at(0.0, 2.0)])
         tab.hide()

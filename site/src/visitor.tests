@@ -69,6 +69,19 @@ pub fn shows_needle(tab: BrowserTab, side: Side, compass: Vector, degrees: F64) 
 pub fn bars(tab: BrowserTab) -> List<Text> { tab.texts(css(".bars li")) }
 pub fn status(tab: BrowserTab) -> Text { tab.texts(css(".message")).join("") }
 
+pub fn worst_bar(tab: BrowserTab) -> Text { tab.name_of(css(".worst .bar")) }
+pub fn trend(tab: BrowserTab) -> Text { tab.texts(css(".trend strong")).join("") }
+
+// What a screen reader hears of both planets: every magnet, reading and hint.
+pub fn descriptions(tab: BrowserTab) -> List<Text> {
+  Side.all.map(side => tab.name_of(canvas(side)))
+}
+
+// That, and all that the readout says about the round.
+pub fn round_on_show(tab: BrowserTab) -> List<Text> {
+  descriptions(tab) + bars(tab) + [status(tab)]
+}
+
 // Whether the amber ring of the mismatch marker is round a point. The ring has gaps, and it's wider
 // for a compass.
 pub fn is_marked(tab: BrowserTab, side: Side, point: Vector) -> Bool {
@@ -99,6 +112,11 @@ pub fn drag_through(tab: BrowserTab, side: Side, points: [Vector]) {
 }
 
 pub fn tap(tab: BrowserTab, side: Side, point: Vector) { drag_through(tab, side, [point]) }
+
+// Presses each key in turn, as in `press_all(tab, "down shift+r")`.
+pub fn press_all(tab: BrowserTab, keys: Str) {
+  for key in keys.split(' ') { tab.press(key) }
+}
 
 pub fn tags(tab: BrowserTab) -> Text { tab.texts(css(".bars .tag")).join("") }
 

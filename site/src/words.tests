@@ -1,11 +1,10 @@
-import ./helpers { at, magnet }
+import ./helpers { at, magnet, probes_at }
 import ./magnets { Magnet, Magnets }
 import ./probes { Kind, Probes }
 
 // One probe is at (5.5, 0), on the axis of every magnet that's used here.
 fn say(hidden: Magnet, guess: Magnet, kind: Kind) -> Message {
-  var probes = Probes()
-  _ = probes.place(kind, at(5.5, 0.0))
+  probes = probes_at([(kind, 5.5, 0.0)])
   progress(comparison.compare(Magnets.of([hidden]), Magnets.of([guess]), probes))
 }
 

@@ -1,7 +1,7 @@
 // Reads the storm back from the canvases.
 import test_tabs { BrowserTab, wait }
 import ../helpers { at }
-import ../visitor { color_at, one_magnet, visit, visit_storm }
+import ../visitor { color_at, one_magnet, press_all, visit, visit_storm }
 
 with test_tabs
 
@@ -127,7 +127,7 @@ test "a dark run on your planet has one cross, and the mystery planet doesn't sh
   set_time_limit(120s)
 
   tab = visit_still(visitor.two_magnets)
-  for key in "up up shift+r shift+r shift+r".split(' ') { tab.press(key) }
+  press_all(tab, "up up shift+r shift+r shift+r")
   wait(250ms)
   expect crosses(tab, :yours) == ["white at 115"] and crosses(tab, :mystery) == []
 }
@@ -151,7 +151,7 @@ test "the outline doesn't strike through a caption" {
   tab = visit(visitor.two_magnets)
   tab.resize(1600, 1100)
   tab.set_reduced_motion(true)
-  for key in "up up shift+r shift+r shift+r".split(' ') { tab.press(key) }
+  press_all(tab, "up up shift+r shift+r shift+r")
   for label in ["Reveal", "Reveal them"] { tab.click(label) }
   wait(500ms)
   word = List.filled_by(16, i => at(0.6 + F64(i) * 0.025, 3.8))

@@ -1,7 +1,7 @@
 import test_tabs { BrowserTab, wait }
 import ../helpers { at, field_of, magnet }
 import ../magnets { Magnet }
-import ../visitor { color_at, one_magnet, visit }
+import ../visitor { color_at, one_magnet, press_all, visit }
 import ../world { Side, sky_reach }
 
 with test_tabs
@@ -154,7 +154,7 @@ test "your magnets and their knob don't hide the cross in a dead spot between th
   tab = visit(visitor.two_magnets)
   tab.set_reduced_motion(true)
   reveal_bare(tab)
-  for key in "up shift+r shift+r shift+r m r".split(' ') { tab.press(key) }
+  press_all(tab, "up shift+r shift+r shift+r m r")
   wait(500ms)
   ends = faded_ends([magnet(0, -1, :down_left), magnet(-1, 0, :up_right)])
   between = ends.first_where(end => end.distance_to(at(-0.5, -0.5)) < 0.01)

@@ -1,5 +1,5 @@
 import ../comparison { Comparison, compare }
-import ../helpers { at, magnet }
+import ../helpers { at, magnet, probes_at }
 import ../magnets { Magnet, Magnets }
 import ../probes { Kind, Probes }
 import ../puzzle
@@ -32,14 +32,9 @@ fn shown_arrows(it: Observation, side: Side) -> List<Vector> {
   })
 }
 
-// Some of these are beyond the edge, and so are pushed up against it.
-fn probes_at(places: [(Kind, u8, u8)]) -> Probes {
-  var probes = Probes()
-  for (kind, x, y) in places {
-    _ = probes.place(kind, at(F64(x) - 127.5, F64(y) - 127.5) / 20.0)
-  }
-
-  probes
+// Spreads bytes over the sky. Some fall beyond the edge, and so are pushed up against it.
+fn scattered(places: [(Kind, u8, u8)]) -> Probes {
+  probes_at(places.map(((kind, x, y)) => (kind, (F64(x) - 127.5) / 20.0, (F64(y) - 127.5) / 20.0)))
 }
 
 fn layout_of_all(side: Side, comparison: Comparison) -> Layout {
@@ -73,7 +68,7 @@ test "however crowded the sky, tags clear their own marks, and the flag points a
   places: [(Kind, u8, u8); 13],
   has_storm: Bool,
 ) {
-  var probes = probes_at(places)
+  var probes = scattered(places)
   if has_storm { probes.switch_storm() }
   comparison = compare(Magnets.of(hidden), Magnets.of(guess), probes)
   worst = comparison.worst() else panic("there are probes")
@@ -93,7 +88,7 @@ test "before the reveal, a lone puff's flag is clear wherever the puff is" {
   ] {
     for x in 0..=255 by 5 {
       for y in 0..=255 by 5 {
-        puff = probes_at([(:puff, u8(x), u8(y))])
+        puff = scattered([(:puff, u8(x), u8(y))])
         comparison = compare(Magnets.of([hidden]), Magnets.of([guess]), puff)
         for side in Side.all { expect_clear_flag(comparison, side) }
       }
@@ -119,8 +114,7 @@ fn expect_clear_flag(comparison: Comparison, side: Side) {
 
 // The puff's green stream comes down at 10° above the horizontal, under the flag's usual place.
 test "the flag leaves its usual side if an aurora is there" {
-  var probes = Probes()
-  _ = probes.place(:puff, at(4.2, 0.0))
+  probes = probes_at([(:puff, 4.2, 0.0)])
   comparison = compare(Magnets.of([magnet(0, 2, :down)]), Magnets.of([magnet(0, 0, :up)]), probes)
   expect layout_of_all(:mystery, comparison).flag?.way == at(0.0, 1.0)
   expect layout_of_all(:yours, comparison).flag?.way == at(0.0, -1.0)
@@ -179,7 +173,7 @@ test "with just one showing, only it and the worst have labels, and the flag poi
   places: [(Kind, u8, u8); 5],
   has_storm: Bool,
 ) {
-  var probes = probes_at(places)
+  var probes = scattered(places)
   if has_storm { probes.switch_storm() }
   comparison = compare(Magnets.of(hidden), Magnets.of(guess), probes)
   worst = comparison.worst() else panic("there are probes")

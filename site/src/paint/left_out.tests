@@ -4,7 +4,7 @@ import ../helpers { at }
 import ../puzzle { Puzzle }
 import ../round { Round }
 import ../vector { Vector }
-import ../visitor { bars, canvas, is_marked, one_magnet, remove, select, tap }
+import ../visitor { bars, canvas, is_marked, one_magnet, press_all, remove, select, tap }
 import ../world { Side }
 
 with test_tabs
@@ -108,7 +108,7 @@ test "a puff that shows only for the marker has no stream, aurora, dash or shado
   set_time_limit(120s)
 
   tab = visit_still(one_magnet)
-  for key in ["down", "down", "r", "r", "r", "s"] { tab.press(key) }
+  press_all(tab, "down down r r r s")
   select(tab, "Compass A")
 
   // These are all round Puff 2, but clear of the marker, which goes to the storm once it's erased.
@@ -171,7 +171,7 @@ test "on a phone with every probe out, one compass shows with the storm, and all
   tab = visitor.visit_by_touch("/?magnets=4&planet=77")
   tab.resize(390, 800)
   tab.set_reduced_motion(true)
-  for key in "s p p p p p p c c c c".split(' ') { tab.press(key) }
+  press_all(tab, "s p p p p p p c c c c")
   select(tab, "Compass D")
   sky = [2.8, 3.2, 4.2, 5.0].flat_map(radius => circle(at(0.0, 0.0), radius))
   crowded = colors(tab, sky)

@@ -1,7 +1,5 @@
-import ../helpers { field_of, magnet }
+import ../helpers { curtain_of, magnet }
 import ../magnets { Magnet }
-
-fn curtain_of(magnets: [Magnet]) -> Curtain { Curtain.of(field_of(magnets)) }
 
 test "a lone magnet at the center shows plainly, and a shallow one is far taller" {
   expect rays(curtain_of([magnet(0, 0, :up)]))[0].height.is_near(0.52, 0.01)
