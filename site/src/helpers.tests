@@ -1,4 +1,5 @@
 import ./field { Field }
+import ./field_map { FieldMap }
 import ./grid { Heading, spot_at }
 import ./magnets { Magnet, Magnets }
 import ./probes { Kind, Probes }
@@ -19,4 +20,10 @@ pub fn probes_at(places: [(Kind, F64, F64)]) -> Probes {
   var probes = Probes()
   for (kind, x, y) in places { _ = probes.place(kind, at(x, y)) }
   probes
+}
+
+// Where the reveal's lines fade out, each of which should have a cross.
+pub fn faded_ends(magnets: [Magnet]) -> List<Vector> {
+  halves = FieldMap.of(field_of(magnets)).lines.flat_map(line => [line.against, line.along])
+  halves.filter(half => half.ending == :faded).map(half => half.end())
 }

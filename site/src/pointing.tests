@@ -1,8 +1,8 @@
 import test_tabs { BrowserTab, css, wait }
 import ./helpers { at }
 import ./visitor {
-  bars, canvas, descriptions, drag_through, hold, is_marked, one_magnet, pixel_of, press_all,
-  round_on_show, shows_magnet, status, tags, tap, two_magnets, visit,
+  bars, canvas, descriptions, drag_through, hold, is_marked, one_magnet, press_all, round_on_show,
+  shows_magnet, sky_of, status, tags, tap, two_magnets, visit,
 }
 
 with test_tabs
@@ -136,12 +136,12 @@ test "the other mouse button places nothing" {
 }
 
 fn finger_down(tab: BrowserTab, point: Vector, finger: Int = 1, side: Side = :yours) {
-  pixel = pixel_of(tab, side, point)
+  pixel = sky_of(tab, side).pixel_of(point)
   tab.finger_down(canvas(side), pixel.x, pixel.y, finger: finger)
 }
 
 fn finger_move(tab: BrowserTab, point: Vector, finger: Int = 1, side: Side = :yours) {
-  pixel = pixel_of(tab, side, point)
+  pixel = sky_of(tab, side).pixel_of(point)
   tab.finger_move(canvas(side), pixel.x, pixel.y, finger: finger)
 }
 

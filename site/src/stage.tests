@@ -1,6 +1,6 @@
-import test_tabs { BrowserTab, wait }
+import test_tabs { wait }
 import ./helpers { at }
-import ./vector { Vector }
+import ./picture { cross_at }
 import ./visitor { aurora_at, one_magnet, shows_needle, visit }
 
 with test_tabs
@@ -34,36 +34,21 @@ test "with reduced motion, the auroras are there at once and don't move" {
   expect visitor.color_at(tab, :yours, at(2.7, 2.4)) == before
 }
 
-// The middle of a cross is white, and it's dark between the arms.
-fn shows_dead_end(tab: BrowserTab, side: Side, point: Vector) -> Bool {
-  middle = visitor.color_at(tab, side, point)
-  between_arms = visitor.color_at(tab, side, point + at(0.0, 0.115))
-  min(middle.r, middle.g) > 200 and max(between_arms.r, between_arms.g) < 120
-}
-
 // The hidden magnet's field is too weak from 6.94 above it, and yours isn't.
-test "a puff where the field is too weak shows a cross, on that planet only" {
+test "a puff where the field is too weak shows a white cross, on that planet only" {
   tab = visit(one_magnet)
   visitor.tap(tab, :mystery, at(0.0, -5.4))
   wait(2s)
-  expect shows_dead_end(tab, :mystery, at(0.0, -5.4))
-  expect not shows_dead_end(tab, :yours, at(0.0, -5.4))
+  expect cross_at(tab, :mystery, at(0.0, -5.4)) == :white
+  expect cross_at(tab, :yours, at(0.0, -5.4)) == :light_gray
 }
 
 test "a stream that fades on its way ends at a cross" {
   tab = visit(one_magnet)
   visitor.tap(tab, :mystery, at(0.0, -3.55))
   wait(2s)
-  expect shows_dead_end(tab, :mystery, at(0.0, -4.95))
-  expect not shows_dead_end(tab, :yours, at(0.0, -4.95))
-}
-
-// An outline's cross is gray, so that it isn't taken for one of your planet's own.
-fn shows_outline_cross(tab: BrowserTab, side: Side, point: Vector) -> Bool {
-  arms = [at(0.0, 0.0), at(-0.05, -0.05), at(0.05, -0.05), at(-0.05, 0.05), at(0.05, 0.05)]
-  gaps = [at(0.115, 0.0), at(-0.115, 0.0), at(0.0, 0.115), at(0.0, -0.115)]
-  arms.all(offset => 80 < visitor.color_at(tab, side, point + offset).g < 200)
-    and gaps.all(offset => visitor.color_at(tab, side, point + offset).g < 60)
+  expect cross_at(tab, :mystery, at(0.0, -4.95)) == :white
+  expect cross_at(tab, :yours, at(0.0, -4.95)) == :gray
 }
 
 // The stream goes straight up in steps of 0.1, so from either height it stops at 4.95.
@@ -71,12 +56,12 @@ test "the outline of a stream that fades ends at a cross, even by the marker's r
   for (height, is_marked) in [(3.55, false), (4.05, true)] {
     tab = visit(one_magnet)
     if is_marked { visitor.remove_opening_probes(tab) }
-    expect not shows_outline_cross(tab, :yours, at(0.0, -4.95))
+    expect cross_at(tab, :yours, at(0.0, -4.95)) == :nothing
     visitor.tap(tab, :mystery, at(0.0, -height))
     wait(2s)
     expect visitor.is_marked(tab, :yours, at(0.0, -height)) == is_marked
-    expect shows_outline_cross(tab, :yours, at(0.0, -4.95))
-    expect shows_dead_end(tab, :mystery, at(0.0, -4.95))
+    expect cross_at(tab, :yours, at(0.0, -4.95)) == :gray
+    expect cross_at(tab, :mystery, at(0.0, -4.95)) == :white
   }
 }
 
@@ -85,15 +70,15 @@ test "a green stream and its outline end at crosses too" {
   tab = visit("/?magnets=1&planet=568")
   visitor.tap(tab, :mystery, at(0.0, -3.55))
   wait(2s)
-  expect shows_dead_end(tab, :mystery, at(0.0, -4.95))
-  expect shows_outline_cross(tab, :yours, at(0.0, -4.95))
+  expect cross_at(tab, :mystery, at(0.0, -4.95)) == :white
+  expect cross_at(tab, :yours, at(0.0, -4.95)) == :gray
 }
 
 test "the outline of a stream that fades at once is a cross, and the puff's tag makes way" {
   tab = visit(one_magnet)
   visitor.tap(tab, :mystery, at(2.0, -5.3))
   wait(2s)
-  expect shows_outline_cross(tab, :yours, at(2.0, -5.3))
+  expect cross_at(tab, :yours, at(2.0, -5.3)) == :light_gray
   expect visitor.color_at(tab, :yours, at(1.47, -4.92)).r > 220
 }
 
@@ -104,8 +89,8 @@ test "your planet's own stream ends at a cross where your field is too weak" {
   visitor.drag_through(tab, :yours, [at(0.0, 0.0), at(0.0, -2.0)])
   visitor.tap(tab, :mystery, at(0.0, 3.55))
   wait(2s)
-  expect shows_dead_end(tab, :yours, at(0.0, 4.95))
-  expect not shows_dead_end(tab, :mystery, at(0.0, 4.95))
+  expect cross_at(tab, :yours, at(0.0, 4.95)) == :white
+  expect cross_at(tab, :mystery, at(0.0, 4.95)) == :nothing
 }
 
 test "a stream that fades on both planets gets the bright cross on yours too" {
@@ -113,7 +98,7 @@ test "a stream that fades on both planets gets the bright cross on yours too" {
   visitor.solve_one_magnet(tab)
   visitor.tap(tab, :mystery, at(0.0, -3.55))
   wait(2s)
-  expect shows_dead_end(tab, :yours, at(0.0, -4.95))
+  expect cross_at(tab, :yours, at(0.0, -4.95)) == :white
 }
 
 test "a compass where the field is too weak shows a cross in place of its needle" {
@@ -121,7 +106,7 @@ test "a compass where the field is too weak shows a cross in place of its needle
   tab.click("Compass")
   visitor.tap(tab, :mystery, at(0.0, -5.4))
   wait(2s)
-  expect shows_dead_end(tab, :mystery, at(0.0, -5.4))
+  expect cross_at(tab, :mystery, at(0.0, -5.4)) == :white
   expect shows_needle(tab, :yours, at(0.0, -5.4), -90.0)
 }
 
@@ -139,6 +124,6 @@ test "the ring round a selected probe doesn't strike through the cross of a stre
   tab.click("Compass")
   visitor.tap(tab, :mystery, at(0.5, -4.95))
   wait(2s)
-  expect shows_dead_end(tab, :mystery, at(0.0, -4.95))
-  expect shows_outline_cross(tab, :yours, at(0.0, -4.95))
+  expect cross_at(tab, :mystery, at(0.0, -4.95)) == :white
+  expect cross_at(tab, :yours, at(0.0, -4.95)) == :gray
 }

@@ -3,7 +3,7 @@ import test_tabs { BrowserTab, css, role, wait }
 import ./helpers { at }
 import ./visitor {
   bars, canvas, drag_through, is_marked, one_magnet, press_all, remove, status, storm_reading, tags,
-  tap, three_magnets, trend, two_magnets, visit, visit_storm, worst_bar,
+  tap, three_magnets, trend, two_magnets, visit, with_storm_alone, worst_bar,
 }
 import ./world { Side }
 
@@ -26,7 +26,7 @@ test "the storm has a bar, and when it fits worst the marker rings the ground" {
 }
 
 test "the storm's age counts from when it was last turned on, and Undo brings back its old age" {
-  tab = visit_storm(one_magnet)
+  tab = with_storm_alone(visit(one_magnet))
   drag_through(tab, :yours, [at(0.0, 0.0), at(0.0, 2.0)])
   tab.click("Compass")
   tap(tab, :mystery, at(0.0, 4.2))
@@ -42,7 +42,7 @@ test "the storm's age counts from when it was last turned on, and Undo brings ba
 }
 
 test "a screen reader hears each planet's strongest pink, its strongest green and its crosses" {
-  tab = visit_storm(two_magnets)
+  tab = with_storm_alone(visit(two_magnets))
   expect storm_reading(tab) == "98°"
   drag_through(tab, :yours, [at(0.0, 0.0), at(0.0, -2.0)])
   for _ in 0..3 { tab.click("Turn left") }
@@ -55,7 +55,7 @@ test "a screen reader hears each planet's strongest pink, its strongest green an
 }
 
 test "the storm alone is enough of a test for Reveal, and can be switched afterward" {
-  tab = visit_storm(one_magnet)
+  tab = with_storm_alone(visit(one_magnet))
   tab.click("Reveal")
   expect tab.is_visible("Your planet doesn't match yet, and the reveal ends this round.")
   tab.click("Keep looking")
@@ -138,7 +138,7 @@ test "each move or turn is warmer or colder, until everything fits" {
 }
 
 test "with two magnets, the storm leads one of them home" {
-  tab = visit_storm(two_magnets)
+  tab = with_storm_alone(visit(two_magnets))
   drag_through(tab, :yours, [at(0.0, 0.0), at(0.0, -2.0)])
   expect storm_and_trend(tab) == "140° Colder"
   for degrees in [107, 81, 51] {

@@ -27,15 +27,48 @@ pub fn visit_by_touch(address: Str) -> BrowserTab {
   tab
 }
 
+// With less motion, every frame is the same, and nothing has to be waited for.
+pub fn visit_still(address: Str) -> BrowserTab {
+  tab = visit(address)
+  tab.set_reduced_motion(true)
+  tab
+}
+
+// The same in a large window, where a letter is many pixels wide.
+pub fn visit_close_up(address: Str) -> BrowserTab {
+  tab = visit_still(address)
+  tab.resize(1600, 1100)
+  expect sky_of(tab, :yours).width == close_up_width
+  tab
+}
+
+pub const close_up_width = 772.0
+
 pub fn canvas(side: Side) -> Text { css("#sky-{side.name}") }
 
-pub fn pixel_of(tab: BrowserTab, side: Side, point: Vector) -> Vector {
-  (point + Vector { x: 6.0, y: 6.0 }) * (tab.bounding_box(canvas(side)).width / 12.0)
+// One planet's canvas. It's measured just once, since some tests read thousands of its pixels.
+pub data Sky { tab: BrowserTab, side: Side, width: F64 }
+
+pub fn sky_of(tab: BrowserTab, side: Side) -> Sky {
+  Sky { tab, side, width: tab.bounding_box(canvas(side)).width }
+}
+
+pub fn Sky.pixel_of(self, point: Vector) -> Vector {
+  (point + Vector { x: 6.0, y: 6.0 }) * (@width / 12.0)
+}
+
+pub fn Sky.color_at(self, point: Vector) -> TestColor {
+  pixel = @pixel_of(point)
+  @tab.color_at(canvas(@side), pixel.x, pixel.y)
 }
 
 pub fn color_at(tab: BrowserTab, side: Side, point: Vector) -> TestColor {
-  pixel = pixel_of(tab, side, point)
-  tab.color_at(canvas(side), pixel.x, pixel.y)
+  sky_of(tab, side).color_at(point)
+}
+
+pub fn colors_at(tab: BrowserTab, side: Side, points: [Vector]) -> List<TestColor> {
+  sky = sky_of(tab, side)
+  points.map(point => sky.color_at(point))
 }
 
 pub fn is_pink(color: TestColor) -> Bool {
@@ -95,7 +128,7 @@ pub fn is_marked(tab: BrowserTab, side: Side, point: Vector) -> Bool {
 }
 
 pub fn point_at(tab: BrowserTab, side: Side, point: Vector) {
-  pixel = pixel_of(tab, side, point)
+  pixel = sky_of(tab, side).pixel_of(point)
   tab.point_at(canvas(side), pixel.x, pixel.y)
 }
 
@@ -146,10 +179,10 @@ pub fn solve_one_magnet(tab: BrowserTab) {
 // The number on the storm's bar, which there's none of while it's off.
 pub fn storm_reading(tab: BrowserTab) -> Text { tab.texts(css("li:has(.tag-storm)")).join("") }
 
-// Opens a planet with nothing on it but the storm.
-pub fn visit_storm(address: Str) -> BrowserTab {
-  tab = visit(address)
+// Leaves nothing on a new planet but the storm.
+pub fn with_storm_alone(take tab: BrowserTab) -> BrowserTab {
   remove_opening_probes(tab)
   tab.click("Storm")
+  wait(500ms)
   tab
 }

@@ -1,7 +1,8 @@
 // Reads the storm back from the canvases.
 import test_tabs { BrowserTab, wait }
 import ../helpers { at }
-import ../visitor { color_at, one_magnet, press_all, visit, visit_storm }
+import ../picture { cross_at }
+import ../visitor { color_at, one_magnet, press_all, visit, visit_close_up, with_storm_alone }
 
 with test_tabs
 
@@ -23,18 +24,10 @@ fn lights_along(tab: BrowserTab, side: Side, bearing: F64, height: F64) -> List<
   ["pink", "green", "dark"].filter(it => seen.has(it)).map(it => "{it}")
 }
 
-fn visit_still(address: Str) -> BrowserTab {
-  tab = visit_storm(address)
-  tab.resize(1600, 1100)
-  tab.set_reduced_motion(true)
-  wait(500ms)
-  tab
-}
-
 test "each planet has its own curtain, on one scale" {
   set_time_limit(120s)
 
-  tab = visit_still(one_magnet)
+  tab = with_storm_alone(visit_close_up(one_magnet))
   expect [165.0, 195.0].all(it => light_at(tab, :mystery, it, 0.5) == "pink")
   expect [1.7, 2.4].map(it => light_at(tab, :mystery, 180.0, it)) == ["pink", "dark"]
   for bearing in [0.0, 45.0, 90.0, 150.0, 210.0, 270.0, 315.0] {
@@ -56,7 +49,7 @@ test "each planet has its own curtain, on one scale" {
 test "your planet has the mystery planet's curtain as a dashed outline, which yours can fill" {
   set_time_limit(120s)
 
-  tab = visit_still(one_magnet)
+  tab = with_storm_alone(visit_close_up(one_magnet))
   expect lights_along(tab, :yours, 90.0, 0.35) == ["green", "dark"]
   expect lights_along(tab, :yours, 180.0, 1.87) == ["pink", "dark"]
   expect lights_along(tab, :yours, 180.0, 1.7) == ["dark"]
@@ -72,7 +65,7 @@ test "your planet has the mystery planet's curtain as a dashed outline, which yo
 }
 
 test "both curtains show in the reveal, along with the field lines" {
-  tab = visit_still(one_magnet)
+  tab = with_storm_alone(visit_close_up(one_magnet))
   visitor.solve_one_magnet(tab)
   tab.click("Reveal")
   wait(500ms)
@@ -98,7 +91,7 @@ test "puffs' auroras and needles show through the storm, and a tap on it release
 }
 
 test "the curtain shimmers, except for someone who has asked for less motion" {
-  tab = visit_still(one_magnet)
+  tab = with_storm_alone(visit_close_up(one_magnet))
   for is_still in [true, false] {
     tab.set_reduced_motion(is_still)
     wait(250ms)
@@ -109,24 +102,15 @@ test "the curtain shimmers, except for someone who has asked for less motion" {
   }
 }
 
-// A cross has light arms, and it's dark between them. An outline's is gray.
-fn cross_at(tab: BrowserTab, side: Side, bearing: F64) -> Text {
-  green_at = [0.05, -0.05].map(x => color_at(tab, side, above(bearing, 0.0) + at(x, 0.05)).g)
-  gaps = [at(0.115, 0.0), at(-0.115, 0.0), at(0.0, 0.115), at(0.0, -0.115)]
-  if gaps.any(it => color_at(tab, side, above(bearing, 0.0) + it).g > 30) { return "none" }
-  if green_at.all(it => it > 220) { return "white" }
-  if green_at.all(it => 100 < it < 160) { "gray" } else { "none" }
-}
-
 fn crosses(tab: BrowserTab, side: Side) -> List<Text> {
-  seen = List.filled_by(72, place => (place * 5, cross_at(tab, side, F64(place * 5))))
-  seen.filter(it => it.1 != "none").map(((bearing, shade)) => "{shade} at {bearing}")
+  seen = List.filled_by(72, place => (place * 5, cross_at(tab, side, above(F64(place * 5), 0.0))))
+  seen.filter(it => it.1 != :nothing).map(((bearing, look)) => "{look.name} at {bearing}")
 }
 
 test "a dark run on your planet has one cross, and the mystery planet doesn't show it" {
   set_time_limit(120s)
 
-  tab = visit_still(visitor.two_magnets)
+  tab = with_storm_alone(visit_close_up(visitor.two_magnets))
   press_all(tab, "up up shift+r shift+r shift+r")
   wait(250ms)
   expect crosses(tab, :yours) == ["white at 115"] and crosses(tab, :mystery) == []
@@ -135,22 +119,20 @@ test "a dark run on your planet has one cross, and the mystery planet doesn't sh
 test "a dark run through 12 o'clock has one cross, and so does its outline" {
   set_time_limit(120s)
 
-  tab = visit_still("/?magnets=2&planet=142")
+  tab = with_storm_alone(visit_close_up("/?magnets=2&planet=142"))
   expect visitor.storm_reading(tab) == "136°"
   expect [335.0, 350.0, 10.0, 25.0].all(it => light_at(tab, :mystery, it, 0.26) == "dark")
   expect crosses(tab, :mystery) == ["white at 0"] and crosses(tab, :yours) == ["gray at 0"]
 }
 
 test "where the field only runs along the ground, there's no cross" {
-  tab = visit_still(one_magnet)
-  expect [90.0, 270.0].all(it => cross_at(tab, :yours, it) == "none")
+  tab = with_storm_alone(visit_close_up(one_magnet))
+  expect [90.0, 270.0].all(it => cross_at(tab, :yours, above(it, 0.0)) == :nothing)
 }
 
 // In the reveal, the outline runs along the first word of puff 1's "too weak".
 test "the outline doesn't strike through a caption" {
-  tab = visit(visitor.two_magnets)
-  tab.resize(1600, 1100)
-  tab.set_reduced_motion(true)
+  tab = visit_close_up(visitor.two_magnets)
   press_all(tab, "up up shift+r shift+r shift+r")
   for label in ["Reveal", "Reveal them"] { tab.click(label) }
   wait(500ms)

@@ -1,7 +1,8 @@
 import test_tabs { BrowserTab, wait }
-import ../helpers { at, field_of, magnet }
+import ../helpers { at, faded_ends, field_of, magnet }
 import ../magnets { Magnet }
-import ../visitor { color_at, one_magnet, press_all, visit }
+import ../picture { is_in_view, line_cross_at }
+import ../visitor { color_at, one_magnet, press_all, visit, visit_still }
 import ../world { Side, sky_reach }
 
 with test_tabs
@@ -25,28 +26,26 @@ fn shows_dot(tab: BrowserTab, side: Side, point: Vector) -> Bool {
   blue_at(tab, side, point) > 55 and blue_at(tab, side, point + at(0.1, 0.1)) < 45
 }
 
-fn shows_cross(tab: BrowserTab, side: Side, point: Vector) -> Bool {
-  arms = [at(-0.05, -0.05), at(0.05, -0.05), at(-0.05, 0.05), at(0.05, 0.05)]
-  arms.all(arm => blue_at(tab, side, point + arm) > 150)
-}
+// A cross that's nearer than this to the edge can't be read whole.
+const margin = 0.1
 
-fn is_in_view(point: Vector) -> Bool { max(point.x.abs(), point.y.abs()) < 5.9 }
+fn in_view(points: [Vector]) -> List<Vector> { points.filter(it => is_in_view(it, margin)) }
 
 // Reads back each line of a field where it's furthest out, and the cross of each that fades.
 fn expect_lines(tab: BrowserTab, side: Side, magnets: [Magnet]) {
   halves = FieldMap.of(field_of(magnets)).lines.flat_map(line => [line.against, line.along])
   for half in halves {
-    outermost = half.points.filter(is_in_view).max_by(point => point.length()) else continue
+    outermost = in_view(half.points).max_by(point => point.length()) else continue
     if outermost.length() > 4.5 { expect blue_at(tab, side, outermost) > 55 }
-    if half.ending == :faded and is_in_view(half.end()) {
-      expect shows_cross(tab, side, half.end())
+    if half.ending == :faded and is_in_view(half.end(), margin) {
+      expect line_cross_at(tab, side, half.end()) == :blue
     } else {
-      expect outermost.length() < 4.5 or not shows_cross(tab, side, outermost)
+      expect outermost.length() < 4.5 or line_cross_at(tab, side, outermost) == :nothing
     }
   }
 
   // Otherwise no cross would have been looked for.
-  expect halves.any(half => half.ending == :faded and is_in_view(half.end()))
+  expect halves.any(half => half.ending == :faded and is_in_view(half.end(), margin))
 }
 
 // A lone magnet is too weak from 6.9 away, which takes in all four corners on both planets.
@@ -77,8 +76,7 @@ test "every line of a lone magnet's field is drawn, and each that fades ends at 
 test "the field of four magnets is drawn whole, and at once with reduced motion" {
   set_time_limit(120s)
 
-  tab = visit("/?magnets=4&planet=1")
-  tab.set_reduced_motion(true)
+  tab = visit_still("/?magnets=4&planet=1")
   reveal_bare(tab)
   wait(500ms)
   hidden = [
@@ -98,24 +96,14 @@ test "the field is drawn again at the new size when the window changes" {
   }
 }
 
-// A cross is blue, with something darker between its arms.
-fn shows_clear_cross(tab: BrowserTab, side: Side, point: Vector) -> Bool {
-  gaps = [at(0.09, 0.0), at(-0.09, 0.0), at(0.0, 0.09), at(0.0, -0.09)]
-  shows_cross(tab, side, point) and gaps.all(gap => blue_at(tab, side, point + gap) < 150)
-}
-
-fn faded_ends(magnets: [Magnet]) -> List<Vector> {
-  halves = FieldMap.of(field_of(magnets)).lines.flat_map(line => [line.against, line.along])
-  halves.filter(half => half.ending == :faded).map(half => half.end()).filter(is_in_view)
-}
-
 test "a line that fades by the marker's ring still ends at a cross" {
   tab = visit(one_magnet)
   reveal_bare(tab)
   visitor.tap(tab, :mystery, at(0.0, -4.05))
   wait(3s)
-  end = faded_ends([magnet(0, 2, :down)]).first_where(it => it.y < 0.0 and 0.3 < it.x < 0.8)
-  expect shows_clear_cross(tab, :mystery, end else panic("a line fades there"))
+  end = in_view(faded_ends([magnet(0, 2, :down)]))
+    .first_where(it => it.y < 0.0 and 0.3 < it.x < 0.8)
+  expect line_cross_at(tab, :mystery, end else panic("a line fades there")) == :blue
 }
 
 // From a cross, these are the places for a marked compass that put each part of it on the cross.
@@ -129,20 +117,19 @@ const covers = [
 test "no part of a compass or its marker hides any cross of the reveal" {
   set_time_limit(120s)
 
-  tab = visit(one_magnet)
-  tab.set_reduced_motion(true)
+  tab = visit_still(one_magnet)
   reveal_bare(tab)
   tab.click("Compass")
   visitor.hold(tab, :mystery, [at(0.0, 4.2)])
   var hiding = Set<Text>()
   for (side, lone) in [(Side.mystery, magnet(0, 2, :down)), (Side.yours, magnet(0, 0, :up))] {
-    ends = faded_ends([lone]).filter(end => end.x > 0.0 and end.y < 0.0)
+    ends = in_view(faded_ends([lone])).filter(end => end.x > 0.0 and end.y < 0.0)
     expect ends.size > 2
     for end in ends {
       for (part, offset) in covers {
         visitor.point_at(tab, :mystery, end + offset)
         wait(250ms)
-        if not shows_clear_cross(tab, side, end) { _ = hiding.add(part) }
+        if line_cross_at(tab, side, end) != :blue { _ = hiding.add(part) }
       }
     }
   }
@@ -151,12 +138,11 @@ test "no part of a compass or its marker hides any cross of the reveal" {
 }
 
 test "your magnets and their knob don't hide the cross in a dead spot between them" {
-  tab = visit(visitor.two_magnets)
-  tab.set_reduced_motion(true)
+  tab = visit_still(visitor.two_magnets)
   reveal_bare(tab)
   press_all(tab, "up shift+r shift+r shift+r m r")
   wait(500ms)
-  ends = faded_ends([magnet(0, -1, :down_left), magnet(-1, 0, :up_right)])
+  ends = in_view(faded_ends([magnet(0, -1, :down_left), magnet(-1, 0, :up_right)]))
   between = ends.first_where(end => end.distance_to(at(-0.5, -0.5)) < 0.01)
-  expect shows_clear_cross(tab, :yours, between else panic("a line fades there"))
+  expect line_cross_at(tab, :yours, between else panic("a line fades there")) == :blue
 }

@@ -1,24 +1,16 @@
 // What "Just one" leaves out must show no more on the canvases than if it had been erased.
 import test_tabs { BrowserTab, TestColor, css, wait }
 import ../helpers { at }
+import ../picture { circle }
 import ../puzzle { Puzzle }
 import ../round { Round }
 import ../vector { Vector }
-import ../visitor { bars, canvas, is_marked, one_magnet, press_all, remove, select, tap }
+import ../visitor {
+  bars, colors_at, is_marked, one_magnet, press_all, remove, select, tap, visit_still,
+}
 import ../world { Side }
 
 with test_tabs
-
-// With less motion, every frame is the same.
-fn visit_still(address: Str) -> BrowserTab {
-  tab = visitor.visit(address)
-  tab.set_reduced_motion(true)
-  tab
-}
-
-fn circle(middle: Vector, radius: F64) -> List<Vector> {
-  List.filled_by(24, i => middle + Vector.polar(F64(i * 15).to_radians(), radius))
-}
 
 // These are on the opening probes, their streams, dashes and auroras, and the track underground.
 fn opening_marks() -> List<Vector> {
@@ -39,20 +31,18 @@ fn opening_marks() -> List<Vector> {
 
 fn colors(tab: BrowserTab, points: [Vector]) -> List<List<TestColor>> {
   wait(500ms)
-  scale = tab.bounding_box(canvas(:yours)).width / 12.0
-  pixels = points.map(point => (point + at(6.0, 6.0)) * scale)
-  Side.all.map(side => pixels.map(it => tab.color_at(canvas(side), it.x, it.y)))
+  Side.all.map(side => colors_at(tab, side, points))
 }
 
-fn picture(tab: BrowserTab) -> List<List<TestColor>> { colors(tab, opening_marks()) }
+fn pixels(tab: BrowserTab) -> List<List<TestColor>> { colors(tab, opening_marks()) }
 
 // How the planets look with "Just one" off, and the others erased. Then it brings those back.
-fn picture_alone(tab: BrowserTab, title: Str, others: [Str]) -> List<List<TestColor>> {
+fn pixels_alone(tab: BrowserTab, title: Str, others: [Str]) -> List<List<TestColor>> {
   select(tab, title)
-  crowded = picture(tab)
+  crowded = pixels(tab)
   for other in others { remove(tab, other) }
   select(tab, title)
-  alone = picture(tab)
+  alone = pixels(tab)
   expect alone[0] != crowded[0] and alone[1] != crowded[1]
   for _ in others { tab.click("Undo") }
   alone
@@ -63,14 +53,14 @@ test "a lone compass has nothing of the puffs round it, before the reveal or aft
 
   tab = visit_still(one_magnet)
   tab.click("Hint")
-  before = picture_alone(tab, "Compass A", ["Puff 1", "Puff 2"])
+  before = pixels_alone(tab, "Compass A", ["Puff 1", "Puff 2"])
   tab.press("o")
-  expect picture(tab) == before
+  expect pixels(tab) == before
   tab.click("Reveal")
   tab.click("Reveal them")
-  after = picture(tab)
+  after = pixels(tab)
   tab.press("o")
-  expect after != before and after == picture_alone(tab, "Compass A", ["Puff 1", "Puff 2"])
+  expect after != before and after == pixels_alone(tab, "Compass A", ["Puff 1", "Puff 2"])
 }
 
 test "each puff in turn shows with the curtains, and turning it off puts everything back" {
@@ -79,17 +69,17 @@ test "each puff in turn shows with the curtains, and turning it off puts everyth
   tab = visit_still(one_magnet)
   remove(tab, "Compass A")
   tab.click("Storm")
-  first = picture_alone(tab, "Puff 1", ["Puff 2"])
-  second = picture_alone(tab, "Puff 2", ["Puff 1"])
-  both = picture(tab)
+  first = pixels_alone(tab, "Puff 1", ["Puff 2"])
+  second = pixels_alone(tab, "Puff 2", ["Puff 1"])
+  both = pixels(tab)
 
   select(tab, "Puff 1")
   tab.press("o")
-  expect picture(tab) == first and bars(tab) == ["129° 1", "129° 2", "144°"]
+  expect pixels(tab) == first and bars(tab) == ["129° 1", "129° 2", "144°"]
   select(tab, "Puff 2")
-  expect picture(tab) == second and bars(tab) == ["129° 1", "129° 2", "144°"]
+  expect pixels(tab) == second and bars(tab) == ["129° 1", "129° 2", "144°"]
   tab.press("o")
-  expect picture(tab) == both
+  expect pixels(tab) == both
 }
 
 test "a puff that's left out takes its crosses and its caption with it" {

@@ -1,30 +1,12 @@
 // Reads the labels back from the canvases, wherever they've been put.
-import test_tabs { BrowserTab, TestColor, css, wait }
-import ../helpers { at, field_of, magnet }
-import ../magnets { Magnet }
+import test_tabs { TestColor, css, wait }
+import ../helpers { at, faded_ends, magnet }
+import ../picture { circle, cross_at, ink, is_in_view, is_near }
 import ../vector { Vector }
-import ../visitor { canvas, one_magnet, tap }
+import ../visitor { Sky, color_at, one_magnet, sky_of, tap, visit_close_up }
 
 with test_tabs
 
-// The window is large so that a letter is many pixels wide, and nothing has to be waited for.
-fn visit_still(address: Str) -> BrowserTab {
-  tab = visitor.visit(address)
-  tab.resize(1600, 1100)
-  tab.set_reduced_motion(true)
-  expect tab.bounding_box(canvas(:yours)).width == sky_width
-  tab
-}
-
-const sky_width = 772.0
-
-// These tests read too many pixels to measure the canvas for each.
-fn color_at(tab: BrowserTab, side: Side, point: Vector) -> TestColor {
-  pixel = (point + at(6.0, 6.0)) * (sky_width / 12.0)
-  tab.color_at(canvas(side), pixel.x, pixel.y)
-}
-
-const ink = TestColor { r: 8, g: 9, b: 26 }
 const amber = TestColor { r: 255, g: 194, b: 75 }
 const blue = TestColor { r: 143, g: 216, b: 255 }
 
@@ -33,13 +15,9 @@ table Probe | paper: TestColor                     | ring: F64 {
   compass   | TestColor { r: 170, g: 178, b: 224 } | 0.72
 }
 
-fn is_near(a: TestColor, b: TestColor) -> Bool {
-  (a.r - b.r).abs() + (a.g - b.g).abs() + (a.b - b.b).abs() < 16
-}
-
 // Whether some points have ink on them, and nothing but that and the paper.
-fn is_only_print(tab: BrowserTab, side: Side, points: [Vector], paper: TestColor) -> Bool {
-  colors = points.map(point => color_at(tab, side, point))
+fn is_only_print(sky: Sky, points: [Vector], paper: TestColor) -> Bool {
+  colors = points.map(point => sky.color_at(point))
   colors.any(it => it.r < paper.r / 2) and colors.all(it => {
     g = ink.g + (paper.g - ink.g) * (it.r - ink.r) / (paper.r - ink.r)
     b = ink.b + (paper.b - ink.b) * (it.r - ink.r) / (paper.r - ink.r)
@@ -47,35 +25,29 @@ fn is_only_print(tab: BrowserTab, side: Side, points: [Vector], paper: TestColor
   })
 }
 
-fn is_blank(tab: BrowserTab, side: Side, points: [Vector], paper: TestColor) -> Bool {
-  points.all(point => is_near(color_at(tab, side, point), paper))
+fn is_blank(sky: Sky, points: [Vector], paper: TestColor) -> Bool {
+  points.all(point => is_near(sky.color_at(point), paper))
 }
 
 fn row(middle: Vector, half_width: F64) -> List<Vector> {
   List.filled_by(13, i => middle + at(F64(i - 6) / 6.0 * half_width, 0.0))
 }
 
-fn circle(middle: Vector, radius: F64) -> List<Vector> {
-  List.filled_by(16, i => middle + Vector.polar((F64(i) * 22.5).to_radians(), radius))
-}
-
-fn is_in_view(point: Vector) -> Bool { max(point.x.abs(), point.y.abs()) < 6.0 }
-
 // Where the flag's label is, if it points at the probe's ring and has nothing across it.
-fn whole_flag(tab: BrowserTab, side: Side, probe: Probe, center: Vector) -> Vector? {
-  paper = if tab.count(css(".worst.fits")) == 1 { blue } else { amber }
+fn whole_flag(sky: Sky, probe: Probe, center: Vector) -> Vector? {
+  paper = if sky.tab.count(css(".worst.fits")) == 1 { blue } else { amber }
   for way in [at(0.0, -1.0), at(0.0, 1.0), at(-1.0, 0.0), at(1.0, 0.0)] {
     pointer = center + way * (probe.ring + 0.26)
-    if not is_in_view(pointer) or not is_blank(tab, side, [pointer], paper) { continue }
+    if not is_in_view(pointer) or not is_blank(sky, [pointer], paper) { continue }
 
     straight =
       [0.29, 0.85].map(gap => center + way * (probe.ring + gap) + at(way.x * 0.85, way.y * 0.25))
     for middle in straight.flat_map(it => row(it, 0.6 * way.y.abs())) {
       margins = row(middle + at(0.0, -0.18), 0.74) + row(middle + at(0.0, 0.18), 0.74)
       words = row(middle + at(0.0, -0.06), 0.74) + row(middle + at(0.0, 0.06), 0.74)
-      if margins.all(is_in_view)
-          and is_blank(tab, side, margins, paper)
-          and is_only_print(tab, side, words, paper) {
+      if margins.all(it => is_in_view(it))
+          and is_blank(sky, margins, paper)
+          and is_only_print(sky, words, paper) {
         return middle
       }
     }
@@ -85,60 +57,51 @@ fn whole_flag(tab: BrowserTab, side: Side, probe: Probe, center: Vector) -> Vect
 }
 
 // Whether a probe's tag, on it or beside it, has an unbroken rim and only its letter inside.
-fn has_whole_tag(tab: BrowserTab, side: Side, probe: Probe, center: Vector) -> Bool {
+fn has_whole_tag(sky: Sky, probe: Probe, center: Vector) -> Bool {
   beside = List.filled_by(72, i => center + Vector.polar(F64(i * 5).to_radians(), 0.537))
   ([center] + beside).any(middle => {
-    circle(middle, 0.2).all(is_in_view)
-      and is_blank(tab, side, circle(middle, 0.165), probe.paper)
-      and is_only_print(tab, side, circle(middle, 0.04) + circle(middle, 0.1), probe.paper)
+    circle(middle, 0.2, count: 16).all(it => is_in_view(it))
+      and is_blank(sky, circle(middle, 0.165, count: 16), probe.paper)
+      and is_only_print(
+        sky,
+        circle(middle, 0.04, count: 16) + circle(middle, 0.1, count: 16),
+        probe.paper,
+      )
   })
 }
 
-// A cross has light arms, and it's dark between them.
-fn has_whole_cross(tab: BrowserTab, side: Side, middle: Vector) -> Bool {
-  arms = [at(-0.05, -0.05), at(0.05, -0.05), at(-0.05, 0.05), at(0.05, 0.05)]
-  gaps = [at(0.115, 0.0), at(-0.115, 0.0), at(0.0, 0.115), at(0.0, -0.115)]
-  arms.all(offset => color_at(tab, side, middle + offset).g > 80)
-    and is_blank(tab, side, gaps.map(offset => middle + offset), ink)
-}
-
 // Whether gray letters run from end to end of "too weak", with no part of the marker behind them.
-fn has_whole_caption(tab: BrowserTab, side: Side, cross: Vector) -> Bool {
+fn has_whole_caption(sky: Sky, cross: Vector) -> Bool {
   [-0.42, 0.42].any(down => {
-    line = List.filled_by(68, i => color_at(tab, side, cross + at(F64(i - 34) * 0.02, down + 0.03)))
+    line = List.filled_by(68, i => sky.color_at(cross + at(F64(i - 34) * 0.02, down + 0.03)))
     line.chunks(17).all(part => part.any(it => it.g > 150)) and line.all(it => it.r < it.b + 60)
   })
 }
 
 test "a stream that fades just over its puff leaves the cross, the flag and the caption whole" {
-  tab = visit_still(one_magnet)
+  tab = visit_close_up(one_magnet)
   visitor.remove_opening_probes(tab)
   tap(tab, :mystery, at(0.0, -4.05))
   wait(500ms)
   for side in Side.all {
-    expect has_whole_cross(tab, side, at(0.0, -4.95))
-    expect whole_flag(tab, side, :puff, at(0.0, -4.05)) is not none
+    expect cross_at(tab, side, at(0.0, -4.95)) == if side == :mystery { :white } else { :gray }
+    expect whole_flag(sky_of(tab, side), :puff, at(0.0, -4.05)) is not none
   }
 
-  expect has_whole_caption(tab, :mystery, at(0.0, -4.95))
-}
-
-fn faded_ends(lone: Magnet) -> List<Vector> {
-  halves = FieldMap.of(field_of([lone])).lines.flat_map(line => [line.against, line.along])
-  halves.filter(half => half.ending == :faded).map(half => half.end())
+  expect has_whole_caption(sky_of(tab, :mystery), at(0.0, -4.95))
 }
 
 // One of these is so near the cross of the puff's own stream that their discs overlap.
 test "no cross of the reveal touches the flag's words, and every one shows" {
-  tab = visit_still(one_magnet)
+  tab = visit_close_up(one_magnet)
   visitor.remove_opening_probes(tab)
   tap(tab, :mystery, at(3.0, -3.0))
   tab.click("Reveal")
   tab.click("Reveal them")
   wait(500ms)
   for (side, lone) in [(Side.mystery, magnet(0, 2, :down)), (Side.yours, magnet(0, 0, :up))] {
-    expect whole_flag(tab, side, :puff, at(3.0, -3.0)) is not none
-    for end in faded_ends(lone).filter(it => is_in_view(it * 1.02)) {
+    expect whole_flag(sky_of(tab, side), :puff, at(3.0, -3.0)) is not none
+    for end in faded_ends([lone]).filter(it => is_in_view(it * 1.02)) {
       tips = [at(-0.06, -0.06), at(0.06, -0.06), at(-0.06, 0.06), at(0.06, 0.06)]
       expect tips.all(tip => color_at(tab, side, end + tip).g > 150)
     }
@@ -146,7 +109,7 @@ test "no cross of the reveal touches the flag's words, and every one shows" {
 }
 
 test "the tags of puffs in the corners, and of a selected compass, can be read whole" {
-  tab = visit_still("/?magnets=3&planet=12")
+  tab = visit_close_up("/?magnets=3&planet=12")
   tap(tab, :mystery, at(5.8, 5.8))
   tap(tab, :mystery, at(5.8, -5.8))
   tab.click("Compass")
@@ -154,10 +117,10 @@ test "the tags of puffs in the corners, and of a selected compass, can be read w
   wait(500ms)
   expect tab.texts(css(".worst .tag")) == ["B"]
   for side in Side.all {
-    expect has_whole_tag(tab, side, :puff, at(5.6, 5.6))
-    expect has_whole_tag(tab, side, :puff, at(5.6, -5.6))
-    expect has_whole_tag(tab, side, :compass, at(-5.0, 0.0))
-    expect whole_flag(tab, side, :compass, at(-5.0, 0.0)) is not none
+    expect has_whole_tag(sky_of(tab, side), :puff, at(5.6, 5.6))
+    expect has_whole_tag(sky_of(tab, side), :puff, at(5.6, -5.6))
+    expect has_whole_tag(sky_of(tab, side), :compass, at(-5.0, 0.0))
+    expect whole_flag(sky_of(tab, side), :compass, at(-5.0, 0.0)) is not none
   }
 }
 
@@ -169,7 +132,7 @@ const places = [
 
 // Drags a lone probe through those places, before the reveal and after it.
 fn spoiled_labels(probe: Probe) -> List<Text> {
-  tab = visit_still(one_magnet)
+  tab = visit_close_up(one_magnet)
   visitor.remove_opening_probes(tab)
   if probe == :compass { tab.click("Compass") }
 
@@ -181,8 +144,8 @@ fn spoiled_labels(probe: Probe) -> List<Text> {
       wait(250ms)
       for side in Side.all {
         scene = "({place.x}, {place.y}), {side.name}, {stage}"
-        if not has_whole_tag(tab, side, probe, place) { spoiled.push("tag at {scene}") }
-        if whole_flag(tab, side, probe, place) is none { spoiled.push("flag at {scene}") }
+        if not has_whole_tag(sky_of(tab, side), probe, place) { spoiled.push("tag at {scene}") }
+        if whole_flag(sky_of(tab, side), probe, place) is none { spoiled.push("flag at {scene}") }
       }
     }
 
@@ -205,15 +168,15 @@ test "wherever a puff is, its tag and its flag can be read" {
 
 // Your field's crosses are on both of the flag's ways out of this corner.
 test "where no side of the ring is clear, the cross stays on top of the flag" {
-  tab = visit_still(one_magnet)
+  tab = visit_close_up(one_magnet)
   visitor.remove_opening_probes(tab)
   tap(tab, :mystery, at(5.6, 5.6))
   tab.click("Reveal")
   tab.click("Reveal them")
   wait(500ms)
-  ends = faded_ends(magnet(0, 0, :up))
+  ends = faded_ends([magnet(0, 0, :up)])
   cross = ends.first_where(it => it.x > 0.0 and it.y > 5.5) else panic("a line fades there")
-  expect is_blank(tab, :yours, [at(cross.x - 0.3, 5.4), at(cross.x + 0.3, 5.4)], amber)
+  expect is_blank(sky_of(tab, :yours), [at(cross.x - 0.3, 5.4), at(cross.x + 0.3, 5.4)], amber)
   expect [at(-0.05, -0.05), at(0.05, 0.05)].all(arm => color_at(tab, :yours, cross + arm).b > 150)
 }
 
@@ -226,37 +189,37 @@ test "wherever a compass is, its tag and its flag can be read" {
 test "the flag keeps still while streams arrive and the field spreads, and on a new selection" {
   set_time_limit(120s)
 
-  tab = visit_still(one_magnet)
+  tab = visit_close_up(one_magnet)
   tab.set_reduced_motion(false)
   visitor.remove_opening_probes(tab)
   tab.click("Reveal")
   tab.click("Reveal them")
   tap(tab, :mystery, at(0.0, -4.05))
   wait(250ms)
-  first = Side.all.map(side => whole_flag(tab, side, :puff, at(0.0, -4.05)))
+  first = Side.all.map(side => whole_flag(sky_of(tab, side), :puff, at(0.0, -4.05)))
   expect first.all(it => it is not none)
   for _ in 0..3 {
     wait(1s)
-    expect Side.all.map(side => whole_flag(tab, side, :puff, at(0.0, -4.05))) == first
+    expect Side.all.map(side => whole_flag(sky_of(tab, side), :puff, at(0.0, -4.05))) == first
     tab.press("m")
   }
 }
 
 test "an exit arrow doesn't hide the cross of an outline" {
-  tab = visit_still("/?magnets=3&planet=12")
+  tab = visit_close_up("/?magnets=3&planet=12")
   tap(tab, :mystery, at(5.6, 5.6))
   wait(500ms)
-  expect has_whole_cross(tab, :yours, at(5.6, 5.6))
+  expect cross_at(tab, :yours, at(5.6, 5.6)) == :light_gray
 }
 
 test "a compass that's dragged over a dead one doesn't hide its cross" {
-  tab = visit_still(one_magnet)
+  tab = visit_close_up(one_magnet)
   tab.click("Compass")
   tap(tab, :mystery, at(0.0, -5.3))
   visitor.hold(tab, :mystery, [at(3.0, -5.0)])
   for offset in [at(0.0, 0.4), at(0.0, 0.5), at(0.38, -0.3), at(0.38, 0.38)] {
     visitor.point_at(tab, :mystery, at(0.0, -5.3) + offset)
     wait(250ms)
-    expect has_whole_cross(tab, :mystery, at(0.0, -5.3))
+    expect cross_at(tab, :mystery, at(0.0, -5.3)) == :white
   }
 }
