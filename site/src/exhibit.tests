@@ -2,8 +2,8 @@ import test_tabs { BrowserTab, role, wait }
 import ./helpers { at }
 import ./vector { Vector }
 import ./visitor {
-  color_at, drag_through, one_magnet, press_all, round_on_show, shows_magnet, solve_one_magnet,
-  status, tap, two_magnets, visit,
+  bars, color_at, descriptions, drag_through, hints, one_magnet, press_all, round_on_show,
+  shows_magnet, solve_one_magnet, status, tap, two_magnets, visit, visit_desktop,
 }
 
 with test_tabs
@@ -180,4 +180,57 @@ test "a round can be played where nothing can be stored, or what's stored can't 
   solve_one_magnet(tab)
   tab.click("Reveal")
   expect status(tab).starts_with("You found the magnet!") and not tab.is_visible(role(:alert))
+}
+
+// Moves a magnet that's facing up, and then turns it right.
+fn put_magnet(tab: BrowserTab, from: Vector, to: Vector, eighths: Int) {
+  drag_through(tab, :yours, [from, to])
+  for _ in 0..eighths { tab.press("r") }
+}
+
+test "the storm shows up a guess that the opening probes fit, and that guess doesn't win" {
+  tab = visit_desktop("/?magnets=4&planet=3")
+  put_magnet(tab, at(1.0, 0.0), at(2.0, 1.0), 1)
+  put_magnet(tab, at(-1.0, 0.0), at(-1.0, 2.0), 1)
+  put_magnet(tab, at(-2.0, 0.0), at(-2.0, -1.0), 7)
+  put_magnet(tab, at(0.0, 0.0), at(0.0, -2.0), 2)
+  expect bars(tab) == ["1° 1", "2° 2", "2° A"]
+    and status(tab).starts_with("All 3 observations fit.")
+  tab.press("s")
+  expect status(tab)
+    == "Your planet fits 3 of 4 observations. Worst fit: The storm is 28° off, most of all at 12 o'clock."
+  tab.press("s")
+  tab.click("Reveal")
+  expect not tab.is_visible(role(:dialog))
+  expect status(tab).starts_with("You found 3 of 4 magnets. Everything fitted, but")
+}
+
+test "a win at the last level counts its hints, and leads to a new planet of four magnets" {
+  tab = visit_desktop("/?magnets=4&planet=1")
+  for _ in 0..2 { tab.press_in("Hint", "enter") }
+  expect hints(tab) == 2
+  put_magnet(tab, at(1.0, 0.0), at(1.0, -2.0), 4)
+  put_magnet(tab, at(-1.0, 0.0), at(-1.0, -2.0), 4)
+  put_magnet(tab, at(-2.0, 0.0), at(-1.0, 1.0), 3)
+  put_magnet(tab, at(0.0, 0.0), at(2.0, 1.0), 2)
+  tab.click("Reveal")
+  expect status(tab).starts_with("You found all 4 magnets, with 2 hints!")
+  wait(1s)
+  tab.click("Try another")
+  wait(250ms)
+  expect tab.address().starts_with("/?magnets=4&") and hints(tab) == 0
+  expect descriptions(tab)[0].starts_with("The mystery planet. Puff 1:")
+  expect [-2.0, -1.0, 0.0, 1.0].all(x => shows_magnet(tab, :yours, at(x, 0.0), -90.0))
+  cover = color_at(tab, :mystery, at(0.5, 0.2))
+  expect cover.b > cover.r
+}
+
+test "the verdict counts several magnets that were only turned wrong" {
+  tab = visit_desktop(two_magnets)
+  put_magnet(tab, at(0.0, 0.0), at(0.0, 1.0), 0)
+  put_magnet(tab, at(-1.0, 0.0), at(0.0, -2.0), 0)
+  tab.click("Reveal")
+  tab.click("Reveal them")
+  expect status(tab)
+    == "You found 0 of 2 magnets. 2 magnets were in the right place but facing the wrong way. Outlines in your planet show what's still missing."
 }

@@ -1,6 +1,8 @@
 import test_tabs { BrowserTab, css, role, wait }
 import ./helpers { at }
-import ./visitor { one_magnet, shows_magnet, solve_one_magnet, status, tags, tap, visit }
+import ./visitor {
+  descriptions, hints, one_magnet, shows_magnet, solve_one_magnet, status, tags, tap, visit,
+}
 
 with test_tabs
 
@@ -56,4 +58,22 @@ test "a loss leads to another planet of the same level" {
   tab.click("Reveal them")
   tab.click("Try another")
   expect tab.address().starts_with("/?magnets=1&") and tab.is_enabled("Hint")
+}
+
+test "the address keeps whichever of its two numbers is in range" {
+  expect visit("/?planet=9999").address() == "/?magnets=1&planet=9999"
+  expect visit("/?magnets=0&planet=5").address() == "/?magnets=1&planet=5"
+  tab = visit("/?magnets=4&planet=10000")
+  expect tab.address() == "/?magnets=4&planet={planet_number(tab)}"
+  expect planet_number(tab).to_int() is some(number) and 1 <= number <= 9999
+}
+
+test "a hint alone doesn't make leaving ask first, but it's there on coming back" {
+  tab = visit("/?magnets=3&planet=9")
+  tab.click("Hint")
+  tab.click("New planet")
+  expect not tab.is_visible(role(:dialog)) and planet_number(tab) != "9" and hints(tab) == 0
+  tab.visit("/?magnets=3&planet=9")
+  expect descriptions(tab)[0]
+    .starts_with("The mystery planet. A magnet is buried in column 2, row 5. Puff 1:")
 }

@@ -27,6 +27,13 @@ pub fn visit_by_touch(address: Str) -> BrowserTab {
   tab
 }
 
+// A desktop's window, where the page has its usual look.
+pub fn visit_desktop(address: Str) -> BrowserTab {
+  tab = visit_still(address)
+  tab.resize(1280, 900)
+  tab
+}
+
 // With less motion, every frame is the same, and nothing has to be waited for.
 pub fn visit_still(address: Str) -> BrowserTab {
   tab = visit(address)

@@ -1,12 +1,15 @@
 // What "Just one" leaves out must show no more on the canvases than if it had been erased.
 import test_tabs { BrowserTab, TestColor, css, wait }
-import ../helpers { at }
-import ../picture { circle }
+import ../helpers { at, field_of, magnet }
+import ../magnets { Magnet }
+import ../picture { circle, cross_at, has_whole_tag, whole_flag }
 import ../puzzle { Puzzle }
 import ../round { Round }
+import ../trace { Trace, Way, follow }
 import ../vector { Vector }
 import ../visitor {
-  bars, colors_at, is_marked, one_magnet, press_all, remove, select, tap, visit_still,
+  aurora_at, bars, color_at, colors_at, drag_through, is_green, is_marked, is_pink, one_magnet,
+  press_all, remove, select, shows_needle, sky_of, tap, visit_desktop, visit_still,
 }
 import ../world { Side }
 
@@ -176,4 +179,105 @@ test "on a phone with every probe out, one compass shows with the storm, and all
   for letter in ["A", "B", "C", "E"] { remove(tab, "Compass {letter}") }
   select(tab, "Compass D")
   expect colors(tab, sky) == alone
+}
+
+// The compass is too far from the hidden magnet to turn, until yours is as far.
+test "a dead compass that shows only for the marker has its tag, its flag and its cross" {
+  set_time_limit(120s)
+
+  tab = visit_desktop(one_magnet)
+  (top, puff_1) = (at(0.0, -5.4), at(4.2, 0.0))
+  remove(tab, "Compass A")
+  bare = colors(tab, circle(top, 0.3) + [top])
+  tab.click("Compass")
+  tap(tab, :mystery, top)
+  select(tab, "Puff 1")
+  tab.press("o")
+  expect bars(tab) == ["129° 1", "129° 2", "180° A"]
+  for side in Side.all {
+    expect is_marked(tab, side, top) and has_whole_tag(sky_of(tab, side), :compass, top)
+    expect whole_flag(sky_of(tab, side), :compass, top) is not none
+  }
+
+  expect cross_at(tab, :mystery, top) == :white and shows_needle(tab, :yours, top, -90.0)
+
+  press_all(tab, "m down down")
+  expect bars(tab) == ["96° 1", "96° 2", "0° A"]
+  for side in Side.all {
+    expect is_marked(tab, side, puff_1) and cross_at(tab, side, top) == :nothing
+    expect not has_whole_tag(sky_of(tab, side), :compass, top)
+  }
+
+  expect colors(tab, circle(top, 0.3) + [top]) == bare
+}
+
+// Whether both planets show a puff's tag, and each of its streams' auroras or arrows.
+fn shows_whole_puff(tab: BrowserTab, puff: Vector, yours: Magnet) -> Bool {
+  [(Side.mystery, magnet(0, 2, :down)), (Side.yours, yours)].all(((side, lone)) => {
+    ends = Way.all.map(way => color_of_end(tab, side, follow(field_of([lone]), puff, way, :ground)))
+    has_whole_tag(sky_of(tab, side), :puff, puff) and ends == ["green", "pink"]
+  })
+}
+
+fn color_of_end(tab: BrowserTab, side: Side, stream: Trace) -> Text {
+  if stream.ending == :landed {
+    return aurora_at(tab, side, stream.end().angle().to_degrees())
+  }
+
+  arrow = color_at(tab, side, stream.end() - Vector.polar(stream.last_heading(), 0.3))
+  if is_pink(arrow) { "pink" } else if is_green(arrow) { "green" } else { "none" }
+}
+
+test "a marked puff's dot can be dragged, and it's then the one that shows, even after Undo" {
+  set_time_limit(120s)
+
+  tab = visit_desktop(one_magnet)
+  press_all(tab, "down down r r r")
+  select(tab, "Compass A")
+  tab.press("o")
+  drag_through(tab, :yours, [at(-4.2, 0.0), at(4.2, -1.0)])
+  expect bars(tab) == ["35° 1", "79° 2", "47° A"] and tab.texts(css(".left"))[0] == "6"
+  dragged = pixels(tab)
+  expect shows_whole_puff(tab, at(4.2, -1.0), magnet(0, 2, :down_right))
+
+  // Turning it off and erasing the others shows what a lone puff looks like.
+  tab.press("o")
+  expect dragged == pixels_alone(tab, "Puff 2", ["Puff 1", "Compass A"])
+  tab.press("o")
+
+  tab.click("Undo")
+  expect bars(tab) == ["35° 1", "101° 2", "47° A"]
+  undone = pixels(tab)
+  expect shows_whole_puff(tab, at(-4.2, 0.0), magnet(0, 2, :down_right))
+  tab.press("o")
+  expect undone == pixels_alone(tab, "Puff 2", ["Puff 1", "Compass A"])
+}
+
+test "when the marker leaves the storm for a puff that's left out, that has its dot and the flag" {
+  set_time_limit(120s)
+
+  tab = visit_desktop(one_magnet)
+  (puff_1, six_oclock) = (at(4.2, 0.0), at(0.0, 3.1))
+  remove(tab, "Compass A")
+  calm = colors(tab, [at(0.0, 4.6)])
+  tab.press("s")
+  alone = pixels_alone(tab, "Puff 2", ["Puff 1"])
+  tab.press("o")
+  expect pixels(tab) == alone and colors(tab, [at(0.0, 4.6)]) != calm
+  for side in Side.all {
+    expect is_marked(tab, side, six_oclock) and has_whole_tag(sky_of(tab, side), :puff, -puff_1)
+  }
+
+  tab.press("s")
+  for side in Side.all {
+    expect is_marked(tab, side, puff_1) and has_whole_tag(sky_of(tab, side), :puff, puff_1)
+    label = whole_flag(sky_of(tab, side), :puff, puff_1)
+    expect label is some(middle) and middle.distance_to(at(4.2, -0.99)) < 0.01
+  }
+
+  tab.click("Undo")
+  expect pixels(tab) == alone
+  for side in Side.all {
+    expect is_marked(tab, side, six_oclock) and not has_whole_tag(sky_of(tab, side), :puff, puff_1)
+  }
 }

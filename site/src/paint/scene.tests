@@ -1,74 +1,11 @@
 // Reads the labels back from the canvases, wherever they've been put.
-import test_tabs { TestColor, css, wait }
+import test_tabs { css, wait }
 import ../helpers { at, faded_ends, magnet }
-import ../picture { circle, cross_at, ink, is_in_view, is_near }
+import ../picture { Probe, amber, cross_at, has_whole_tag, is_blank, is_in_view, whole_flag }
 import ../vector { Vector }
 import ../visitor { Sky, color_at, one_magnet, sky_of, tap, visit_close_up }
 
 with test_tabs
-
-const amber = TestColor { r: 255, g: 194, b: 75 }
-const blue = TestColor { r: 143, g: 216, b: 255 }
-
-table Probe | paper: TestColor                     | ring: F64 {
-  puff      | TestColor { r: 240, g: 243, b: 255 } | 0.45
-  compass   | TestColor { r: 170, g: 178, b: 224 } | 0.72
-}
-
-// Whether some points have ink on them, and nothing but that and the paper.
-fn is_only_print(sky: Sky, points: [Vector], paper: TestColor) -> Bool {
-  colors = points.map(point => sky.color_at(point))
-  colors.any(it => it.r < paper.r / 2) and colors.all(it => {
-    g = ink.g + (paper.g - ink.g) * (it.r - ink.r) / (paper.r - ink.r)
-    b = ink.b + (paper.b - ink.b) * (it.r - ink.r) / (paper.r - ink.r)
-    it.r <= paper.r and is_near(it, TestColor { r: it.r, g, b })
-  })
-}
-
-fn is_blank(sky: Sky, points: [Vector], paper: TestColor) -> Bool {
-  points.all(point => is_near(sky.color_at(point), paper))
-}
-
-fn row(middle: Vector, half_width: F64) -> List<Vector> {
-  List.filled_by(13, i => middle + at(F64(i - 6) / 6.0 * half_width, 0.0))
-}
-
-// Where the flag's label is, if it points at the probe's ring and has nothing across it.
-fn whole_flag(sky: Sky, probe: Probe, center: Vector) -> Vector? {
-  paper = if sky.tab.count(css(".worst.fits")) == 1 { blue } else { amber }
-  for way in [at(0.0, -1.0), at(0.0, 1.0), at(-1.0, 0.0), at(1.0, 0.0)] {
-    pointer = center + way * (probe.ring + 0.26)
-    if not is_in_view(pointer) or not is_blank(sky, [pointer], paper) { continue }
-
-    straight =
-      [0.29, 0.85].map(gap => center + way * (probe.ring + gap) + at(way.x * 0.85, way.y * 0.25))
-    for middle in straight.flat_map(it => row(it, 0.6 * way.y.abs())) {
-      margins = row(middle + at(0.0, -0.18), 0.74) + row(middle + at(0.0, 0.18), 0.74)
-      words = row(middle + at(0.0, -0.06), 0.74) + row(middle + at(0.0, 0.06), 0.74)
-      if margins.all(it => is_in_view(it))
-          and is_blank(sky, margins, paper)
-          and is_only_print(sky, words, paper) {
-        return middle
-      }
-    }
-  }
-
-  none
-}
-
-// Whether a probe's tag, on it or beside it, has an unbroken rim and only its letter inside.
-fn has_whole_tag(sky: Sky, probe: Probe, center: Vector) -> Bool {
-  beside = List.filled_by(72, i => center + Vector.polar(F64(i * 5).to_radians(), 0.537))
-  ([center] + beside).any(middle => {
-    circle(middle, 0.2, count: 16).all(it => is_in_view(it))
-      and is_blank(sky, circle(middle, 0.165, count: 16), probe.paper)
-      and is_only_print(
-        sky,
-        circle(middle, 0.04, count: 16) + circle(middle, 0.1, count: 16),
-        probe.paper,
-      )
-  })
-}
 
 // Whether gray letters run from end to end of "too weak", with no part of the marker behind them.
 fn has_whole_caption(sky: Sky, cross: Vector) -> Bool {
