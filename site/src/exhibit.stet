@@ -8,6 +8,7 @@ import ./field { Field }
 import ./field_map { FieldMap }
 import ./memory { Memory }
 import ./paint/layout { Layout }
+import ./paint/marks { Marks }
 import ./probes { Kind, Name }
 import ./puzzle { Level, PlanetNumber, Puzzle }
 import ./round { Round }
@@ -37,8 +38,10 @@ live your_field: Field? = if @round.is_revealed() { Field.of(@round.bench.guess)
 pub live hidden_map = @hidden_field.map(FieldMap.of)
 pub live your_map = @your_field.map(FieldMap.of)
 
-pub live mystery_layout = Layout.of(:mystery, @sight, @hidden_map)
-pub live your_layout = Layout.of(:yours, @sight, @your_map)
+pub live mystery_marks = Marks.of(:mystery, @sight, @hidden_map)
+pub live your_marks = Marks.of(:yours, @sight, @your_map)
+pub live mystery_layout = Layout.of(@mystery_marks)
+pub live your_layout = Layout.of(@your_marks)
 
 // Whatever the address leaves out or gets wrong is chosen afresh.
 fn puzzle_in_address() -> Puzzle {

@@ -1,9 +1,13 @@
-import ../comparison { Comparison, compare }
+import ../comparison { Comparison, Observation, compare }
 import ../helpers { at, magnet, probes_at }
 import ../magnets { Magnet, Magnets }
 import ../probes { Kind, Probes }
 import ../puzzle
+import ../reading { Reading }
 import ../round { Round }
+import ../sight { Sight }
+import ../trace { Ending }
+import ../world { Side }
 
 // These measure the drawing for themselves, and share no sizes with the code.
 fn distance_to_box(point: Vector, middle: Vector, half_width: F64, half_height: F64) -> F64 {
@@ -37,8 +41,8 @@ fn scattered(places: [(Kind, u8, u8)]) -> Probes {
   probes_at(places.map(((kind, x, y)) => (kind, (F64(x) - 127.5) / 20.0, (F64(y) - 127.5) / 20.0)))
 }
 
-fn layout_of_all(side: Side, comparison: Comparison) -> Layout {
-  Layout.of(side, Sight.of(comparison, none), none)
+fn layout_of(side: Side, comparison: Comparison, just_one: Name? = none) -> Layout {
+  Layout.of(Marks.of(side, Sight.of(comparison, just_one), none))
 }
 
 fn expect_readable_tags(layout: Layout, comparison: Comparison, side: Side) {
@@ -73,7 +77,7 @@ test "however crowded the sky, tags clear their own marks, and the flag points a
   comparison = compare(Magnets.of(hidden), Magnets.of(guess), probes)
   worst = comparison.worst() else panic("there are probes")
   for side in Side.all {
-    layout = layout_of_all(side, comparison)
+    layout = layout_of(side, comparison)
     expect_readable_tags(layout, comparison, side)
     expect_pointing_flag(layout.flag else panic("there's a worst"), worst)
   }
@@ -97,7 +101,7 @@ test "before the reveal, a lone puff's flag is clear wherever the puff is" {
 }
 
 fn expect_clear_flag(comparison: Comparison, side: Side) {
-  (layout, it) = (layout_of_all(side, comparison), comparison.observations[0])
+  (layout, it) = (layout_of(side, comparison), comparison.observations[0])
   flag = layout.flag else panic("there's a worst")
   expect_readable_tags(layout, comparison, side)
   expect_pointing_flag(flag, it)
@@ -105,7 +109,7 @@ fn expect_clear_flag(comparison: Comparison, side: Side) {
     .all(cross => distance_to_box(cross, flag.middle, 0.72, 0.14) > 0.19)
   expect distance_to_box(layout.tags[0].patch.middle, flag.middle, 0.85, 0.25) > 0.2
 
-  expect layout.captions.map(caption => caption.stream.end())
+  expect layout.captions.map(caption => caption.stream.trace.end())
     == ends_of(it.reading_on(side), :faded)
   for caption in layout.captions {
     expect distance_to_box(caption.patch.middle, flag.middle, 0.85 + 0.68, 0.25 + 0.12) > 0.0
@@ -116,8 +120,8 @@ fn expect_clear_flag(comparison: Comparison, side: Side) {
 test "the flag leaves its usual side if an aurora is there" {
   probes = probes_at([(:puff, 4.2, 0.0)])
   comparison = compare(Magnets.of([magnet(0, 2, :down)]), Magnets.of([magnet(0, 0, :up)]), probes)
-  expect layout_of_all(:mystery, comparison).flag?.way == at(0.0, 1.0)
-  expect layout_of_all(:yours, comparison).flag?.way == at(0.0, -1.0)
+  expect layout_of(:mystery, comparison).flag?.way == at(0.0, 1.0)
+  expect layout_of(:yours, comparison).flag?.way == at(0.0, -1.0)
 }
 
 test "with the storm and the opening probes, its flag spoils no cross, probe, tag or magnet" {
@@ -145,7 +149,7 @@ test "with the storm and the opening probes, its flag spoils no cross, probe, ta
 }
 
 fn is_storm_flag_clear(comparison: Comparison, side: Side) -> Bool {
-  (layout, all) = (layout_of_all(side, comparison), comparison.observations)
+  (layout, all) = (layout_of(side, comparison), comparison.observations)
   flag = layout.flag else panic("there's a worst")
   expect_pointing_flag(flag, all[3])
   all
@@ -162,7 +166,7 @@ test "the storm's flag leaves the top of the curtain in view" {
   probes.switch_storm()
   comparison = compare(Magnets.of([magnet(0, 1, :down)]), Magnets.of([magnet(0, 0, :up)]), probes)
   for side in Side.all {
-    flag = layout_of_all(side, comparison).flag else panic("there's a worst")
+    flag = layout_of(side, comparison).flag else panic("there's a worst")
     expect distance_to_box(at(0.0, 4.04), flag.middle, 0.85, 0.25) > 0.1
   }
 }
@@ -179,10 +183,10 @@ test "with just one showing, only it and the worst have labels, and the flag poi
   worst = comparison.worst() else panic("there are probes")
   for probe in probes.all {
     for side in Side.all {
-      layout = Layout.of(side, Sight.of(comparison, probe.name), none)
+      layout = layout_of(side, comparison, just_one: probe.name)
       expect layout.tags.map(it => it.name)
         == probes.all.map(it => it.name).filter(it => it == probe.name or it == worst.probe()?.name)
-      expect layout.captions.all(it => it.puff == probe.name)
+      expect layout.captions.all(it => it.stream.puff == probe.name)
       expect_pointing_flag(layout.flag else panic("there's a worst"), worst)
     }
   }
@@ -195,7 +199,7 @@ test "a caption makes way for the marker's ring, even round a probe that shows o
   puff = probes.place(:puff, at(0.0, -3.5))
   comparison = compare(Magnets.of([magnet(0, 2, :down)]), Magnets.of([magnet(0, 0, :up)]), probes)
   expect comparison.worst()?.probe()?.name == compass
-  captions = Layout.of(:mystery, Sight.of(comparison, puff), none).captions
+  captions = layout_of(:mystery, comparison, just_one: puff).captions
   expect captions.map(it => distance_to_box(at(0.0, -4.0), it.patch.middle, 0.7, 0.13) > 0.76)
     == [true]
 }

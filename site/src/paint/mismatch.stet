@@ -9,7 +9,7 @@ import ../world { planet_radius }
 import ./endings { Layer }
 import ./flag { Flag, label_half_size }
 import ./instruments { dial_radius }
-import ./layout
+import ./marks { Ring }
 import ./shapes { Color, Pen, disc, path, placed, polygon, stroke, write }
 import ./streams
 
@@ -84,7 +84,7 @@ pub fn ring(pen: Pen, worst: Observation, seconds: F64) {
   for quarter in 0..4 {
     start = F64(quarter) * tau / 4.0 + seconds * 0.7
     pen.begin_path()
-    pen.arc(at.x, at.y, layout.ring_radius(worst), start, start + 1.15)
+    pen.arc(at.x, at.y, Ring.round(worst).radius, start, start + 1.15)
     stroke(pen, marker_color(worst), 0.07)
   }
 }

@@ -104,7 +104,11 @@ fn observations(pen: Pen, side: Side, sight: Sight, timing: Timing) {
 // These go over the rings, so that no ring cuts one.
 fn labels(pen: Pen, sight: Sight, layout: Layout, timing: Timing) {
   for it in layout.captions {
-    endings.caption(pen, it.patch.middle, streams.arrival(it.stream, timing.age_of(it.puff)))
+    endings.caption(
+      pen,
+      it.patch.middle,
+      streams.arrival(it.stream.trace, timing.age_of(it.stream.puff)),
+    )
   }
 
   for tag in layout.tags { instruments.tag(pen, tag) }
