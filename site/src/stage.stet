@@ -31,17 +31,9 @@ fn animate(canvas: HTMLCanvasElement, side: Side) {
   loop {
     fit_to_screen(canvas)
     map = if side == :mystery { exhibit.hidden_map } else { exhibit.your_map }
+    marks = if side == :mystery { exhibit.mystery_marks } else { exhibit.your_marks }
     layout = if side == :mystery { exhibit.mystery_layout } else { exhibit.your_layout }
-    scene.draw(
-      pen,
-      edit backdrop,
-      side,
-      exhibit.session,
-      exhibit.sight,
-      map,
-      layout,
-      exhibit.timing,
-    )
+    scene.draw(pen, edit backdrop, side, exhibit.session, map, marks, layout, exhibit.timing)
     _ = await Window.next_frame()
   }
 }

@@ -1,12 +1,9 @@
 // The storm's curtain of aurora.
 import browser
-import ../comparison { Observation }
-import ../reading { Reading }
-import ../sight { Sight }
 import ../storm { Curtain }
 import ../vector { Vector }
-import ../world { Side }
 import ./layout { Caption }
+import ./marks { Figure, Marks }
 import ./shapes { Color, Pen, glow, path, scatter, stroke }
 import ./skyline { Fold, Ray }
 
@@ -15,15 +12,15 @@ fn color_of(fold: Fold) -> Color {
 }
 
 // All of this goes under the probes' marks, and is dimmed where they'd be lost in it.
-pub fn draw(pen: Pen, side: Side, sight: Sight, captions: [Caption], seconds: F64) {
-  light(pen, sight.curtain_on(side) else return, seconds)
-  for it in sight.in_full {
-    shade_streams(pen, it.reading_on(side), 0.34)
-    if side == :yours { shade_streams(pen, it.real, 0.15) }
+pub fn draw(pen: Pen, marks: Marks, captions: [Caption], seconds: F64) {
+  light(pen, marks.curtain else return, seconds)
+  for figure in marks.figures {
+    for it in figure.streams { shade_line(pen, it.trace.points, 0.34, 0.6) }
+    for it in figure.outlines { shade_line(pen, it.trace.points, 0.15, 0.6) }
   }
 
-  if side == :yours and sight.curtain_on(:mystery) is some(real) { outline(pen, real) }
-  shade_marks(pen, side, sight.in_full, captions)
+  if marks.curtain_outline is some(real) { outline(pen, real) }
+  shade_marks(pen, marks.figures, captions)
 }
 
 // Its top edge keeps still, so that it can be compared, and only the light inside it moves. It's
@@ -79,22 +76,15 @@ fn streamers(pen: Pen, fold: Fold, color: Color, seconds: F64) {
 }
 
 // Dims the outline too, behind the marks that it could strike through.
-fn shade_marks(pen: Pen, side: Side, all: [Observation], captions: [Caption]) {
-  for it in all {
-    if side == :yours and it.real is :needle(some(angle)) and it.source is :probe(compass) {
-      glow(pen, compass.at + Vector.polar(angle, 0.5), 0.2, 0.4, :night, 0.9)
-    }
+fn shade_marks(pen: Pen, figures: [Figure], captions: [Caption]) {
+  for it in figures {
+    if it.rim_arrow is some(arrow) { glow(pen, arrow.patch().middle, 0.2, 0.4, :night, 0.9) }
   }
 
   for it in captions {
     half = Vector { x: it.patch.half_size.x - 0.1 }
     shade_line(pen, [it.patch.middle - half, it.patch.middle + half], 0.36, 0.85)
   }
-}
-
-fn shade_streams(pen: Pen, reading: Reading, width: F64) {
-  :streams(along, against) = reading else return
-  for stream in [along, against] { shade_line(pen, stream.points, width, 0.6) }
 }
 
 fn shade_line(pen: Pen, points: [Vector], width: F64, opacity: F64) {

@@ -3,6 +3,7 @@ import test_tabs { BrowserTab, wait }
 import ../helpers { at }
 import ../picture { cross_at }
 import ../visitor { color_at, one_magnet, press_all, visit, visit_close_up, with_storm_alone }
+import ../world { Side }
 
 with test_tabs
 

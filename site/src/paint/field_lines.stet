@@ -1,20 +1,19 @@
 // The whole field, as it's shown after the reveal.
 import browser
 import ../field_map { FieldMap }
-import ../trace { Trace }
 import ../vector { Vector }
-import ./endings { Layer }
-import ./shapes { Color, Pen, circle, disc, path, scatter, stroke }
+import ./shapes { Color, Pen, circle, path, scatter, stroke }
 
 const corner_distance = 8.6
-const cross_radius = 0.13
 const points_between_sparks = 26
 
 // The field spreads out from the middle as `growth` goes from 0 to 1.
+pub fn reach_at(growth: F64) -> F64 { growth * corner_distance }
+
 pub fn draw(pen: Pen, map: FieldMap, growth: F64) {
   pen.save()
   pen.begin_path()
-  circle(pen, Vector {}, growth * corner_distance)
+  circle(pen, Vector {}, reach_at(growth))
   pen.clip()
   dead_zones(pen, map)
   for line in map.lines {
@@ -24,25 +23,7 @@ pub fn draw(pen: Pen, map: FieldMap, growth: F64) {
   pen.restore()
 }
 
-pub fn crosses(pen: Pen, layer: Layer, map: FieldMap, growth: F64) {
-  for line in map.lines {
-    for half in [line.against, line.along] {
-      if half.ending == :faded and half.end().length() < growth * corner_distance {
-        cross(pen, layer, half)
-      }
-    }
-  }
-}
-
-// A dark disc lets the cross show over anything. The line goes on across it, to meet the cross.
-fn cross(pen: Pen, layer: Layer, half: Trace) {
-  if layer == :arms { return endings.cross(pen, half.end(), Color.fit.with(0.9)) }
-  (end, before) = (half.end(), half.points[max(half.points.size - 2, 0)])
-  disc(pen, end, cross_radius, Color.night.with(1.0))
-  line_through(pen, [end + (before - end).with_length(cross_radius), end])
-}
-
-fn line_through(pen: Pen, points: [Vector]) {
+pub fn line_through(pen: Pen, points: [Vector]) {
   pen.begin_path()
   path(pen, points)
   stroke(pen, Color.fit.with(0.4), 0.028)
@@ -64,7 +45,7 @@ pub fn sparks(pen: Pen, map: FieldMap, growth: F64, seconds: F64) {
     first = gone.floor().to_int_clamped(0) % points_between_sparks
     for i in first..points.size - 1 by points_between_sparks {
       at = points[i] + (points[i + 1] - points[i]) * gone.floor_mod(1.0)
-      if at.length() > growth * corner_distance { continue }
+      if at.length() > reach_at(growth) { continue }
       pen.begin_path()
       circle(pen, at, 0.034)
       pen.fill()

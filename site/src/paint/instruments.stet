@@ -4,9 +4,8 @@ import math { tau }
 import ../probes { Probe }
 import ../vector { Vector }
 import ./layout { Tag, tag_radius }
+import ./marks { dial_radius, dial_rim }
 import ./shapes { Color, Pen, circle, disc, glow, placed, polygon, ring, scatter, write }
-
-pub const dial_radius = 0.4
 
 pub fn puff(pen: Pen, probe: Probe, age: F64) {
   glow(pen, probe.at, 0.1, 0.65, :white, 0.4)
@@ -27,7 +26,7 @@ fn burst(pen: Pen, center: Vector, age: F64) {
 
 pub fn compass(pen: Pen, probe: Probe, needle: F64?, age: F64) {
   disc(pen, probe.at, dial_radius, "#14173a")
-  ring(pen, probe.at, dial_radius, "#aab2e0", 0.04)
+  ring(pen, probe.at, dial_radius, "#aab2e0", dial_rim)
   if needle is some(angle) {
     // A needle that has just been put down swings a few times before it settles.
     swing = 1.2 * (-4.0 * age).exp() * (14.0 * age).cos()

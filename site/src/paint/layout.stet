@@ -12,7 +12,7 @@ pub const tag_radius = 0.2
 // A tag that's beside its probe is this far from the probe's middle.
 const tag_distance = 0.537
 
-pub const caption_half_size = Vector { x: 0.7, y: 0.13 }
+const caption_half_size = Vector { x: 0.7, y: 0.13 }
 
 // A caption is one of these distances from its cross, and no further to the side than the limit.
 const caption_distances = [0.42, 0.75, -0.42, -0.75]

@@ -85,7 +85,7 @@ pub data Ring { center: Vector, radius: F64 }
 pub const ring_width = 0.07
 const ring_overhang = 0.04
 
-pub fn Ring.round(it: Observation) -> Ring {
+fn Ring.round(it: Observation) -> Ring {
   Ring {
     center: it.marked_point(),
     radius: if it.probe()?.name.kind == :compass { 0.72 } else { 0.45 },

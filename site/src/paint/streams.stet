@@ -1,9 +1,12 @@
-// A puff's particles, and the auroras that they make.
+// A puff's particles, and how they end: in an aurora, at an arrow, or with the words "too weak".
 import browser
+import ../timing { Timing }
 import ../trace { Trace, Way }
 import ../vector { Vector }
 import ../world { planet_radius }
-import ./shapes { Color, Pen, circle, glow, path, scatter, stroke }
+import ./layout { Caption }
+import ./marks { Stream, exit_arrow_setback }
+import ./shapes { Color, Pen, circle, glow, path, placed, scatter, stroke, write }
 
 // In grid steps a second.
 const speed = 3.4
@@ -15,11 +18,12 @@ pub table color_of(way: Way) -> Color {
   :against => :north
 }
 
-// `age` is the time since the puff was released.
-pub fn stream(pen: Pen, trace: Trace, way: Way, age: F64) {
+pub fn stream(pen: Pen, it: Stream, timing: Timing) {
+  trace = it.trace
+  age = timing.age_of(it.puff)
   distances = running_distances(trace.points)
   front = age * speed
-  color = color_of(way)
+  color = color_of(it.way)
 
   pen.global_composite_operation = :lighter
   pen.begin_path()
@@ -30,13 +34,14 @@ pub fn stream(pen: Pen, trace: Trace, way: Way, age: F64) {
   dots(pen, specks, 2.6, color.with(0.13))
   dots(pen, specks, 1.0, color.with(0.85))
 
-  if trace.ending == :landed { aurora(pen, trace.end(), color, arrival(trace, age), age) }
+  if trace.ending == :landed { aurora(pen, trace.end(), color, arrival(it, timing), age) }
   pen.global_composite_operation = :source_over
 }
 
 // This goes from 0 to 1 as the first particles reach the end.
-pub fn arrival(trace: Trace, age: F64) -> F64 {
-  (age * speed - running_distances(trace.points)[trace.points.size - 1]).clamp(0.0, 1.0)
+pub fn arrival(it: Stream, timing: Timing) -> F64 {
+  length = running_distances(it.trace.points)[it.trace.points.size - 1]
+  (timing.age_of(it.puff) * speed - length).clamp(0.0, 1.0)
 }
 
 fn running_distances(points: [Vector]) -> List<F64> {
@@ -84,7 +89,7 @@ fn dots(pen: Pen, specks: [Speck], scale: F64, color: Str) {
   pen.fill()
 }
 
-// A curtain of rays that ripples over the ground.
+// A curtain of rays that ripples over the ground, within about the patch of `Stream.aurora`.
 fn aurora(pen: Pen, foot: Vector, color: Color, strength: F64, seconds: F64) {
   if strength == 0.0 { return }
 
@@ -108,4 +113,22 @@ fn aurora(pen: Pen, foot: Vector, color: Color, strength: F64, seconds: F64) {
 
   pen.global_alpha = 1.0
   glow(pen, foot, 0.04, 0.2, :white, strength)
+}
+
+// Two chevrons mark the place where a stream leaves the picture.
+pub fn exit_arrow(pen: Pen, it: Stream, timing: Timing) {
+  if it.exit_arrow() is none { return }
+  placed(pen, it.trace.end(), it.trace.last_heading(), () => {
+    pen.begin_path()
+    for x in [0.2 - exit_arrow_setback, 0.02 - exit_arrow_setback] {
+      path(pen, [Vector { x: x - 0.15, y: -0.15 }, Vector { x }, Vector { x: x - 0.15, y: 0.15 }])
+    }
+
+    stroke(pen, color_of(it.way).with(arrival(it, timing)), 0.055)
+  })
+}
+
+pub fn caption(pen: Pen, it: Caption, timing: Timing) {
+  color = Color.white.with(0.7 * arrival(it.stream, timing))
+  write(pen, "too weak", it.patch.middle, 2.0 * it.patch.half_size.y, color)
 }
