@@ -1,7 +1,7 @@
 // Takes every reading on both planets, and finds the one that fits worst.
 import ./field { Field }
 import ./magnets { Magnets }
-import ./probes { Name, Probe, Probes, Source }
+import ./probes { Probe, Probes, Source }
 import ./reading { Misfit, Reading }
 import ./storm
 import ./trace { Trace, Way }
@@ -143,9 +143,6 @@ pub fn Comparison.worst(self) -> Observation? {
 
   @observations[try @worst_index()]
 }
-
-// There's none while the marker is on the storm.
-pub fn Comparison.marked_probe(self) -> Name? { @worst()?.probe()?.name }
 
 pub fn Comparison.fitting_count(self) -> Int { @observations.count(it => it.fits()) }
 

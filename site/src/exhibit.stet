@@ -6,6 +6,7 @@ import widgets/dialog
 import widgets/toasts
 import ./field { Field }
 import ./field_map { FieldMap }
+import ./grip { Grip }
 import ./memory { Memory }
 import ./paint/layout { Layout }
 import ./paint/marks { Marks }
@@ -30,7 +31,7 @@ pub var timing = Timing(@session.round.is_revealed())
 pub live round = @session.round
 pub live comparison = @round.compare()
 pub live just_one = @session.just_one
-pub live sight = Sight.of(@comparison, @just_one)
+live sight = Sight.of(@comparison, @just_one)
 
 // These are separate steps so that a map is worked out again only when its own magnets change.
 live hidden_field: Field? = if @round.is_revealed() { Field.of(@round.hidden) } else { none }
@@ -124,8 +125,10 @@ fn take_up(take next: Round) {
   @session = Session(next)
 }
 
+pub fn grip_at(side: Side, point: Vector) -> Grip { @session.grip_at(@sight, side, point) }
+
 pub fn press(side: Side, point: Vector) {
-  if @session.press(side, point, @tool) is some(name) { @timing.note_release(name) }
+  if @session.press(@sight, side, point, @tool) is some(name) { @timing.note_release(name) }
   if @session.held() == :ground and words.cover_notice(@round) is some(notice) {
     explain_cover(notice)
   }

@@ -3,6 +3,7 @@ import ./grid { Heading }
 import ./magnets { Magnet }
 import ./probes { Name }
 import ./round { Bench }
+import ./sight { Sight }
 import ./vector { Vector }
 import ./world { Side }
 
@@ -26,27 +27,29 @@ pub type Grip =
 pub fn grip_at(
   bench: Bench,
   selected_magnet: Int,
-  just_one: Name?,
-  marked: Name?,
+  sight: Sight,
   side: Side,
   point: Vector,
 ) -> Grip {
   // A probe that can't be seen can't be picked up.
-  claim if just_one is some(shown) and result is :probe(name, _) { name == shown or name == marked }
+  claim if result is :probe(name, _) {
+    any it in sight.shown { it.observation.probe()?.name == name }
+  }
+
   claim if result is :probe(name, _) { bench.probes.get(name) is not none }
 
   var near = List<(F64, Grip)>()
   for probe in bench.probes.all {
-    invariant every it in near { is_within_sight(it.1, bench, just_one, marked) }
+    invariant every it in near { is_within_sight(it.1, bench, sight) }
 
-    if not probe.name.is_showing(just_one, marked) { continue }
+    if not sight.can_press(probe.name) { continue }
     distance = probe.at.distance_to(point)
     if distance < probe_reach { near.push((distance, :probe(probe.name, probe.at - point))) }
   }
 
   if side == :yours {
     for index, magnet in bench.guess.all {
-      invariant every it in near { is_within_sight(it.1, bench, just_one, marked) }
+      invariant every it in near { is_within_sight(it.1, bench, sight) }
 
       offset = magnet.spot.position() - point
       if offset.length() < magnet_reach { near.push((offset.length(), :magnet(index, offset))) }
@@ -60,9 +63,9 @@ pub fn grip_at(
   if world.is_underground(point) { :ground } else { :sky }
 }
 
-spec fn is_within_sight(grip: Grip, bench: Bench, just_one: Name?, marked: Name?) -> Bool {
+spec fn is_within_sight(grip: Grip, bench: Bench, sight: Sight) -> Bool {
   :probe(name, _) = grip else return true
-  bench.probes.get(name) is not none and name.is_showing(just_one, marked)
+  bench.probes.get(name) is not none and sight.can_press(name)
 }
 
 fn knob_of(magnet: Magnet) -> Vector {

@@ -22,7 +22,7 @@ pub fn cursor_on(side: Side) -> Literal {
   if @is_holding_piece { return "grabbing" }
   (hovered, point) = @hover else return "default"
   if hovered != side { return "default" }
-  match exhibit.session.grip_at(side, point) {
+  match exhibit.grip_at(side, point) {
     :sky => "crosshair"
     :ground if side == :yours => "pointer"
     :ground => if exhibit.round.is_revealed() { "default" } else { "help" }
@@ -40,7 +40,7 @@ pub fn down(side: Side, event: PointerEvent) {
 
   steady.measure()
   point = point_of(event)
-  if (event.touch or event.pen) and not exhibit.session.grip_at(side, point).is_on_piece() {
+  if (event.touch or event.pen) and not exhibit.grip_at(side, point).is_on_piece() {
     @contact = Contact { id: event.id, waiting_at: point }
   } else {
     @contact = Contact { id: event.id }

@@ -21,12 +21,6 @@ pub fn Name.tag(self) -> Text {
 
 pub fn Name.title(self) -> Text { "{@kind.title} {@tag()}" }
 
-// `just_one` is the probe that's being looked at alone, if there is one. The marker's probe shows
-// beside it.
-pub fn Name.is_showing(self, just_one: Name?, marked: Name?) -> Bool {
-  just_one is none or just_one == self or marked == self
-}
-
 pub data Probe { name: Name, at: Vector }
 
 // What an observation is made with.

@@ -3,6 +3,7 @@ import extra/undo
 import ./grip { Grip }
 import ./probes { Kind, Name, orbit }
 import ./round { Bench, Round }
+import ./sight { Sight }
 import ./vector { Vector }
 import ./warmth { Trend }
 import ./world { Side }
@@ -19,7 +20,7 @@ pub type Session {
   pub readonly round: Round,
   pub readonly selected_magnet: Int = 0,
   pub readonly selected_probe: Name? = none,
-  // While "Just one" is on, the planets show no puff or compass but this and the marker's.
+  // While "Just one" is on, this is the probe that's looked at. sight.stet says what else shows.
   pub readonly just_one: Name? = none,
   // What the latest move or turn did to the storm's bar.
   pub readonly trend: Trend? = none,
@@ -53,20 +54,20 @@ pub type Session {
 
 pub fn Session.new(take round: Round) -> Session { Session { round } }
 
-pub fn Session.grip_at(self, side: Side, point: Vector) -> Grip {
-  // Finding the marker takes every reading, and only matters while some probes are left out.
-  marked = if @just_one is none { none } else { @round.compare().marked_probe() }
-  grip.grip_at(@round.bench, @selected_magnet, @just_one, marked, side, point)
+// `sight` is what the planets are showing of this session. It takes every reading to work out, so
+// the page keeps it from one press or hover to the next.
+pub fn Session.grip_at(self, sight: Sight, side: Side, point: Vector) -> Grip {
+  grip.grip_at(@round.bench, @selected_magnet, sight, side, point)
 }
 
 pub fn Session.held(self) -> Grip? { @hold?.grip }
 
 // Takes hold of whatever is at a point. Pressing the sky puts down a probe and holds it, and
 // pressing bare ground in your planet brings the selected magnet there. Returns the new probe.
-pub fn Session.press(edit self, side: Side, point: Vector, tool: Kind) -> Name? {
+pub fn Session.press(edit self, sight: Sight, side: Side, point: Vector, tool: Kind) -> Name? {
   @let_go()
   before = copy @round.bench
-  under = @grip_at(side, point)
+  under = @grip_at(sight, side, point)
   turns_on_tap = match under {
     :magnet(index, _) => index == @selected_magnet
     else => under is :knob(_)

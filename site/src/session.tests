@@ -7,8 +7,19 @@ fn two_magnet_session() -> Session { Session(Round(Puzzle { level: 2, number: 1 
 
 fn guess(session: Session) -> List<Magnet> { session.round.bench.guess.all }
 
+fn sight_of(session: Session) -> Sight { Sight.of(session.round.compare(), session.just_one) }
+
+fn grip_at(session: Session, side: Side, point: Vector) -> Grip {
+  session.grip_at(sight_of(session), side, point)
+}
+
+fn press(edit session: Session, side: Side, point: Vector, tool: Kind) -> Name? {
+  sight = sight_of(session)
+  session.press(sight, side, point, tool)
+}
+
 fn swipe(edit session: Session, side: Side, points: [Vector]) {
-  _ = session.press(side, points[0], :puff)
+  _ = press(edit session, side, points[0], :puff)
   for point in points[1..] { session.drag(point) }
   session.lift()
 }
@@ -49,9 +60,10 @@ test "pressing bare ground brings the selected magnet, but only in your planet" 
 
 test "pressing the far edge of a compass's tag takes the compass, and releases nothing" {
   var session = two_magnet_session()
-  name = session.press(:mystery, at(5.0, -5.0), :compass)
+  name = press(edit session, :mystery, at(5.0, -5.0), :compass)
   session.lift()
-  expect session.press(:mystery, at(4.5, -4.5), :puff) is none and session.selected_probe == name
+  expect press(edit session, :mystery, at(4.5, -4.5), :puff) is none
+    and session.selected_probe == name
 }
 
 test "a puff that's released and dragged is one step to undo" {
@@ -65,7 +77,7 @@ test "a puff that's released and dragged is one step to undo" {
 
 test "undoing in the middle of a drag takes the drag back, and ends it" {
   var session = two_magnet_session()
-  _ = session.press(:yours, at(0.0, 0.0), :puff)
+  _ = press(edit session, :yours, at(0.0, 0.0), :puff)
   session.drag(at(2.0, 0.0))
   session.undo()
   session.drag(at(2.0, 1.0))
@@ -101,7 +113,7 @@ type Step =
 
 fn take_step(edit session: Session, step: Step) {
   match step {
-    :press(side, x, y, tool) => _ = session.press(side, at(F64(x), F64(y)) / 20.0, tool)
+    :press(side, x, y, tool) => _ = press(edit session, side, at(F64(x), F64(y)) / 20.0, tool)
     :drag(x, y) => session.drag(at(F64(x), F64(y)) / 10.0)
     :lift => session.lift()
     :cancel => session.cancel()
@@ -150,7 +162,7 @@ fn storm_bar(session: Session) -> Int? {
 // The bar reads 180°, 165°, 144° and 126° at these four points.
 test "a drag is compared with where it began, all the way" {
   var session = one_magnet_in_a_storm()
-  _ = session.press(:yours, at(0.0, 0.0), :puff)
+  _ = press(edit session, :yours, at(0.0, 0.0), :puff)
   trends = [2.0, 1.0, 0.0, -1.0].map(y => {
     session.drag(at(0.0, y))
     session.trend
@@ -210,16 +222,16 @@ fn just_puff_1() -> Session {
 test "the one that's showing can be picked up, and pressing another is like pressing the sky" {
   for side in Side.all {
     var session = just_puff_1()
-    expect session.grip_at(side, at(4.2, 0.0)) is :probe(_, _)
-    expect session.grip_at(side, at(-4.2, 0.0)) == :sky
+    expect grip_at(session, side, at(4.2, 0.0)) is :probe(_, _)
+    expect grip_at(session, side, at(-4.2, 0.0)) == :sky
     session.switch_just_one()
-    expect session.grip_at(side, at(-4.2, 0.0)) is :probe(_, _)
+    expect grip_at(session, side, at(-4.2, 0.0)) is :probe(_, _)
   }
 }
 
 test "switching Just one in the middle of a drag leaves the word, and the drag is still one step" {
   var session = just_puff_1()
-  _ = session.press(:yours, at(0.0, 0.0), :puff)
+  _ = press(edit session, :yours, at(0.0, 0.0), :puff)
   session.drag(at(0.0, 1.0))
   session.switch_just_one()
   expect session.just_one is none and session.trend == :colder
@@ -233,7 +245,7 @@ test "switching Just one in the middle of a drag leaves the word, and the drag i
 test "a canceled drag turns Just one off only if it takes away the one that's showing" {
   for (start, stays_on) in [(at(4.2, 0.0), true), (at(5.0, 5.0), false)] {
     var session = just_puff_1()
-    _ = session.press(:mystery, start, :puff)
+    _ = press(edit session, :mystery, start, :puff)
     session.drag(at(5.0, -5.0))
     session.cancel()
     expect session.just_one == if stays_on { some(puff_1) } else { none }
@@ -282,6 +294,6 @@ test "whatever is done, a press in the marker's ring finds a probe there" (steps
   for step in steps {
     take_step(edit session, step)
     marked = session.round.compare().worst()?.probe() else continue
-    for side in Side.all { expect session.grip_at(side, marked.at) is :probe(_, _) }
+    for side in Side.all { expect grip_at(session, side, marked.at) is :probe(_, _) }
   }
 }

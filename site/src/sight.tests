@@ -1,7 +1,7 @@
 import ./puzzle { Puzzle }
 import ./round { Round }
 
-fn titles(sight: Sight) -> List<Text> { sight.observations.map(it => it.source.title()) }
+fn titles(sight: Sight) -> List<Text> { sight.shown.map(it => it.observation.source.title()) }
 
 test "one probe shows with the storm, and so does the worst of them all" {
   var round = Round(Puzzle { level: 1, number: 1 })
@@ -14,6 +14,7 @@ test "one probe shows with the storm, and so does the worst of them all" {
   expect sights.map(it => titles(it).join(", "))
     == ["Puff 1, Compass A, Storm", "Puff 2, Compass A, Storm", "Compass A, Storm"]
   for sight in sights {
-    expect sight.worst?.source.title() == "Compass A" and sight.in_full == sight.observations
+    expect sight.worst?.observation.source.title() == "Compass A"
+    expect sight.shown.all(it => it.extent == :in_full)
   }
 }

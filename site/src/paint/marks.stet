@@ -4,7 +4,7 @@ import ../comparison { Observation }
 import ../field_map { FieldMap }
 import ../probes { Name, Probe }
 import ../reading { Reading }
-import ../sight { Sight }
+import ../sight { Sight, Sighting }
 import ../storm { Curtain }
 import ../trace { Trace, Way }
 import ../vector { Vector }
@@ -107,10 +107,11 @@ pub data Figure {
   crosses: List<Cross> = [],
 }
 
-fn Figure.bare(it: Observation) -> Figure { Figure { probe: it.probe(), ring: Ring.round(it) } }
+fn Figure.of(sighting: Sighting, side: Side) -> Figure {
+  it = sighting.observation
+  var figure = Figure { probe: it.probe(), ring: Ring.round(it) }
+  if sighting.extent == :dot_only { return figure }
 
-fn Figure.in_full(it: Observation, side: Side) -> Figure {
-  var figure = Figure.bare(it)
   if side == :yours {
     figure.outlines = streams_of(it, :mystery)
     figure.crosses =
@@ -167,6 +168,17 @@ pub data Marker {
   tops: List<Patch>,
 }
 
+fn Marker.of(sighting: Sighting, side: Side) -> Marker {
+  worst = sighting.observation
+  Marker {
+    probe: worst.probe(),
+    ring: Ring.round(worst),
+    fits: worst.fits(),
+    gap: if side == :yours and sighting.extent == :in_full { gap_of(worst) } else { none },
+    tops: tops_of(worst, side),
+  }
+}
+
 // An arc under the ground runs from your worst aurora to where it should be.
 pub data Gap { from: Vector, to: Vector }
 
@@ -198,17 +210,8 @@ pub data Marks {
 
 // `map` is this planet's whole field, which there's none of until the reveal.
 pub fn Marks.of(side: Side, sight: Sight, map: FieldMap?) -> Marks {
-  figures = sight.observations.map(it => {
-    if sight.shows_in_full(it) { Figure.in_full(it, side) } else { Figure.bare(it) }
-  })
-
-  marker = sight.worst.map(worst => Marker {
-    probe: worst.probe(),
-    ring: Ring.round(worst),
-    fits: worst.fits(),
-    gap: if side == :yours and sight.shows_in_full(worst) { gap_of(worst) } else { none },
-    tops: tops_of(worst, side),
-  })
+  figures = sight.shown.map(it => Figure.of(it, side))
+  marker = sight.worst.map(it => Marker.of(it, side))
 
   // A stream's own cross goes in front, so that an outline's never dims it.
   crosses = ((map.map(line_crosses) else []) + figures.flat_map(it => it.crosses)).sorted_by(
