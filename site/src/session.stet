@@ -1,5 +1,11 @@
 // A round, together with what the visitor has selected or is holding, and what they can undo.
+//
+// The bench changes in three ways:
+// - `step` is for a key or a button, and is one step for Undo.
+// - `play` is for part of a press, all of which becomes one step when it's let go.
+// - `restore` is for Undo, Redo and a canceled drag, which bring back a whole bench.
 import extra/undo
+import ./change { Change }
 import ./grip { Grip }
 import ./probes { Kind, Name, orbit }
 import ./round { Bench, Round }
@@ -73,34 +79,74 @@ pub fn Session.press(edit self, sight: Sight, side: Side, point: Vector, tool: K
     else => under is :knob(_)
   }
 
-  var bench = before
+  if under == :sky { @play(:place_probe(tool, point)) }
   held: Grip = match under {
-    :sky => :probe(bench.probes.place(tool, point), Vector {})
+    :sky => :probe(@newest_probe(), Vector {})
     :ground if side == :yours => :magnet(@selected_magnet, Vector {})
     else => under
   }
 
-  if under == :ground { held.drag(edit bench, point) }
-  @play(bench)
+  if under == :ground { @play(:drag(held, point)) }
   @select(held)
   @hold = Hold { grip: held, start: point, before, turns_on_tap }
   if under == :sky { @selected_probe } else { none }
 }
 
-// Makes a change in which a magnet may have moved or turned. A drag is compared with where it
-// began.
-fn Session.play(edit self, take bench: Bench) {
-  proved require bench.guess.all.size == @round.hidden.all.size
-  proved require bench.probes.has_storm() == @round.bench.probes.has_storm()
-  proved require every it in @round.bench.probes.all { bench.probes.get(it.name) is not none }
-  claim if old bench.guess == old @round.bench.guess { @trend == old @trend }
+// Makes a change as a step of its own, after ending any drag.
+fn Session.step(edit self, change: Change) {
+  @let_go()
+  before = copy @round.bench
+  @play(change)
+  @record(before)
+}
 
-  if bench.probes.has_storm() and bench.guess != @round.bench.guess {
+// Makes a change, and says whether it's warmer or colder. A drag is compared with where it began.
+fn Session.play(edit self, change: Change) {
+  claim if @round.bench.guess == old @round.bench.guess and change != :switch_storm {
+    @trend == old @trend
+  }
+
+  var bench = @round.bench
+  change.apply(edit bench)
+  if change == :switch_storm {
+    @trend = none
+  } else if bench.probes.has_storm() and bench.guess != @round.bench.guess {
     from = @hold?.before.guess else @round.bench.guess
     @trend = warmth.trend(@round.hidden, from, bench.guess)
   }
 
+  @set_bench(bench)
+}
+
+// Brings back an earlier bench. No claim can see into the history, so this checks it as it runs.
+fn Session.restore(edit self, take bench: Bench) {
+  require bench.guess.all.size == @round.hidden.all.size
+
+  @trend = none
+  @set_bench(bench)
+}
+
+// A probe that's gone is no longer selected or looked at.
+fn Session.set_bench(edit self, take bench: Bench) {
+  proved require bench.guess.all.size == @round.hidden.all.size
+  proved require @trend is none or bench.probes.has_storm()
+
   @round.set_bench(bench)
+  if @just_one is some(name) and @round.bench.probes.get(name) is none { @just_one = none }
+  if @selected_probe is some(name) and @round.bench.probes.get(name) is none {
+    @selected_probe = none
+  }
+}
+
+// Whatever has changed nothing is no step for Undo.
+fn Session.record(edit self, take before: Bench) {
+  if before != @round.bench { @history.record(before) }
+}
+
+fn Session.newest_probe(self) -> Name {
+  proved require @round.bench.probes.all.size > 0
+
+  @round.bench.probes.all[@round.bench.probes.all.size - 1].name
 }
 
 fn Session.select(edit self, grip: Grip) {
@@ -120,18 +166,12 @@ fn Session.select_and_show(edit self, name: Name) {
 pub fn Session.drag(edit self, point: Vector) {
   edit hold = @hold else return
   if hold.start.distance_to(point) > tap_slack { hold.is_drag = true }
-  if not hold.is_drag { return }
-
-  var bench = @round.bench
-  hold.grip.drag(edit bench, point)
-  @play(bench)
+  if hold.is_drag { @play(:drag(hold.grip, point)) }
 }
 
 pub fn Session.lift(edit self) {
   if @hold is some(hold) and hold.turns_on_tap and not hold.is_drag {
-    var bench = @round.bench
-    bench.guess.turn(@selected_magnet, 1)
-    @play(bench)
+    @play(:turn_magnet(@selected_magnet, 1))
   }
 
   @let_go()
@@ -145,22 +185,10 @@ pub fn Session.cancel(edit self) {
   @restore(hold.before)
 }
 
-// Brings back an earlier bench. No claim can see into the history, so this checks it as it runs.
-fn Session.restore(edit self, take bench: Bench) {
-  require bench.guess.all.size == @round.hidden.all.size
-
-  @trend = none
-  @round.set_bench(bench)
-  if @just_one is some(name) and @round.bench.probes.get(name) is none { @just_one = none }
-  if @selected_probe is some(name) and @round.bench.probes.get(name) is none {
-    @selected_probe = none
-  }
-}
-
 // Leaves the held piece where it is. Any other move that's made during a drag does this first.
 fn Session.let_go(edit self) {
   hold = @hold.take() else return
-  if hold.before != @round.bench { @history.record(hold.before) }
+  @record(hold.before)
 }
 
 pub fn Session.can_undo(self) -> Bool { @history.can_undo() }
@@ -184,24 +212,17 @@ pub fn Session.redo(edit self) {
 }
 
 pub fn Session.turn_magnet(edit self, eighths: Int) {
-  @let_go()
-  var bench = @round.bench
-  @history.change(edit bench, it => it.guess.turn(@selected_magnet, eighths))
-  @play(bench)
+  @step(:turn_magnet(@selected_magnet, eighths))
 }
 
 // Moves the selected probe a little way, or else the selected magnet to the next free spot.
 pub fn Session.nudge(edit self, across: Int, down: Int) {
-  @let_go()
-  var bench = @round.bench
   if @selected_probe is some(name) and @round.bench.probes.get(name) is some(probe) {
     to = probe.at + Vector { x: F64(across), y: F64(down) } * nudge_distance
-    @history.change(edit bench, it => it.probes.move(probe.name, to))
+    @step(:move_probe(name, to))
   } else {
-    @history.change(edit bench, it => it.guess.hop(@selected_magnet, across, down))
+    @step(:hop_magnet(@selected_magnet, across, down))
   }
-
-  @play(bench)
 }
 
 // If a probe is selected, this only goes back to the magnet.
@@ -213,12 +234,9 @@ pub fn Session.next_magnet(edit self) {
 }
 
 pub fn Session.place_in_open(edit self, kind: Kind) -> Name {
-  @let_go()
-  @history.record(@round.bench)
   point = @round.bench.probes.most_open(orbit) else panic("the orbit isn't empty")
-  var bench = @round.bench
-  name = bench.probes.place(kind, point)
-  @round.set_bench(bench)
+  @step(:place_probe(kind, point))
+  name = @newest_probe()
   @select_and_show(name)
   name
 }
@@ -229,22 +247,13 @@ pub fn Session.select_probe(edit self, name: Name) {
 }
 
 pub fn Session.remove_probe(edit self) {
-  @let_go()
-  name = @selected_probe.take() else return
-  @just_one = none
-  var bench = @round.bench
-  @history.change(edit bench, it => it.probes.remove(name))
-  @round.set_bench(bench)
+  if @selected_probe is some(name) { @step(:remove_probe(name)) } else { @let_go() }
 }
 
 pub fn Session.switch_storm(edit self) {
   claim @trend is none
 
-  @let_go()
-  @trend = none
-  var bench = @round.bench
-  @history.change(edit bench, it => it.probes.switch_storm())
-  @round.set_bench(bench)
+  @step(:switch_storm)
 }
 
 pub fn Session.can_switch_just_one(self) -> Bool {
