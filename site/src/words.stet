@@ -2,7 +2,6 @@
 import math { tau }
 import ./comparison { Comparison, Observation }
 import ./round { Round, Verdict }
-import ./storm
 import ./trace { Ending, Trace, Way }
 
 pub data Message { headline: Text, detail: Text }
@@ -100,8 +99,8 @@ fn mismatch(observation: Observation) -> Text {
       "{title} feels a field on your planet, but not on the mystery one."
     (:needle(some(_)), :needle(none)) =>
       "{title} feels a field on the mystery planet, but not on yours."
-    (:curtain(real), :curtain(yours)) => {
-      place = storm.ground_at(F64(real.most_different(yours)))
+    (:curtain(_), :curtain(_)) => {
+      place = observation.marked_point()
       "The storm is {observation.degrees()}° off, most of all at {hour(place.angle())} o'clock."
     }
     else => "{title}'s needle is {observation.degrees()}° off."
