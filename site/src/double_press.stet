@@ -39,11 +39,25 @@ pub fn is_second_half(at: Vector) -> Bool {
 
 // The browser's own count isn't enough, since it may be 1 for a second tap, or if the mouse has
 // slipped. It's 0 for a key.
-pub fn is_second_click(click_count: Int) -> Bool {
+fn is_second_click(click_count: Int) -> Bool {
   click_count > 1 or (click_count == 1 and @latest_click?.is_repeat == true)
 }
 
-// A held Enter would click a button again at every repeat.
-pub fn ignore_held_enter(event: KeyEvent) {
-  if event.key == "Enter" and event.repeat { event.prevent_default() }
+// A button that ignores the second half of a double click or tap.
+pub view GuardedButton(children: view(), on.press, ...button) {
+  <button on.click={if not is_second_click(event.click_count) { on.press() }} ...>
+    children()
+  </button>
+}
+
+// A switch also ignores a held Enter, which would click it again at every repeat.
+pub view Switch(is_on: Bool, children: view(), on.press, ...button) {
+  <GuardedButton
+    aria-pressed={is_on}
+    on.press={on.press()}
+    on.keydown={if event.key == "Enter" and event.repeat { event.prevent_default() }}
+    ...
+  >
+    children()
+  </GuardedButton>
 }

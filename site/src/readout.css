@@ -14,8 +14,8 @@
 .message p { margin: 2px 0 0; color: var(--muted-foreground); line-height: 1.35 }
 
 .actions { display: grid; grid-template-columns: auto auto; gap: 8px; min-width: 170px }
-.actions button { padding-inline: 10px }
-.actions button:last-child { grid-column: 1 / -1 }
+.actions .action { padding-inline: 10px }
+.actions .action:last-child { grid-column: 1 / -1 }
 
 .storm { box-shadow: inset 1.5px 0 var(--north), inset -1.5px 0 var(--south) }
 .storm[aria-pressed="true"] { background: var(--aurora); color: #08091a }
@@ -106,13 +106,13 @@
 
   /* The storm changes the message's height, so with Reveal under it, a double tap could reveal. */
   .actions { grid-template-columns: 1fr 1fr 1.4fr; width: 100% }
-  .actions button:last-child { grid-column: auto; height: auto; white-space: normal }
+  .actions .action:last-child { grid-column: auto; height: auto; white-space: normal }
 
   /* With large text, they stay in one row by giving up their icons. */
   .actions { container: actions / inline-size }
 
   @container actions (max-width: 16.5rem) {
-    .actions button { padding-inline: 2px }
+    .actions .action { padding-inline: 2px }
     .actions :global(svg) { display: none }
   }
 }

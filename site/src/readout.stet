@@ -1,7 +1,7 @@
 // The panel under the planets, which says how well the guess fits.
 import icons { Icon }
 import ./comparison { Observation }
-import ./double_press { ignore_held_enter, is_second_click }
+import ./double_press { GuardedButton, Switch }
 import ./exhibit
 import ./words
 
@@ -26,26 +26,32 @@ pub view Readout() {
 view Actions() {
   live round = exhibit.round
 
-  // One button both reveals and moves on, so that it keeps the focus. The second half of a double
-  // click is ignored, or it would skip the reveal.
-  fn go_on(click_count: Int) {
-    if is_second_click(click_count) { return }
+  // One button both reveals and moves on, so that it keeps the focus.
+  fn go_on() {
     if @round.is_revealed() { exhibit.start(@round.next_level()) } else { exhibit.reveal_magnets() }
   }
 
   <div class="actions">
-    <StormButton/>
-    <button
+    <Switch
+      class="action storm"
+      is_on={@round.bench.probes.has_storm()}
+      on.press={exhibit.switch_storm()}
+    >
+      <Icon name={icons.sun}/>"Storm"
+    </Switch>
+    <GuardedButton
+      class="action"
       disabled={not @round.can_hint()}
       data-tip="Shows where one magnet is, but not which way it faces"
       data-tip-side="top"
-      on.click={if not is_second_click(event.click_count) { exhibit.hint() }}
+      on.press={exhibit.hint()}
     >
       <Icon name={icons.lightbulb}/>"Hint"
-    </button>
-    <button
+    </GuardedButton>
+    <GuardedButton
+      class="action"
       class.primary={@round.is_revealed() or exhibit.comparison.all_fit()}
-      on.click={go_on(event.click_count)}
+      on.press={go_on()}
     >
       if not @round.is_revealed() {
         <Icon name={icons.eye}/>"Reveal"
@@ -54,19 +60,8 @@ view Actions() {
       } else {
         "Try another"
       }
-    </button>
+    </GuardedButton>
   </div>
-}
-
-view StormButton() {
-  <button
-    class="storm"
-    aria-pressed={exhibit.round.bench.probes.has_storm()}
-    on.click={if not is_second_click(event.click_count) { exhibit.switch_storm() }}
-    on.keydown={ignore_held_enter(event)}
-  >
-    <Icon name={icons.sun}/>"Storm"
-  </button>
 }
 
 // A probe's bar selects it. The storm has nothing to select.

@@ -1,7 +1,7 @@
 // The heading and the buttons above each planet.
 import icons { Icon }
 import ./description
-import ./double_press { ignore_held_enter, is_second_click }
+import ./double_press { Switch }
 import ./exhibit
 import ./probes { Kind }
 
@@ -51,15 +51,14 @@ view ToolButton(kind: Kind) {
 }
 
 view JustOneButton() {
-  <button
+  <Switch
     class="just-one"
-    aria-pressed={exhibit.just_one is not none}
+    is_on={exhibit.just_one is not none}
     disabled={not exhibit.session.can_switch_just_one()}
-    on.click={if not is_second_click(event.click_count) { exhibit.switch_just_one() }}
-    on.keydown={ignore_held_enter(event)}
+    on.press={exhibit.switch_just_one()}
   >
     "Just one"
-  </button>
+  </Switch>
 }
 
 pub view YourToolbar() {
