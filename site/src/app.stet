@@ -3,14 +3,17 @@ import widgets/dialog
 import widgets/toasts
 import widgets/tooltips
 import ./double_press
+import ./frames
 import ./keys
 import ./masthead { Masthead }
 import ./pointing
 import ./readout { Readout }
+import ./revisits
 import ./stage { Stage }
 import ./steady { ReadoutRoom }
 import ./toolbars { MysteryToolbar, TrendBadge, YourToolbar }
 
+// Nothing calls frames or revisits. They're imported so that their tasks start with the page.
 view Page() {
   <main class="dark" on.keydown={keys.press(event)} on.mount={watch_presses(element)}>
     <Masthead/>

@@ -1,106 +1,27 @@
 // The page's state, and the changes that its controls can make.
-import browser
-import router
-import storage
 import widgets/dialog
 import widgets/toasts
-import ./field { Field }
-import ./field_map { FieldMap }
+import ./address
 import ./grip { Grip }
-import ./memory { Memory }
-import ./paint/layout { Layout }
-import ./paint/marks { Marks }
 import ./probes { Kind, Name }
-import ./puzzle { Level, PlanetNumber, Puzzle }
+import ./puzzle { Level, Puzzle }
 import ./round { Round }
 import ./session { Session }
 import ./sight { Sight }
+import ./tab_storage
 import ./timing { Timing }
 import ./vector { Vector }
 import ./words
 import ./world { Side }
 
-// This belongs to the tab, so a friend or a new tab starts afresh. Where the browser refuses to
-// store it, a notice at every move would be worse than forgetting.
-live memory = storage.slot("rounds", Memory {}, area: :tab, shows_notice: false)
-
-pub var session = Session(@memory.value.recall(puzzle_in_address()))
+pub var session = Session(tab_storage.recall(address.named_puzzle()))
 pub var tool = Kind.puff
 pub var timing = Timing(@session.round.is_revealed())
 
 pub live round = @session.round
 pub live comparison = @round.compare()
 pub live just_one = @session.just_one
-live sight = Sight.of(@comparison, @just_one)
-
-// These are separate steps so that a map is worked out again only when its own magnets change.
-live hidden_field: Field? = if @round.is_revealed() { Field.of(@round.hidden) } else { none }
-live your_field: Field? = if @round.is_revealed() { Field.of(@round.bench.guess) } else { none }
-pub live hidden_map = @hidden_field.map(FieldMap.of)
-pub live your_map = @your_field.map(FieldMap.of)
-
-pub live mystery_marks = Marks.of(:mystery, @sight, @hidden_map)
-pub live your_marks = Marks.of(:yours, @sight, @your_map)
-pub live mystery_layout = Layout.of(@mystery_marks)
-pub live your_layout = Layout.of(@your_marks)
-
-// Whatever the address leaves out or gets wrong is chosen afresh.
-fn puzzle_in_address() -> Puzzle {
-  level = Level.of(router.query("magnets")?.to_int() else 1) else 1
-  number = PlanetNumber.of(router.query("planet")?.to_int() else 0) else random_number()
-  Puzzle { level, number }
-}
-
-fn random_number() -> PlanetNumber { 1 + Random.below(puzzle.planet_count) }
-
-task keep_address {
-  restart on @round.puzzle
-
-  router.replace("?magnets={@round.puzzle.level}&planet={@round.puzzle.number}")
-}
-
-task keep_round {
-  restart on @round
-
-  remember_round()
-}
-
-fn remember_round() {
-  latest = @round
-  @memory.change(it => it.keep(latest))
-}
-
-// Back or Forward can wake this page just as it was left, though its round has since been played on
-// another page of the tab.
-task catch_up {
-  loop {
-    await Window.wait_for(["pageshow"])
-    @memory.read_again()
-    latest = @memory.value.recall(@round.puzzle)
-    if latest != @round {
-      change_planet.stop()
-      reveal_magnets.stop()
-      take_up(latest)
-    }
-
-    // As after a reload, it's now the newest of the tab's rounds.
-    remember_round()
-  }
-}
-
-// If another site came in between, Chromium wakes a page with an old copy of the storage too, so it
-// can't catch up. But a sleeping page that's sent a message is dropped, and is then loaded afresh.
-task drop_sleeping_pages {
-  loop {
-    channel = BroadcastChannel("rounds")
-    channel.post_message(none)
-
-    // While this page has the only copy of some work, it mustn't be dropped.
-    await until @memory.has_failed
-    channel.close()
-    await until not @memory.has_failed
-  }
-}
+pub live sight = Sight.of(@comparison, @just_one)
 
 pub action change_planet(level: Level) {
   skip if running
@@ -118,7 +39,16 @@ pub action change_planet(level: Level) {
   start(level)
 }
 
-pub fn start(level: Level) { take_up(Round(Puzzle { level, number: random_number() })) }
+pub fn start(level: Level) {
+  take_up(Round(Puzzle { level, number: address.random_number() }))
+}
+
+// Any question that's being asked is about the old copy, so it's dropped too.
+pub fn replace_old_copy(take latest: Round) {
+  change_planet.stop()
+  reveal_magnets.stop()
+  take_up(latest)
+}
 
 fn take_up(take next: Round) {
   @timing = Timing(next.is_revealed())
@@ -175,15 +105,7 @@ pub action reveal_magnets() {
   @timing.note_reveal()
 }
 
-task keep_time {
-  var last_frame = await Window.next_frame()
-  loop {
-    now = await Window.next_frame()
-
-    // A hidden tab gets no frames, so a long gap counts as a short one.
-    seconds = min(now - last_frame, 250.0) / 1000.0
-    @timing.advance(seconds, Window.matches_media("(prefers-reduced-motion: reduce)"))
-    @timing.glide(@round.bench.guess.all, seconds)
-    last_frame = now
-  }
+pub fn pass_time(seconds: F64, is_still: Bool) {
+  @timing.advance(seconds, is_still)
+  @timing.glide(@round.bench.guess.all, seconds)
 }

@@ -5,6 +5,7 @@ import ./visitor {
   bars, color_at, descriptions, drag_through, hints, one_magnet, press_all, round_on_show,
   shows_magnet, solve_one_magnet, status, tap, two_magnets, visit, visit_desktop,
 }
+import ./world { Side }
 
 with test_tabs
 

@@ -1,11 +1,36 @@
-// One planet's canvas.
+// One planet's canvas, and what's worked out for drawing on it.
 import browser
 import ./description
 import ./exhibit
+import ./field { Field }
+import ./field_map { FieldMap }
 import ./paint/backdrop { Backdrop }
+import ./paint/layout { Layout }
+import ./paint/marks { Marks }
 import ./paint/scene
 import ./pointing
 import ./world { Side }
+
+// These are separate steps so that a map is worked out again only when its own magnets change.
+live hidden_field: Field? = if exhibit.round.is_revealed() {
+  Field.of(exhibit.round.hidden)
+} else {
+  none
+}
+
+live your_field: Field? = if exhibit.round.is_revealed() {
+  Field.of(exhibit.round.bench.guess)
+} else {
+  none
+}
+
+live hidden_map = @hidden_field.map(FieldMap.of)
+live your_map = @your_field.map(FieldMap.of)
+
+live mystery_marks = Marks.of(:mystery, exhibit.sight, @hidden_map)
+live your_marks = Marks.of(:yours, exhibit.sight, @your_map)
+live mystery_layout = Layout.of(@mystery_marks)
+live your_layout = Layout.of(@your_marks)
 
 pub view Stage(side: Side) {
   <canvas
@@ -30,9 +55,9 @@ fn animate(canvas: HTMLCanvasElement, side: Side) {
   var backdrop = Backdrop.blank() else return
   loop {
     fit_to_screen(canvas)
-    map = if side == :mystery { exhibit.hidden_map } else { exhibit.your_map }
-    marks = if side == :mystery { exhibit.mystery_marks } else { exhibit.your_marks }
-    layout = if side == :mystery { exhibit.mystery_layout } else { exhibit.your_layout }
+    map = if side == :mystery { @hidden_map } else { @your_map }
+    marks = if side == :mystery { @mystery_marks } else { @your_marks }
+    layout = if side == :mystery { @mystery_layout } else { @your_layout }
     scene.draw(pen, edit backdrop, side, exhibit.session, map, marks, layout, exhibit.timing)
     _ = await Window.next_frame()
   }
