@@ -3,6 +3,7 @@ import widgets/dialog
 import widgets/toasts
 import widgets/tooltips
 import ./double_press
+import ./finger_clicks
 import ./frames
 import ./keys
 import ./masthead { Masthead }
@@ -37,5 +38,5 @@ view Page() {
 
 fn watch_presses(page: HTMLElement) {
   double_press.watch(page)
-  pointing.let_any_finger_click(page)
+  finger_clicks.watch(page)
 }

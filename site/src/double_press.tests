@@ -1,5 +1,9 @@
 import test_tabs { BrowserTab, css, wait }
-import ./visitor { canvas, press_all, status, three_magnets, visit }
+import ./helpers { at }
+import ./visitor {
+  canvas, one_magnet, press_all, round_on_show, shows_magnet, status, tags, tap, three_magnets,
+  visit,
+}
 
 with test_tabs
 
@@ -66,4 +70,76 @@ test "quick keys on Hint all count, even just after a click on it" {
   expect tab.is_enabled("Hint")
   tab.press_in("Hint", "enter")
   expect tab.is_disabled("Hint")
+}
+
+test "a double click on a dialog's button doesn't release a puff behind it" {
+  tab = visit(one_magnet)
+  tab.click("Reveal")
+  wait(1s)
+  tab.double_click("Keep looking")
+  expect tags(tab) == "12A"
+}
+
+// Each dialog's buttons, after the button that opens it.
+const ways_out = [
+  ("Reveal", "Keep looking"),
+  ("Reveal", "Reveal them"),
+  ("New planet", "Keep looking"),
+  ("New planet", "Leave it"),
+  ("How it works", "Got it"),
+]
+
+// Presses the middle of a button, and then whatever is at that place a moment later.
+fn press_twice(tab: BrowserTab, label: Str, gap: Duration, is_finger: Bool) -> List<Text> {
+  (button, page) = (tab.bounding_box(label), tab.bounding_box(css("body")))
+  (x, y) = (button.x + button.width / 2.0 - page.x, button.y + button.height / 2.0 - page.y)
+  if is_finger { tab.tap(label) } else { tab.click(label) }
+  wait(gap)
+  between = round_on_show(tab)
+  if is_finger {
+    tab.finger_down(css("body"), x + 6.0, y - 6.0)
+    tab.finger_up()
+  } else {
+    tab.point_at(css("body"), x, y)
+    tab.pointer_down()
+    tab.pointer_up()
+  }
+
+  between
+}
+
+test "the second half of a double press on any dialog changes neither planet" {
+  set_time_limit(120s)
+
+  var changed = List<Text>()
+  for (width, is_finger) in [(1280, false), (390, true)] {
+    for (opener, label) in ways_out {
+      tab = visit(one_magnet)
+      tab.resize(width, 800)
+      tab.press("r")
+      tab.click(opener)
+      wait(1s)
+      if press_twice(tab, label, 250ms, is_finger) != round_on_show(tab) {
+        changed.push("{opener}, {label} at {width}")
+      }
+
+      tab.close()
+    }
+  }
+
+  expect changed == []
+}
+
+test "after a dialog, a later press counts, and so do quick ones elsewhere" {
+  tab = visit(one_magnet)
+  tab.click("Reveal")
+  wait(1s)
+  _ = press_twice(tab, "Keep looking", 750ms, false)
+  expect tags(tab) == "12A3"
+
+  tab.click("Reveal")
+  wait(1s)
+  tab.click("Keep looking")
+  for _ in 0..2 { tap(tab, :yours, at(0.0, 0.0)) }
+  expect shows_magnet(tab, :yours, at(0.0, 0.0), 0.0)
 }

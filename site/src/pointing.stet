@@ -84,22 +84,7 @@ fn page_can_scroll() -> Bool {
   F64(document.document_element.scroll_height) > in_view.height + 1.0
 }
 
-// A browser makes a click only of a lone finger's tap, so this makes one for any other finger.
-pub fn let_any_finger_click(page: HTMLElement) {
-  page.on_pointerup(lift => {
-    if lift.is_primary or lift.pointer_type != "touch" or @is_holding_piece { return }
-    button = lift.target?.as<Element>()?.closest("button:enabled") else return
-    if button.contains(document.element_from_point(lift.client_x, lift.client_y)) { click(button) }
-  }, capture: true)
-}
-
-action click(button: Element) {
-  overlap if running
-
-  _ = await button.dispatch_event(MouseEvent("click", bubbles: true, cancelable: true, detail: 1))
-}
-
-// A button that's let go while another window has the focus is never reported.
+// A mouse button that's let go while another window has the focus is never reported.
 task abandon_on_blur {
   loop {
     await Window.wait_for(["blur"])

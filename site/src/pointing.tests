@@ -1,8 +1,8 @@
 import test_tabs { BrowserTab, css, wait }
 import ./helpers { at }
 import ./visitor {
-  bars, canvas, descriptions, drag_through, hold, is_marked, one_magnet, press_all, round_on_show,
-  shows_magnet, sky_of, status, tags, tap, two_magnets, visit,
+  bars, canvas, descriptions, drag_through, finger_down, finger_move, hold, is_marked, one_magnet,
+  shows_magnet, status, tags, tap, two_magnets, visit,
 }
 
 with test_tabs
@@ -76,73 +76,11 @@ test "a magnet that's dropped on another, or in the sky, lands on a free spot" {
   expect shows_magnet(tab, :yours, at(2.0, 0.0), -135.0)
 }
 
-test "poking the cover explains it once, and changes nothing" {
-  tab = visit(one_magnet)
-  tap(tab, :mystery, at(0.0, 0.0))
-  tap(tab, :mystery, at(1.0, 0.0))
-  expect tab.count(css(".toast", showing: "The magnets in there are hidden.")) == 1
-  expect tags(tab) == "12A" and tab.is_disabled("Undo")
-}
-
-fn notices(tab: BrowserTab) -> Int { tab.count(css(".toast")) }
-
-test "after a win, a press on the magnet in the mystery planet doesn't say that it's hidden" {
-  tab = visit(one_magnet)
-  tap(tab, :mystery, at(0.0, 2.0))
-  expect notices(tab) == 1
-  wait(6s)
-  press_all(tab, "down down r r r r")
-  tab.click("Reveal")
-  tap(tab, :mystery, at(0.0, 2.0))
-  expect status(tab).starts_with("You found the magnet!")
-  expect notices(tab) == 0 and tags(tab) == "12A"
-}
-
-test "the mystery planet brings a notice just while it's covered, however the round has gone" {
-  set_time_limit(120s)
-
-  for wins in [false, true] {
-    for is_reloaded in [false, true] {
-      tab = visit(one_magnet)
-      if wins { visitor.solve_one_magnet(tab) }
-      tab.click("Reveal")
-      if not wins { tab.click("Reveal them") }
-      if is_reloaded { tab.reload() }
-      wait(1s)
-      for point in [at(0.0, 2.0), at(0.0, 0.0), at(-2.1, -2.1)] {
-        tap(tab, :mystery, point)
-        finger_down(tab, point, side: :mystery)
-        tab.finger_up()
-        expect notices(tab) == 0 and tags(tab) == "12A" and not offers_help(tab)
-      }
-
-      tab.click(if wins { "Try 2 magnets" } else { "Try another" })
-      tap(tab, :mystery, at(0.0, 0.0))
-      expect notices(tab) == 1 and offers_help(tab)
-      tab.close()
-    }
-  }
-}
-
-fn offers_help(tab: BrowserTab) -> Bool {
-  tab.attribute(canvas(:mystery), "style")?.contains("cursor: help") else false
-}
-
 test "the other mouse button places nothing" {
   tab = visit(one_magnet)
   visitor.point_at(tab, :mystery, at(0.0, -5.0))
   tab.right_click(canvas(:mystery))
   expect tags(tab) == "12A"
-}
-
-fn finger_down(tab: BrowserTab, point: Vector, finger: Int = 1, side: Side = :yours) {
-  pixel = sky_of(tab, side).pixel_of(point)
-  tab.finger_down(canvas(side), pixel.x, pixel.y, finger: finger)
-}
-
-fn finger_move(tab: BrowserTab, point: Vector, finger: Int = 1, side: Side = :yours) {
-  pixel = sky_of(tab, side).pixel_of(point)
-  tab.finger_move(canvas(side), pixel.x, pixel.y, finger: finger)
 }
 
 test "a finger drags a magnet, and a second finger doesn't disturb it" {
@@ -276,23 +214,6 @@ test "a finger whose piece has been let go by a key gives way too" {
   expect shows_magnet(tab, :yours, at(0.0, 2.0), -45.0)
 }
 
-test "beside a resting finger, a button works as it does alone" {
-  tab = visit(visitor.three_magnets)
-  finger_down(tab, at(5.0, -4.0))
-  for label in ["Hint", "Hint", "Reveal", "Keep looking"] {
-    tab.finger_down(label, 15.0, 15.0, finger: 2)
-    tab.finger_up(finger: 2)
-    expect tab.is_visible("Reveal the magnets already?") == (label == "Reveal")
-    wait(if label == "Hint" { 250ms } else { 1s })
-  }
-
-  // This finger slides off the button, and so doesn't press it.
-  tab.finger_down("Hint", 15.0, 15.0, finger: 2)
-  tab.finger_move("Hint", -80.0, 15.0, finger: 2)
-  tab.finger_up(finger: 2)
-  expect visitor.hints(tab) == 1
-}
-
 test "on a phone, a finger that has given way doesn't scroll the page" {
   tab = visit(one_magnet)
   tab.resize(390, 900)
@@ -348,76 +269,4 @@ test "on a phone, a finger on a magnet drags it, and a finger on the sky scrolls
   finger_move(tab, at(5.0, -5.5))
   tab.finger_up()
   expect tab.bounding_box(canvas(:yours)).y < top and tags(tab) == "12A"
-}
-
-test "a double click on a dialog's button doesn't release a puff behind it" {
-  tab = visit(one_magnet)
-  tab.click("Reveal")
-  wait(1s)
-  tab.double_click("Keep looking")
-  expect tags(tab) == "12A"
-}
-
-// Each dialog's buttons, after the button that opens it.
-const ways_out = [
-  ("Reveal", "Keep looking"),
-  ("Reveal", "Reveal them"),
-  ("New planet", "Keep looking"),
-  ("New planet", "Leave it"),
-  ("How it works", "Got it"),
-]
-
-// Presses the middle of a button, and then whatever is at that place a moment later.
-fn press_twice(tab: BrowserTab, label: Str, gap: Duration, is_finger: Bool) -> List<Text> {
-  (button, page) = (tab.bounding_box(label), tab.bounding_box(css("body")))
-  (x, y) = (button.x + button.width / 2.0 - page.x, button.y + button.height / 2.0 - page.y)
-  if is_finger { tab.tap(label) } else { tab.click(label) }
-  wait(gap)
-  between = round_on_show(tab)
-  if is_finger {
-    tab.finger_down(css("body"), x + 6.0, y - 6.0)
-    tab.finger_up()
-  } else {
-    tab.point_at(css("body"), x, y)
-    tab.pointer_down()
-    tab.pointer_up()
-  }
-
-  between
-}
-
-test "the second half of a double press on any dialog changes neither planet" {
-  set_time_limit(120s)
-
-  var changed = List<Text>()
-  for (width, is_finger) in [(1280, false), (390, true)] {
-    for (opener, label) in ways_out {
-      tab = visit(one_magnet)
-      tab.resize(width, 800)
-      tab.press("r")
-      tab.click(opener)
-      wait(1s)
-      if press_twice(tab, label, 250ms, is_finger) != round_on_show(tab) {
-        changed.push("{opener}, {label} at {width}")
-      }
-
-      tab.close()
-    }
-  }
-
-  expect changed == []
-}
-
-test "after a dialog, a later press counts, and so do quick ones elsewhere" {
-  tab = visit(one_magnet)
-  tab.click("Reveal")
-  wait(1s)
-  _ = press_twice(tab, "Keep looking", 750ms, false)
-  expect tags(tab) == "12A3"
-
-  tab.click("Reveal")
-  wait(1s)
-  tab.click("Keep looking")
-  for _ in 0..2 { tap(tab, :yours, at(0.0, 0.0)) }
-  expect shows_magnet(tab, :yours, at(0.0, 0.0), 0.0)
 }

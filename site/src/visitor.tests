@@ -153,6 +153,16 @@ pub fn drag_through(tab: BrowserTab, side: Side, points: [Vector]) {
 
 pub fn tap(tab: BrowserTab, side: Side, point: Vector) { drag_through(tab, side, [point]) }
 
+pub fn finger_down(tab: BrowserTab, point: Vector, finger: Int = 1, side: Side = :yours) {
+  pixel = sky_of(tab, side).pixel_of(point)
+  tab.finger_down(canvas(side), pixel.x, pixel.y, finger: finger)
+}
+
+pub fn finger_move(tab: BrowserTab, point: Vector, finger: Int = 1, side: Side = :yours) {
+  pixel = sky_of(tab, side).pixel_of(point)
+  tab.finger_move(canvas(side), pixel.x, pixel.y, finger: finger)
+}
+
 // Presses each key in turn, as in `press_all(tab, "down shift+r")`.
 pub fn press_all(tab: BrowserTab, keys: Str) {
   for key in keys.split(' ') { tab.press(key) }
