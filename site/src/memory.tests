@@ -87,3 +87,27 @@ test "rounds that were stored before there were storms come back whole, with the
   expect played.hints == [magnet(0, -2, :up).spot] and not played.is_revealed()
   expect not lost.bench.probes.has_storm() and not played.bench.probes.has_storm()
 }
+
+// A version with the storm wrote this.
+const stored_with_storm = [
+  `{"rounds":[{"puzzle":{"level":1,"number":77},"bench":{"guess":{"all":[`,
+  `{"spot":{"x":-1,"y":2},"heading":"down_right"}]},"probes":{"all":[`,
+  `{"name":{"kind":"puff","number":0},"at":{"x":-2.9698484809834995,"y":2.9698484809835}},`,
+  `{"name":{"kind":"puff","number":1},"at":{"x":2.973671448842815,"y":-1.845881392272286}},`,
+  `{"name":{"kind":"compass","number":0},"at":{"x":2.9698484809835,"y":2.9698484809834995}},`,
+  `{"name":{"kind":"puff","number":2},"at":{"x":-2.647688011605287,"y":2.2890496266358324}},`,
+  `{"name":{"kind":"puff","number":3},"at":{"x":2.571758278209442e-16,"y":4.2}},`,
+  `{"name":{"kind":"puff","number":5},"at":{"x":-7.715274834628325e-16,"y":-4.2}},`,
+  `{"name":{"kind":"puff","number":6},"at":{"x":-4.2,"y":5.143516556418884e-16}},`,
+  `{"name":{"kind":"puff","number":7},"at":{"x":0.08009487974877416,"y":-4.064717909869026}}],"older_than_storm":8}},`,
+  `"hints":[{"x":-1,"y":-2}],"verdict":{"found":0,"misturned":0,"all_fitted":false}}]}`,
+]
+
+test "a round that was stored with the storm on comes back, and is stored again in the same form" {
+  var memory = json.decode<Memory>(stored_with_storm.join(""))
+  round = memory.recall(Puzzle { level: 1, number: 77 })
+  expect round.bench.probes.sources().map(it => it.title())
+    == ["Puff 1", "Puff 2", "Compass A", "Puff 3", "Puff 4", "Puff 6", "Puff 7", "Puff 8", "Storm"]
+  memory.keep(round)
+  expect json.encode(memory) == stored_with_storm.join("")
+}
