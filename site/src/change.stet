@@ -17,18 +17,18 @@ pub fn Change.apply(self, edit bench: Bench) {
   claim bench.guess.all.size == old bench.guess.all.size
 
   // Only the switch turns the storm on or off, and only the eraser takes a probe away.
-  claim self == :switch_storm or bench.probes.has_storm() == old bench.probes.has_storm()
-  claim every it in old bench.probes.all {
-    self == :remove_probe(it.name) or bench.probes.get(it.name) is not none
+  claim self == :switch_storm or bench.sources.has_storm() == old bench.sources.has_storm()
+  claim every it in old bench.sources.probes {
+    self == :remove_probe(it.name) or bench.sources.get(it.name) is not none
   }
 
   match self {
     :drag(grip, to) => grip.drag(edit bench, to)
     :turn_magnet(index, eighths) => bench.guess.turn(index, eighths)
     :hop_magnet(index, across, down) => bench.guess.hop(index, across, down)
-    :place_probe(kind, at) => _ = bench.probes.place(kind, at)
-    :move_probe(name, to) => bench.probes.move(name, to)
-    :remove_probe(name) => bench.probes.remove(name)
-    :switch_storm => bench.probes.switch_storm()
+    :place_probe(kind, at) => _ = bench.sources.place(kind, at)
+    :move_probe(name, to) => bench.sources.move(name, to)
+    :remove_probe(name) => bench.sources.remove(name)
+    :switch_storm => bench.sources.switch_storm()
   }
 }

@@ -1,8 +1,9 @@
 // Takes every reading on both planets, and finds the one that fits worst.
 import ./field { Field }
 import ./magnets { Magnets }
-import ./probes { Probe, Probes, Source }
+import ./probes { Probe }
 import ./reading { Misfit, Reading }
+import ./sources { Source, Sources }
 import ./storm
 import ./trace { Trace, Way }
 import ./vector { Vector }
@@ -70,11 +71,11 @@ pub fn Observation.worse_stream(self) -> (Way, Trace, Trace)? {
 
 pub type Comparison { pub readonly observations: List<Observation> }
 
-pub fn compare(hidden: Magnets, guess: Magnets, probes: Probes) -> Comparison {
+pub fn compare(hidden: Magnets, guess: Magnets, sources: Sources) -> Comparison {
   // Every probe, and the storm if it's on, is read on both planets by the same calculation.
-  claim result.observations.size == probes.sources().size
+  claim result.observations.size == sources.oldest_first().size
   claim every i, it in result.observations {
-    identical(it.source, probes.sources()[i])
+    identical(it.source, sources.oldest_first()[i])
       and identical(it.real, reading.take_reading(Field.of(hidden), it.source))
       and identical(it.yours, reading.take_reading(Field.of(guess), it.source))
       and it.misfit == reading.misfit(it.real, it.yours)
@@ -88,7 +89,7 @@ pub fn compare(hidden: Magnets, guess: Magnets, probes: Probes) -> Comparison {
   }
 
   (real_field, your_field) = (Field.of(hidden), Field.of(guess))
-  Comparison { observations: probes.sources().map(it => observe(real_field, your_field, it)) }
+  Comparison { observations: sources.oldest_first().map(it => observe(real_field, your_field, it)) }
 }
 
 // A visitor who has found the magnets sees the same curtain on both planets, and a storm that fits.

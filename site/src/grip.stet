@@ -36,10 +36,10 @@ pub fn grip_at(
     any it in sight.shown { it.observation.probe()?.name == name }
   }
 
-  claim if result is :probe(name, _) { bench.probes.get(name) is not none }
+  claim if result is :probe(name, _) { bench.sources.get(name) is not none }
 
   var near = List<(F64, Grip)>()
-  for probe in bench.probes.all {
+  for probe in bench.sources.probes {
     invariant every it in near { is_within_sight(it.1, bench, sight) }
 
     if not sight.can_press(probe.name) { continue }
@@ -65,7 +65,7 @@ pub fn grip_at(
 
 spec fn is_within_sight(grip: Grip, bench: Bench, sight: Sight) -> Bool {
   :probe(name, _) = grip else return true
-  bench.probes.get(name) is not none and sight.can_press(name)
+  bench.sources.get(name) is not none and sight.can_press(name)
 }
 
 fn knob_of(magnet: Magnet) -> Vector {
@@ -85,7 +85,7 @@ pub fn Grip.drag(self, edit bench: Bench, point: Vector) {
     :knob(index) => {
       bench.guess.face(index, Heading.nearest(point - bench.guess.all[index].spot.position()))
     }
-    :probe(name, offset) => bench.probes.move(name, point + offset)
+    :probe(name, offset) => bench.sources.move(name, point + offset)
     :sky | :ground => return
   }
 }

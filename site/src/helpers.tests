@@ -2,7 +2,8 @@ import ./field { Field }
 import ./field_map { FieldMap }
 import ./grid { Heading, spot_at }
 import ./magnets { Magnet, Magnets }
-import ./probes { Kind, Probes }
+import ./probes { Kind }
+import ./sources { Sources }
 import ./storm { Curtain }
 import ./vector { Vector }
 
@@ -16,10 +17,10 @@ pub fn field_of(magnets: [Magnet]) -> Field { Field.of(Magnets.of(magnets)) }
 
 pub fn curtain_of(magnets: [Magnet]) -> Curtain { Curtain.of(field_of(magnets)) }
 
-pub fn probes_at(places: [(Kind, F64, F64)]) -> Probes {
-  var probes = Probes()
-  for (kind, x, y) in places { _ = probes.place(kind, at(x, y)) }
-  probes
+pub fn probes_at(places: [(Kind, F64, F64)]) -> Sources {
+  var sources = Sources()
+  for (kind, x, y) in places { _ = sources.place(kind, at(x, y)) }
+  sources
 }
 
 // Where the reveal's lines fade out, each of which should have a cross.

@@ -22,7 +22,7 @@ test "the ten latest planets are remembered, however often each was saved" {
 
 test "a round is the same to the last digit after it's been stored" (x: i16, y: i16) {
   var round = hinted(1), bench = copy hinted(1).bench, memory = Memory {}
-  _ = bench.probes.place(:compass, at(F64(x), F64(y)) / 4321.0)
+  _ = bench.sources.place(:compass, at(F64(x), F64(y)) / 4321.0)
   round.set_bench(bench)
   round.reveal_magnets()
   memory.keep(round)
@@ -48,12 +48,12 @@ test "stored text that puts two magnets on one point isn't read" {
 
 test "the storm is stored with its age, and an age that can't be isn't read" {
   var round = hinted(1), bench = copy hinted(1).bench, memory = Memory {}
-  bench.probes.switch_storm()
-  _ = bench.probes.place(:puff, at(5.0, 5.0))
+  bench.sources.switch_storm()
+  _ = bench.sources.place(:puff, at(5.0, 5.0))
   round.set_bench(bench)
   memory.keep(round)
   text = json.encode(memory)
-  expect json.decode<Memory>(text).recall(round.puzzle).bench.probes.older_than_storm == 3
+  expect json.decode<Memory>(text).recall(round.puzzle).bench.sources.older_than_storm == 3
   expect json.try_decode<Memory>(text.replace(`_storm":3`, `_storm":5`)) is none
 }
 
@@ -78,14 +78,14 @@ const stored_before_storms = [
 test "rounds that were stored before there were storms come back whole, with the storm off" {
   memory = json.decode<Memory>(stored_before_storms.join(""))
   lost = memory.recall(Puzzle { level: 1, number: 1 })
-  expect lost.verdict?.found == 0 and lost.bench.probes.all.size == 3
+  expect lost.verdict?.found == 0 and lost.bench.sources.probes.size == 3
 
   played = memory.recall(Puzzle { level: 2, number: 1 })
   expect played.bench.guess.all == [magnet(0, 1, :up_right), magnet(-1, 0, :up)]
-  expect played.bench.probes.all.map(it => it.name.tag()) == ["1", "2", "A", "B"]
-  expect played.bench.probes.all[3].at == at(4.056888470414087, -1.0870399894305869)
+  expect played.bench.sources.probes.map(it => it.name.tag()) == ["1", "2", "A", "B"]
+  expect played.bench.sources.probes[3].at == at(4.056888470414087, -1.0870399894305869)
   expect played.hints == [magnet(0, -2, :up).spot] and not played.is_revealed()
-  expect not lost.bench.probes.has_storm() and not played.bench.probes.has_storm()
+  expect not lost.bench.sources.has_storm() and not played.bench.sources.has_storm()
 }
 
 // A version with the storm wrote this.
@@ -106,7 +106,7 @@ const stored_with_storm = [
 test "a round that was stored with the storm on comes back, and is stored again in the same form" {
   var memory = json.decode<Memory>(stored_with_storm.join(""))
   round = memory.recall(Puzzle { level: 1, number: 77 })
-  expect round.bench.probes.sources().map(it => it.title())
+  expect round.bench.sources.oldest_first().map(it => it.title())
     == ["Puff 1", "Puff 2", "Compass A", "Puff 3", "Puff 4", "Puff 6", "Puff 7", "Puff 8", "Storm"]
   memory.keep(round)
   expect json.encode(memory) == stored_with_storm.join("")

@@ -1,9 +1,9 @@
 // What a probe or the storm shows on one planet, and how far apart two planets' readings are.
 import math { pi }
 import ./field { Field }
-import ./probes { Source }
+import ./sources { Source }
 import ./storm { Curtain }
-import ./trace { Trace, Way }
+import ./trace { Trace }
 import ./vector { turn_between }
 import ./world
 

@@ -1,6 +1,7 @@
 import ./helpers { at }
 import ./trace { Ending }
 import ./vector { Vector }
+import ./probes
 
 fn needle(degrees: F64) -> Reading { :needle(degrees.to_radians()) }
 

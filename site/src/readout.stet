@@ -34,7 +34,7 @@ view Actions() {
   <div class="actions">
     <Switch
       class="action storm"
-      is_on={@round.bench.probes.has_storm()}
+      is_on={@round.bench.sources.has_storm()}
       on.press={exhibit.switch_storm()}
     >
       <Icon name={icons.sun}/>"Storm"

@@ -1,16 +1,21 @@
 // One go at one planet, from the opening puffs to the reveal.
+import json { Json }
 import ./comparison { Comparison }
 import ./field { Field }
 import ./grid { Spot }
 import ./magnets { Magnet, Magnets }
-import ./probes { Kind, Probes, orbit }
+import ./probes { Kind, orbit }
 import ./puzzle { Level, Puzzle }
 import ./reading { take_reading }
+import ./sources { Sources }
 import ./trace { Way }
 import ./vector { Vector }
 
 // Everything that a visitor can move, and so everything that Undo takes back.
-pub data Bench { guess: Magnets, probes: Probes }
+pub data Bench { guess: Magnets, sources: Sources }
+
+// The sources are stored under an older name.
+pub Bench is Json { sources as "probes" }
 
 // How the guess stood at the reveal. A magnet is found if both its spot and its heading are right.
 pub data Verdict { found: Int, misturned: Int, all_fitted: Bool }
@@ -39,7 +44,7 @@ pub fn Round.new(puzzle: Puzzle) -> Round {
   claim result.hidden == puzzle.hidden()
 
   hidden = puzzle.hidden()
-  bench = Bench { guess: puzzle.starting_guess(), probes: opening_probes(Field.of(hidden)) }
+  bench = Bench { guess: puzzle.starting_guess(), sources: opening_probes(Field.of(hidden)) }
   Round { puzzle, hidden, bench }
 }
 
@@ -56,10 +61,10 @@ pub fn Round.resume(progress: Progress) -> Round? {
 }
 
 // A round opens with two puffs and a compass, each put where it has something to show.
-fn opening_probes(field: Field) -> Probes {
-  var opening = Probes()
+fn opening_probes(field: Field) -> Sources {
+  var opening = Sources()
   for kind in [Kind.puff, Kind.puff, Kind.compass] {
-    free = orbit.filter(point => opening.all.all(probe => probe.at.distance_to(point) > 1.5))
+    free = orbit.filter(point => opening.probes.all(probe => probe.at.distance_to(point) > 1.5))
     most = free.map(point => interest(field, kind, point)).max()
     best = free.filter(point => interest(field, kind, point) == most)
     _ = opening.place(kind, opening.most_open(best) else panic("three probes can't fill the orbit"))
@@ -89,15 +94,15 @@ pub fn Round.set_bench(edit self, take bench: Bench) {
 pub fn Round.compare(self) -> Comparison {
   // Every probe that's out, and the storm if it's on, is read in order of age, on the hidden
   // magnets and on the present guess.
-  claim result.observations.size == @bench.probes.sources().size
+  claim result.observations.size == @bench.sources.oldest_first().size
   claim every i, it in result.observations {
-    identical(it.source, @bench.probes.sources()[i])
+    identical(it.source, @bench.sources.oldest_first()[i])
       and identical(it.reading_on(:mystery), take_reading(Field.of(@hidden), it.source))
       and identical(it.reading_on(:yours), take_reading(Field.of(@bench.guess), it.source))
       and it.misfit == reading.misfit(it.real, it.yours)
   }
 
-  comparison.compare(@hidden, @bench.guess, @bench.probes)
+  comparison.compare(@hidden, @bench.guess, @bench.sources)
 }
 
 pub fn Round.is_revealed(self) -> Bool { @verdict is not none }

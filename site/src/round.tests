@@ -9,7 +9,7 @@ fn guess(edit round: Round, magnets: [Magnet]) {
 
 test "a round opens with auroras to look at, and with something to fix" (puzzle: Puzzle) {
   round = Round(puzzle)
-  probes = round.bench.probes.all
+  probes = round.bench.sources.probes
   expect probes.map(probe => probe.name.title()) == ["Puff 1", "Puff 2", "Compass A"]
   expect aurora_count(Field.of(round.hidden), probes[0].at) > 0
   expect probes[0].at.distance_to(probes[1].at) > 1.0

@@ -40,10 +40,10 @@ pub type Session {
   claim every method {
     old @round.verdict is none or @round.verdict == old @round.verdict
   }
-  claim @trend is none or @round.bench.probes.has_storm()
+  claim @trend is none or @round.bench.sources.has_storm()
   // "Just one" never stays on for a probe that's gone.
-  claim if @just_one is some(name) { @round.bench.probes.get(name) is not none }
-  claim if @selected_probe is some(name) { @round.bench.probes.get(name) is not none }
+  claim if @just_one is some(name) { @round.bench.sources.get(name) is not none }
+  claim if @selected_probe is some(name) { @round.bench.sources.get(name) is not none }
   // The eraser and the arrow keys never act on a probe that can't be seen.
   claim @just_one is none or @selected_probe is none or @selected_probe == @just_one
   // Another probe takes its place only by being selected.
@@ -53,7 +53,7 @@ pub type Session {
   // Only its switch turns it on, or turns it off while the one that's showing is still there.
   claim every method except [switch_just_one] {
     match old @just_one {
-      some(name) => @just_one is not none or @round.bench.probes.get(name) is none
+      some(name) => @just_one is not none or @round.bench.sources.get(name) is none
       none => @just_one is none
     }
   }
@@ -110,7 +110,7 @@ fn Session.play(edit self, change: Change) {
   change.apply(edit bench)
   if change == :switch_storm {
     @trend = none
-  } else if bench.probes.has_storm() and bench.guess != @round.bench.guess {
+  } else if bench.sources.has_storm() and bench.guess != @round.bench.guess {
     from = @hold?.before.guess else @round.bench.guess
     @trend = warmth.trend(@round.hidden, from, bench.guess)
   }
@@ -129,11 +129,11 @@ fn Session.restore(edit self, take bench: Bench) {
 // A probe that's gone is no longer selected or looked at.
 fn Session.set_bench(edit self, take bench: Bench) {
   proved require bench.guess.all.size == @round.hidden.all.size
-  proved require @trend is none or bench.probes.has_storm()
+  proved require @trend is none or bench.sources.has_storm()
 
   @round.set_bench(bench)
-  if @just_one is some(name) and @round.bench.probes.get(name) is none { @just_one = none }
-  if @selected_probe is some(name) and @round.bench.probes.get(name) is none {
+  if @just_one is some(name) and @round.bench.sources.get(name) is none { @just_one = none }
+  if @selected_probe is some(name) and @round.bench.sources.get(name) is none {
     @selected_probe = none
   }
 }
@@ -144,20 +144,20 @@ fn Session.record(edit self, take before: Bench) {
 }
 
 fn Session.newest_probe(self) -> Name {
-  proved require @round.bench.probes.all.size > 0
+  proved require @round.bench.sources.probes.size > 0
 
-  @round.bench.probes.all[@round.bench.probes.all.size - 1].name
+  @round.bench.sources.probes[@round.bench.sources.probes.size - 1].name
 }
 
 fn Session.select(edit self, grip: Grip) {
-  proved require if grip is :probe(name, _) { @round.bench.probes.get(name) is not none }
+  proved require if grip is :probe(name, _) { @round.bench.sources.get(name) is not none }
 
   if grip is :probe(name, _) { @select_and_show(name) } else { @selected_probe = none }
   if grip is :magnet(index, _) { @selected_magnet = index }
 }
 
 fn Session.select_and_show(edit self, name: Name) {
-  proved require @round.bench.probes.get(name) is not none
+  proved require @round.bench.sources.get(name) is not none
 
   @selected_probe = name
   if @just_one is not none { @just_one = name }
@@ -217,7 +217,7 @@ pub fn Session.turn_magnet(edit self, eighths: Int) {
 
 // Moves the selected probe a little way, or else the selected magnet to the next free spot.
 pub fn Session.nudge(edit self, across: Int, down: Int) {
-  if @selected_probe is some(name) and @round.bench.probes.get(name) is some(probe) {
+  if @selected_probe is some(name) and @round.bench.sources.get(name) is some(probe) {
     to = probe.at + Vector { x: F64(across), y: F64(down) } * nudge_distance
     @step(:move_probe(name, to))
   } else {
@@ -234,7 +234,7 @@ pub fn Session.next_magnet(edit self) {
 }
 
 pub fn Session.place_in_open(edit self, kind: Kind) -> Name {
-  point = @round.bench.probes.most_open(orbit) else panic("the orbit isn't empty")
+  point = @round.bench.sources.most_open(orbit) else panic("the orbit isn't empty")
   @step(:place_probe(kind, point))
   name = @newest_probe()
   @select_and_show(name)
@@ -243,7 +243,7 @@ pub fn Session.place_in_open(edit self, kind: Kind) -> Name {
 
 pub fn Session.select_probe(edit self, name: Name) {
   @let_go()
-  if @round.bench.probes.get(name) is not none { @select_and_show(name) }
+  if @round.bench.sources.get(name) is not none { @select_and_show(name) }
 }
 
 pub fn Session.remove_probe(edit self) {

@@ -69,7 +69,7 @@ test "pressing the far edge of a compass's tag takes the compass, and releases n
 test "a puff that's released and dragged is one step to undo" {
   var session = two_magnet_session()
   swipe(edit session, :mystery, [at(5.0, 0.0), at(5.0, 1.0), at(5.0, 2.0)])
-  expect session.round.bench.probes.all.last()?.at == at(5.0, 2.0)
+  expect session.round.bench.sources.probes.last()?.at == at(5.0, 2.0)
   session.undo()
   expect session.round.bench == two_magnet_session().round.bench
   expect session.selected_probe is none and not session.can_undo()
@@ -90,9 +90,9 @@ test "switching the storm is one step to undo, and counts as work" {
   session.switch_storm()
   expect session.has_work_to_lose() and Session(session.round).has_work_to_lose()
   session.undo()
-  expect not session.round.bench.probes.has_storm() and not session.has_work_to_lose()
+  expect not session.round.bench.sources.has_storm() and not session.has_work_to_lose()
   session.redo()
-  expect session.round.bench.probes.has_storm()
+  expect session.round.bench.sources.has_storm()
 }
 
 type Step =
@@ -126,7 +126,7 @@ fn take_step(edit session: Session, step: Step) {
     :remove => session.remove_probe()
     :switch_storm => session.switch_storm()
     :select(bar) => {
-      out = session.round.bench.probes.all
+      out = session.round.bench.sources.probes
       if not out.is_empty() { session.select_probe(out[bar % out.size].name) }
     }
     :switch_just_one => session.switch_just_one()
@@ -140,7 +140,7 @@ test "whatever is done, no magnet is lost, and Undo leads back to the start" (st
     take_step(edit session, step)
     expect guess(session).size == 2
     if session.selected_probe is some(name) {
-      expect session.round.bench.probes.get(name) is not none
+      expect session.round.bench.sources.get(name) is not none
     }
   }
 
@@ -282,7 +282,7 @@ test "whatever is done, Just one shows the latest probe to be selected, until th
     take_step(edit session, step)
     latest = session.selected_probe else latest
     if step == :switch_just_one { is_on = not is_on and session.selected_probe is not none }
-    if not session.round.bench.probes.all.any(it => it.name == latest) { is_on = false }
+    if not session.round.bench.sources.probes.any(it => it.name == latest) { is_on = false }
 
     expect session.just_one == if is_on { some(latest) } else { none }
     if is_on and session.held() is some(:probe(held, _)) { expect held == latest }

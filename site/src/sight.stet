@@ -1,8 +1,9 @@
 // How much of each observation the planets show, and whether it can be pressed. The bars and the
 // words go by the comparison itself.
 import ./comparison { Comparison, Observation }
-import ./probes { Name, Source }
+import ./probes { Name }
 import ./reading { Reading }
+import ./sources { Source }
 import ./storm { Curtain }
 import ./world { Side }
 

@@ -36,7 +36,7 @@ pub view MysteryToolbar() {
 }
 
 view ToolButton(kind: Kind) {
-  live left = exhibit.round.bench.probes.left(kind)
+  live left = exhibit.round.bench.sources.left(kind)
 
   <button
     aria-label={kind.title}

@@ -2,7 +2,7 @@
 import ./comparison
 import ./field { Field }
 import ./magnets { Magnets }
-import ./probes { Probes }
+import ./sources { Sources }
 
 pub table Trend | word: Str {
   warmer        | "Warmer"
@@ -24,8 +24,8 @@ pub fn trend(hidden: Magnets, from: Magnets, to: Magnets) -> Trend? {
 }
 
 // It's the very number that the visitor sees, whichever probes are out.
-pub proof fn is_the_bar(hidden: Magnets, guess: Magnets, probes: Probes) {
-  claim if comparison.compare(hidden, guess, probes) returns shown {
+pub proof fn is_the_bar(hidden: Magnets, guess: Magnets, sources: Sources) {
+  claim if comparison.compare(hidden, guess, sources) returns shown {
     if storm_degrees(hidden, guess) returns degrees {
       every it in shown.observations { it.source is not :storm or it.degrees() == degrees }
     }

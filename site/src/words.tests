@@ -1,11 +1,12 @@
 import ./helpers { at, magnet, probes_at }
 import ./magnets { Magnet, Magnets }
-import ./probes { Kind, Probes }
+import ./probes { Kind }
+import ./sources { Sources }
 
 // One probe is at (5.5, 0), on the axis of every magnet that's used here.
 fn say(hidden: Magnet, guess: Magnet, kind: Kind) -> Message {
-  probes = probes_at([(kind, 5.5, 0.0)])
-  progress(comparison.compare(Magnets.of([hidden]), Magnets.of([guess]), probes))
+  sources = probes_at([(kind, 5.5, 0.0)])
+  progress(comparison.compare(Magnets.of([hidden]), Magnets.of([guess]), sources))
 }
 
 test "a dead compass is explained, whichever planet it's on" {
@@ -28,13 +29,13 @@ test "a lone observation that fits is said to" {
 }
 
 test "the storm's misfit is given with the hour where it's largest" {
-  var probes = Probes()
-  probes.switch_storm()
+  var sources = Sources()
+  sources.switch_storm()
   for (hidden, ending) in [
     (magnet(0, 2, :down), "144° off, most of all at 6 o'clock."),
     (magnet(0, -2, :up), "120° off, most of all at 12 o'clock."),
   ] {
-    comparison = comparison.compare(Magnets.of([hidden]), Magnets.of([magnet(0, 0, :up)]), probes)
+    comparison = comparison.compare(Magnets.of([hidden]), Magnets.of([magnet(0, 0, :up)]), sources)
     expect progress(comparison).detail == "Worst fit: The storm is {ending}"
   }
 }

@@ -1,11 +1,12 @@
 import ../comparison { Comparison, Observation, compare }
 import ../helpers { at, magnet, probes_at }
 import ../magnets { Magnet, Magnets }
-import ../probes { Kind, Probes }
+import ../probes { Kind }
 import ../puzzle
 import ../reading { Reading }
 import ../round { Round }
 import ../sight { Sight }
+import ../sources { Sources }
 import ../trace { Ending }
 import ../world { Side }
 
@@ -37,7 +38,7 @@ fn shown_arrows(it: Observation, side: Side) -> List<Vector> {
 }
 
 // Spreads bytes over the sky. Some fall beyond the edge, and so are pushed up against it.
-fn scattered(places: [(Kind, u8, u8)]) -> Probes {
+fn scattered(places: [(Kind, u8, u8)]) -> Sources {
   probes_at(places.map(((kind, x, y)) => (kind, (F64(x) - 127.5) / 20.0, (F64(y) - 127.5) / 20.0)))
 }
 
@@ -72,9 +73,9 @@ test "however crowded the sky, tags clear their own marks, and the flag points a
   places: [(Kind, u8, u8); 13],
   has_storm: Bool,
 ) {
-  var probes = scattered(places)
-  if has_storm { probes.switch_storm() }
-  comparison = compare(Magnets.of(hidden), Magnets.of(guess), probes)
+  var sources = scattered(places)
+  if has_storm { sources.switch_storm() }
+  comparison = compare(Magnets.of(hidden), Magnets.of(guess), sources)
   worst = comparison.worst() else panic("there are probes")
   for side in Side.all {
     layout = layout_of(side, comparison)
@@ -118,8 +119,8 @@ fn expect_clear_flag(comparison: Comparison, side: Side) {
 
 // The puff's green stream comes down at 10° above the horizontal, under the flag's usual place.
 test "the flag leaves its usual side if an aurora is there" {
-  probes = probes_at([(:puff, 4.2, 0.0)])
-  comparison = compare(Magnets.of([magnet(0, 2, :down)]), Magnets.of([magnet(0, 0, :up)]), probes)
+  sources = probes_at([(:puff, 4.2, 0.0)])
+  comparison = compare(Magnets.of([magnet(0, 2, :down)]), Magnets.of([magnet(0, 0, :up)]), sources)
   expect layout_of(:mystery, comparison).flag?.way == at(0.0, 1.0)
   expect layout_of(:yours, comparison).flag?.way == at(0.0, -1.0)
 }
@@ -131,9 +132,9 @@ test "with the storm and the opening probes, its flag spoils no cross, probe, ta
   for level in puzzle.levels {
     for number in 1..=300 {
       opening = Round(puzzle.Puzzle { level, number })
-      var probes = opening.bench.probes
-      probes.switch_storm()
-      comparison = compare(opening.hidden, opening.bench.guess, probes)
+      var sources = opening.bench.sources
+      sources.switch_storm()
+      comparison = compare(opening.hidden, opening.bench.guess, sources)
       if comparison.worst()?.source != :storm { continue }
 
       marked += 1
@@ -162,9 +163,9 @@ fn is_storm_flag_clear(comparison: Comparison, side: Side) -> Bool {
 
 // The mystery planet's curtain is 0.94 tall at 6 o'clock, just where the label would be.
 test "the storm's flag leaves the top of the curtain in view" {
-  var probes = Probes()
-  probes.switch_storm()
-  comparison = compare(Magnets.of([magnet(0, 1, :down)]), Magnets.of([magnet(0, 0, :up)]), probes)
+  var sources = Sources()
+  sources.switch_storm()
+  comparison = compare(Magnets.of([magnet(0, 1, :down)]), Magnets.of([magnet(0, 0, :up)]), sources)
   for side in Side.all {
     flag = layout_of(side, comparison).flag else panic("there's a worst")
     expect distance_to_box(at(0.0, 4.04), flag.middle, 0.85, 0.25) > 0.1
@@ -177,15 +178,16 @@ test "with just one showing, only it and the worst have labels, and the flag poi
   places: [(Kind, u8, u8); 5],
   has_storm: Bool,
 ) {
-  var probes = scattered(places)
-  if has_storm { probes.switch_storm() }
-  comparison = compare(Magnets.of(hidden), Magnets.of(guess), probes)
+  var sources = scattered(places)
+  if has_storm { sources.switch_storm() }
+  comparison = compare(Magnets.of(hidden), Magnets.of(guess), sources)
   worst = comparison.worst() else panic("there are probes")
-  for probe in probes.all {
+  for probe in sources.probes {
     for side in Side.all {
       layout = layout_of(side, comparison, just_one: probe.name)
-      expect layout.tags.map(it => it.name)
-        == probes.all.map(it => it.name).filter(it => it == probe.name or it == worst.probe()?.name)
+      expect layout.tags.map(it => it.name) == sources.probes
+        .map(it => it.name)
+        .filter(it => it == probe.name or it == worst.probe()?.name)
       expect layout.captions.all(it => it.stream.puff == probe.name)
       expect_pointing_flag(layout.flag else panic("there's a worst"), worst)
     }
@@ -194,10 +196,10 @@ test "with just one showing, only it and the worst have labels, and the flag poi
 
 // The puff's stream fades at (0, -4.95), and the compass's ring is where "too weak" would go.
 test "a caption makes way for the marker's ring, even round a probe that shows only for the marker" {
-  var probes = Probes()
-  compass = probes.place(:compass, at(0.0, -4.0))
-  puff = probes.place(:puff, at(0.0, -3.5))
-  comparison = compare(Magnets.of([magnet(0, 2, :down)]), Magnets.of([magnet(0, 0, :up)]), probes)
+  var sources = Sources()
+  compass = sources.place(:compass, at(0.0, -4.0))
+  puff = sources.place(:puff, at(0.0, -3.5))
+  comparison = compare(Magnets.of([magnet(0, 2, :down)]), Magnets.of([magnet(0, 0, :up)]), sources)
   expect comparison.worst()?.probe()?.name == compass
   captions = layout_of(:mystery, comparison, just_one: puff).captions
   expect captions.map(it => distance_to_box(at(0.0, -4.0), it.patch.middle, 0.7, 0.13) > 0.76)

@@ -43,7 +43,7 @@ pub fn draw(
   observations(pen, marks, timing)
   if session.round.is_solved() { fireworks.draw(pen, timing.reveal_progress(2.8)) }
   if side == :yours { your_magnets(pen, session, timing) }
-  if session.selected_probe is some(name) and session.round.bench.probes.get(name) is some(it) {
+  if session.selected_probe is some(name) and session.round.bench.sources.get(name) is some(it) {
     instruments.selection(pen, it)
   }
 
