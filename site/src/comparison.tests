@@ -64,7 +64,7 @@ test "the storm stands among the probes by its age, which settles a tie" {
   expect compare(down, up, sources).worst()?.source == :storm
 }
 
-// This follows the ticket's words, and shares no sum with the code.
+// This follows README.md's words for the storm, and shares no sum with the code.
 fn plain_glows(magnets: Magnets) -> List<F64> {
   List.filled_by(72, place => {
     out = at(F64(place * 5).to_radians().sin(), -F64(place * 5).to_radians().cos())

@@ -43,9 +43,11 @@ pub fn take_reading(field: Field, source: Source) -> Reading {
 // An angle in thousandths of a degree. It's a whole number so that any two can be put in order.
 pub type Misfit = Int where 0 <= it <= 180_000
 
+const half_turn: Misfit = 180_000
+
 // This is the misfit of two readings that aren't even alike, such as a needle that turns and one
 // that doesn't.
-pub const unalike: Misfit = 180_000
+const unalike = half_turn
 
 // Streams that end in different ways are at least this far off, which is too far to fit.
 const least_for_other_ending: Misfit = 3000
@@ -75,7 +77,7 @@ fn curtain_misfit(real: Curtain, yours: Curtain) -> Misfit {
   claim if real == yours { result == 0 }
 
   (apart, total) = (real.differences(yours).sum(), real.total() + yours.total())
-  if apart == 0 { 0 } else { (apart * unalike + total / 2) / total }
+  if apart == 0 { 0 } else { (apart * half_turn + total / 2) / total }
 }
 
 // For two auroras, this is the angle between them, seen from the planet's center. Streams that end
@@ -90,5 +92,5 @@ pub fn stream_misfit(real: Trace, yours: Trace) -> Misfit {
 }
 
 fn from_radians(angle: F64) -> Misfit {
-  (angle / pi * F64(unalike)).round().to_int_clamped(0, unalike)
+  (angle / pi * F64(half_turn)).round().to_int_clamped(0, half_turn)
 }

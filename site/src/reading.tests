@@ -1,7 +1,7 @@
 import ./helpers { at }
+import ./probes
 import ./trace { Ending }
 import ./vector { Vector }
-import ./probes
 
 fn needle(degrees: F64) -> Reading { :needle(degrees.to_radians()) }
 
@@ -18,8 +18,8 @@ test "needles differ by the shorter way round" {
 
 test "a needle at rest matches only another at rest" {
   expect misfit(:needle(none), :needle(none)) == 0
-  expect misfit(:needle(none), needle(0.0)) == unalike
-  expect misfit(needle(0.0), :needle(none)) == unalike
+  expect misfit(:needle(none), needle(0.0)) == 180_000
+  expect misfit(needle(0.0), :needle(none)) == 180_000
 }
 
 test "a puff is as far off as the worse of its two auroras" {

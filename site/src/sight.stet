@@ -51,8 +51,9 @@ pub fn Sight.of(comparison: Comparison, just_one: Name?) -> Sight {
   claim identical(result.worst?.observation, comparison.worst())
 
   // Looking at one probe never takes the marker away, or sends it to something that fits better.
-  // This follows from the last claim today. It stays since it's the brief's rule in the brief's own
-  // terms, and so would still guard it if `worst` came to mean something else.
+  // This follows from the claim above and those of `Comparison.worst`. It stays because it states
+  // SPEC.md's rule without that function, and so would still hold the marker to it if those
+  // changed.
   claim every other in comparison.observations {
     result.worst is some(marked) and other.misfit <= marked.observation.misfit
   }

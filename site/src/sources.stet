@@ -102,7 +102,6 @@ pub fn Sources.move(edit self, name: Name, point: Vector) {
 }
 
 pub fn Sources.remove(edit self, name: Name) {
-  claim every probe in @probes { probe.name != name }
   claim identical(@probes, (old @probes).filter(probe => probe.name != name))
   claim @older_than_storm == older_than_storm_without(old self, name)
 

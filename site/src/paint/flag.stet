@@ -33,9 +33,9 @@ fn Flag.clashes(self, others: [Patch]) -> Int {
 // What's in the sky. A cross is drawn over the flag, and the flag over all the rest.
 pub data Surroundings {
   crosses: List<Patch>,
-  // These are every "too weak", and the tag of the flag's own probe. For the storm's flag, they
-  // take in every probe and tag, and the magnets.
-  writing: List<Patch>,
+  // The flag mustn't cover these: every "too weak", and the tag of its own probe. For the storm's
+  // flag, they take in every probe and tag, and the magnets.
+  spared: List<Patch>,
   auroras: List<Patch>,
   // The flag may cover these, but would rather not.
   clutter: List<Patch>,
@@ -45,9 +45,9 @@ fn Flag.spoilers(self, sky: Surroundings) -> Int {
   claim result >= 0
   claim (result == 0)
     == ((every cross in sky.crosses { not @words().overlaps(cross) })
-      and (every it in sky.writing { not @label().overlaps(it) and not @pointer().overlaps(it) }))
+      and (every it in sky.spared { not @label().overlaps(it) and not @pointer().overlaps(it) }))
 
-  @words().clashes(sky.crosses) + @clashes(sky.writing)
+  @words().clashes(sky.crosses) + @clashes(sky.spared)
 }
 
 spec fn is_clear(flag: Flag, sky: Surroundings) -> Bool {

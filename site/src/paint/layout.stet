@@ -52,7 +52,7 @@ pub fn Layout.of(marks: Marks) -> Layout {
   // auroras.
   sky = Surroundings {
     crosses,
-    writing: too_weak + spared,
+    spared: too_weak + spared,
     auroras: auroras + marker.tops,
     clutter: [ground] + bodies + arrows + tags.map(it => it.patch),
   }
@@ -85,7 +85,7 @@ fn place_caption(cross: Vector, obstacles: [Patch]) -> Patch {
 // the middle. None is straight up, down or across, where the flag's pointer may be.
 const tag_turns = [0.0, 20.0, -20.0, 70.0, -70.0, 90.0, -90.0, 110.0, -110.0, 160.0, -160.0, 180.0]
 
-// A puff's tag is on the puff itself, if there's room.
+// Those make twelve places. A puff has a thirteenth, on the puff itself, which it takes if it can.
 fn tag_places(probe: Probe) -> List<Patch> {
   inward = Vector { x: 1.0.copysign(-probe.at.x), y: 1.0.copysign(-probe.at.y) }.angle()
   var middles =

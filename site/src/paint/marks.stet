@@ -13,11 +13,11 @@ import ./patch { Patch }
 import ./skyline
 
 // A compass reaches this far from its middle, rim and all. A puff is given as much room.
-pub const probe_reach = 0.42
+pub const body_radius = 0.42
 pub const dial_rim = 0.04
-pub const dial_radius = probe_reach - dial_rim / 2.0
+pub const dial_radius = body_radius - dial_rim / 2.0
 
-pub fn body_of(probe: Probe) -> Patch { Patch { middle: probe.at, padding: probe_reach } }
+pub fn body_of(probe: Probe) -> Patch { Patch { middle: probe.at, padding: body_radius } }
 
 // One of a puff's two streams.
 pub data Stream { puff: Name, way: Way, trace: Trace }
@@ -47,11 +47,11 @@ pub data RimArrow { compass: Vector, angle: F64 }
 pub const rim_arrow_length = 0.26
 const rim_arrow_reach = 0.18
 
-pub fn RimArrow.foot(self) -> Vector { @compass + Vector.polar(@angle, probe_reach) }
+pub fn RimArrow.foot(self) -> Vector { @compass + Vector.polar(@angle, body_radius) }
 
 // The arrow's tip just touches the edge of this circle.
 pub fn RimArrow.patch(self) -> Patch {
-  middle = @compass + Vector.polar(@angle, probe_reach + (rim_arrow_length - rim_arrow_reach))
+  middle = @compass + Vector.polar(@angle, body_radius + (rim_arrow_length - rim_arrow_reach))
   Patch { middle, padding: rim_arrow_reach }
 }
 

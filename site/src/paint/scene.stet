@@ -6,7 +6,7 @@ import ../session { Session }
 import ../timing { Pose, Timing }
 import ../world { Side }
 import ./backdrop { Backdrop }
-import ./bars
+import ./bar_magnets
 import ./crosses
 import ./curtain
 import ./field_lines
@@ -60,19 +60,19 @@ pub fn draw(
 // The hidden magnets aren't drawn at all until the reveal, even under the cover.
 fn mystery_inside(pen: Pen, round: Round, timing: Timing) {
   if round.is_revealed() {
-    for magnet in round.hidden.all { bars.magnet(pen, Pose.of(magnet)) }
+    for magnet in round.hidden.all { bar_magnets.magnet(pen, Pose.of(magnet)) }
   }
 
   planet.cover(pen, timing.reveal_progress(1.3))
 }
 
 fn your_magnets(pen: Pen, session: Session, timing: Timing) {
-  for pose in timing.poses { bars.magnet(pen, pose) }
+  for pose in timing.poses { bar_magnets.magnet(pen, pose) }
   if session.round.is_revealed() {
-    for magnet in session.round.missed() { bars.outline(pen, Pose.of(magnet)) }
+    for magnet in session.round.missed() { bar_magnets.outline(pen, Pose.of(magnet)) }
   }
 
-  if timing.poses.get(session.selected_magnet) is some(pose) { bars.knob(pen, pose) }
+  if timing.poses.get(session.selected_magnet) is some(pose) { bar_magnets.knob(pen, pose) }
 }
 
 // Each layer is finished before the next, so that no stream is drawn across a probe.
