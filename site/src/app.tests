@@ -1,7 +1,10 @@
 import test_tabs { BoundingBox, css }
 import ./grid
 import ./helpers { at }
-import ./visitor { canvas, color_at, shows_magnet, two_magnets, visit }
+import ./visitor {
+  bars, canvas, color_at, descriptions, is_marked, press_all, shows_magnet, status, storm_reading,
+  trend, two_magnets, visit, visit_desktop,
+}
 import ./world { Side }
 
 with test_tabs
@@ -94,4 +97,23 @@ test "no tooltip covers a button, in any layout" {
   }
 
   expect covering == []
+}
+
+test "the round in README.md goes as it's shown there" {
+  tab = visit_desktop("/?magnets=1&planet=1")
+  expect bars(tab) == ["129° 1", "129° 2", "180° A"] and is_marked(tab, :mystery, at(0.0, 4.2))
+  expect status(tab)
+    == "Your planet fits 0 of 3 observations. Worst fit: Compass A's needle is 180° off."
+  tab.press("s")
+  expect bars(tab)[3..] == ["144°"] and descriptions(tab)[0].contains("strongest pink at 6 o'clock")
+  press_all(tab, "down down")
+  expect trend(tab) == "Colder" and storm_reading(tab) == "180°"
+  for degrees in [167, 131, 74, 0] {
+    tab.press("r")
+    expect trend(tab) == "Warmer" and storm_reading(tab) == "{degrees}°"
+  }
+
+  expect status(tab).starts_with("All 4 observations fit.") and tab.count(css(".worst.fits")) == 1
+  tab.click("Reveal")
+  expect status(tab).starts_with("You found the magnet!") and tab.is_enabled("Try 2 magnets")
 }
